@@ -1,0 +1,55 @@
+# Notes
+
+## Open questions
+
+The brief leaves these open. Each says what the app does today.
+
+1. **Is a dispute over a whole inning, or half of one?** Half. The top and the bottom of an inning are settled separately. Only then does "the same team wins however they're settled" mean the same as "its lowest total exceeds the other's highest".
+2. **May the commissioner rule a number that's in neither book?** Only one that lies between them. Anything else could overturn a win that's already in the standings.
+3. **May the commissioner read a book before the other is in?** No. In a small league they may well play for a team.
+4. **What if a team never hands in its book?** The game waits, and doesn't count. The commissioner sees whose book is missing, and can name another scorer. There are no forfeits.
+5. **Can a concession or a ruling be taken back?** No. If a game has gone wrong, the commissioner strikes all of it from the standings, with a reason that everyone sees, and can schedule it again.
+6. **Is there more than one season?** No. A server holds one league's one season.
+
+## Rules that must always hold
+
+Who may do what:
+
+- A **visitor** can only sign in or join.
+- A **member** sees the teams, the schedule, the standings, and all of any game that has both books in.
+- A **scorer** is a member who keeps one team's book. For that team's games, they hand in the book, concede innings and leave notes.
+- A **commissioner** manages the teams, the scorers, the schedule and the accounts, and rules on innings. Only commissioners see email addresses.
+
+The books:
+
+1. Until both books are in, nobody sees a book but the person who entered it.
+2. Only a team's own scorer can enter or correct its book, and never the other team's.
+3. One person never enters both books of a game, even if they change teams.
+4. Once both books are in, neither one ever changes.
+5. No book is taken before its game starts.
+
+Disputes:
+
+6. Only an inning on which the books differ can be settled, and it's settled once.
+7. A scorer concedes only for their own team, and only to the number in the other book.
+8. Only a commissioner rules, and only within the two books' numbers.
+9. A commissioner never rules on or strikes a game if they score for one of its teams, or entered one of its books.
+
+The standings:
+
+10. A disputed game counts as won only when one team's lowest possible total exceeds the other's highest, and then it counts at once.
+11. No concession or ruling takes away a win that has been counted.
+12. None of a game's runs count until every inning is agreed or settled.
+
+The league:
+
+13. Only a commissioner changes the teams, the scorers or the schedule.
+14. A game is between two different teams, which never change. Once it has a book, it can't be moved or removed.
+
+## Other rules
+
+- Anyone can join, and follow the league as a member.
+- A person scores for at most one team. A team may have several scorers, and any of them can replace its book until the other team's is in.
+- A half-inning that a book doesn't have, such as an unplayed bottom of the 7th, counts as 0 runs. So a blank and a 0 agree.
+- A book has 1 to 30 innings, and a half-inning has 0 to 99 runs.
+- A game that ends level is a tie, which counts as half a win.
