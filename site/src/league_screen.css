@@ -1,0 +1,3 @@
+.team-cards { display: grid; gap: 1rem; grid-template-columns: repeat(auto-fill, minmax(18rem, 1fr)) }
+.team-card > .row { flex-wrap: nowrap }
+.team-card h2 { margin: 0; font-size: 1.1rem; overflow-wrap: anywhere }

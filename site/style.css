@@ -1,0 +1,14 @@
+@import "stet/look";
+
+/* Outfield green, on the warm gray of a paper scorebook. */
+@palette { color: #1d6b3f; gray: warm }
+
+.narrow-form { max-width: 28rem }
+
+.sign-in { width: 100%; max-width: 24rem; margin-inline: auto }
+.signed-out { visibility: hidden }
+.sign-in-again { width: 26rem; border: 0; background: none; box-shadow: none }
+.sign-in-again[open] { display: grid; gap: 1rem }
+.sign-in-again > .row { order: -1 }
+.sign-in-again::backdrop { background: var(--background) }
+fieldset[name=code] { display: contents }

@@ -1,0 +1,46 @@
+// The league's teams, which a commissioner manages.
+import calls { Edit, Seen }
+import unicode
+import server/backend { Staff, Tx, User }
+import ./access
+import ./state { State, Team }
+
+pub type TeamName = state.TeamName
+
+pub data NamedTeam { key id: Text, name: TeamName }
+
+pub fn named(db: State, id: Str) -> NamedTeam { NamedTeam { id, name: access.team(db, id).name } }
+
+pub fn by_name(db: State) -> List<NamedTeam> {
+  teams = db.teams.all().map(row => NamedTeam { id: row.key(), name: row.value().name })
+  teams.sorted_by(team => unicode.name_key(team.name))
+}
+
+export query list(_: User, db: State) -> List<NamedTeam> { by_name(db) }
+
+export mutation add(_: Staff, edit db: State, edit tx: Tx, name: TeamName) -> Text {
+  id = tx.new_id()
+  check_name_is_free(db, id, name)
+  db.teams.insert(id, Team { name })
+  id
+}
+
+export mutation rename(_: Staff, edit db: State, id: Text, change: Edit<TeamName>) -> TeamName {
+  name = change.over(access.team(db, id).name)
+  check_name_is_free(db, id, name)
+  db.teams.put(id, Team { name })
+  name
+}
+
+export mutation remove(_: Staff, edit db: State, seen: Seen<NamedTeam>) {
+  id = seen.value.id
+  seen.check_unchanged(named(db, id))
+  db.teams.remove(id)
+}
+
+fn check_name_is_free(db: State, id: Str, name: Str) {
+  wanted = unicode.name_key(name)
+  if by_name(db).any(team => team.id != id and unicode.name_key(team.name) == wanted) {
+    fail calls.invalid("Another team has that name.", field: "name")
+  }
+}

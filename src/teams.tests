@@ -1,0 +1,55 @@
+import test_tabs { css }
+import server/scenarios
+import ./account { commissioner, joined }
+import ./main { play }
+
+with scenarios
+
+test "a commissioner adds, renames and removes teams" with test_tabs {
+  play(() => {
+    tab = commissioner().open_tab("/league")
+    for name in ["Otters", "herons"] {
+      tab.type("New team", name)
+      tab.click("Add team")
+    }
+
+    expect tab.texts(css(".team-card h2")) == ["herons", "Otters"]
+
+    tab.click("Options for herons")
+    tab.click("Rename")
+    tab.type("Team name", "Pelicans")
+    tab.click("Save")
+    expect tab.texts(css(".team-card h2")) == ["Otters", "Pelicans"]
+
+    tab.click("Options for Otters")
+    tab.click("Remove")
+    tab.click("Remove team")
+    expect tab.texts(css(".team-card h2")) == ["Pelicans"]
+  })
+}
+
+test "two teams can't share a name, however it's typed" {
+  play(() => {
+    office = commissioner()
+    _ = office.send(Server.teams.add("Otters"))
+    herons = office.send(Server.teams.add("Herons"))
+    expect office.send(Server.teams.add(" OTTERS ")) fails e
+      and e.message == "Another team has that name."
+    expect office.send(Server.teams.rename(herons, Edit.of("Herons", "otters"))) fails e
+      and e.message == "Another team has that name."
+    expect office.send(Server.teams.rename(herons, Edit.of("Herons", "HERONS"))) == "HERONS"
+  })
+}
+
+test "a member sees the teams, but can't change them" {
+  play(() => {
+    id = commissioner().send(Server.teams.add("Otters"))
+    ann = joined("ann")
+    otters = NamedTeam { id, name: "Otters" }
+    expect ann.send(Server.teams.list()) == [otters]
+    expect ann.send(Server.teams.add("Herons")) fails e and e.kind is :forbidden
+    expect ann.send(Server.teams.rename(id, Edit.of("Otters", "Rats"))) fails e
+      and e.kind is :forbidden
+    expect ann.send(Server.teams.remove(Seen.of(otters))) fails e and e.kind is :forbidden
+  })
+}
