@@ -42,6 +42,7 @@ fn set_up_users(name: Str) -> Customer {
     staff: [copy admin],
     staff_only: [
       "/_calls/people/*",
+      "/_calls/scorers/*",
       "/_calls/teams/add",
       "/_calls/teams/rename",
       "/_calls/teams/remove",

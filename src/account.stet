@@ -5,15 +5,20 @@ import ../share/joining { anyone_may_join }
 import ./account_mail
 import ./roles
 import ./state { database, State }
+import ./teams { NamedTeam }
 
 pub type UserName = state.UserName
 
 pub fn name_of(db: State, user_id: Str) -> Text { db.names.get(user_id) else "" }
 
-pub data Me { name: Text, is_commissioner: Bool }
+pub data Me { name: Text, team: NamedTeam?, is_commissioner: Bool }
 
 export query me(user: User, db: State) -> Me {
-  Me { name: name_of(db, user.id), is_commissioner: roles.is_commissioner(user.role) }
+  Me {
+    name: name_of(db, user.id),
+    team: teams.scored_by(db, user.id),
+    is_commissioner: roles.is_commissioner(user.role),
+  }
 }
 
 // The page calls this twice: the first call mails a code, and the second brings it. Without that, a

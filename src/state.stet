@@ -16,10 +16,19 @@ pub type TeamName = Text
 
 pub data Team { name: TeamName }
 
+pub data ScorerIndexes { team: store.Index<Text> }
+
+pub ScorerIndexes is store.Indexes<Text, Text> {
+  fn add_keys(edit self, _user_id: Text, team_id: Text) { @team.add(team_id) }
+}
+
 pub type State {
   // By user id. Show these to others, and not email addresses.
   pub names: store.Table<Text, UserName> = store.Table(),
   pub teams: store.Table<Text, Team> = store.Table(),  // by id
+
+  // The id of the team that each scorer keeps the book for, by user id.
+  pub scorers: store.Table<Text, Text, store.InMemory, ScorerIndexes> = store.Table(),
 }
 
 pub State is store.Tables

@@ -1,9 +1,12 @@
 // These tests break each rule in rules.stet on purpose. The mutations never do, so nothing else
 // would notice if a rule were weakened or removed.
 
+// Ann scores for the Otters, and Bo for the Herons.
 fn sample_league() -> State {
   var league = State {}
   for id in ["otters", "herons"] { league.teams.insert(id, Team { name: "A team" }) }
+  league.scorers.insert("ann", "otters")
+  league.scorers.insert("bo", "herons")
   league
 }
 
@@ -26,4 +29,5 @@ test "only a commissioner changes the league" {
   may = who == "office"
   expect is_allowed(who, league, db => db.teams.put("new", Team { name: "New" })) == may
   expect is_allowed(who, league, db => db.teams.remove("otters")) == may
+  expect is_allowed(who, league, db => db.scorers.put("ann", "herons")) == may
 }

@@ -11,6 +11,11 @@ pub data NamedTeam { key id: Text, name: TeamName }
 
 pub fn named(db: State, id: Str) -> NamedTeam { NamedTeam { id, name: access.team(db, id).name } }
 
+pub fn scored_by(db: State, user_id: Str) -> NamedTeam? {
+  id = try db.scorers.get(user_id)
+  NamedTeam { id, name: (try db.teams.get(id)).name }
+}
+
 pub fn by_name(db: State) -> List<NamedTeam> {
   teams = db.teams.all().map(row => NamedTeam { id: row.key(), name: row.value().name })
   teams.sorted_by(team => unicode.name_key(team.name))
@@ -35,6 +40,10 @@ export mutation rename(_: Staff, edit db: State, id: Text, change: Edit<TeamName
 export mutation remove(_: Staff, edit db: State, seen: Seen<NamedTeam>) {
   id = seen.value.id
   seen.check_unchanged(named(db, id))
+  for scorer_id in db.scorers.all_with_key(it => it.team, id).keys() {
+    db.scorers.remove(scorer_id)
+  }
+
   db.teams.remove(id)
 }
 

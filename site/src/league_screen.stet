@@ -1,15 +1,19 @@
-// Where a commissioner manages the teams.
+// Where a commissioner manages the teams and their scorers.
 import avatar { Avatar }
 import calls
 import editing { Draft }
 import icons { Icon }
+import text_search
+import widgets/combobox
 import widgets/dialog
 import widgets/menus
+import ../../src/people
+import ../../src/scorers { Scorer }
 import ../../src/teams { NamedTeam }
-import ./layout { Field, Shell }
+import ./layout { DialogButtons, Field, Shell }
 
 view LeagueScreen() at "/league" in Shell {
-  live league = await Server.teams.list()
+  live league = await Server.scorers.rosters()
 
   <title>"Teams"</title>
   <header>
@@ -23,7 +27,9 @@ view LeagueScreen() at "/league" in Shell {
     <p class="empty">"There are no teams yet. Add the first one above."</p>
   }
   <div class="team-cards" tabindex="-1">
-    for team in @league { <TeamCard team={team}/> }
+    for roster in @league key roster.team.id {
+      <TeamCard team={roster.team} keepers={roster.scorers}/>
+    }
   </div>
 }
 
@@ -40,7 +46,7 @@ view NewTeamForm() {
   </form>
 }
 
-view TeamCard(team: NamedTeam) {
+view TeamCard(team: NamedTeam, keepers: [Scorer]) {
   live decision = calls.deciding_on(team)
   var is_renaming = false
 
@@ -62,6 +68,7 @@ view TeamCard(team: NamedTeam) {
         <menus.MenuItem on.click={remove()}>"Remove"</menus.MenuItem>
       </menus.Menu>
     </div>
+    <ScorerList team={team} keepers={keepers}/>
     if @is_renaming {
       <RenameDialog team={team} on.close={@is_renaming = false}/>
     }
@@ -82,10 +89,70 @@ view RenameDialog(team: NamedTeam, on.close) {
     >
       <h2>"Rename {team.name}"</h2>
       <Field label="Team name" value={edit @draft} required autofocus/>
-      <footer>
-        <button type="button" on.click={on.close()}>"Cancel"</button>
-        <button class="primary">"Save"</button>
-      </footer>
+      <DialogButtons accept="Save" on.cancel={on.close()}/>
+    </form>
+  </dialog.Dialog>
+}
+
+view ScorerList(team: NamedTeam, keepers: [Scorer]) {
+  var is_adding = false
+
+  <ul class="scorers" aria-label="Scorers" tabindex="-1">
+    if keepers.is_empty() { <li><p class="status warning">"No scorer yet"</p></li> }
+    for scorer in keepers {
+      <li>
+        <Icon name={icons.pencil}/>
+        <span>{scorer.name}</span>
+        <button
+          class="ghost icon small end"
+          aria-label="Take {scorer.name} off {team.name}"
+          on.click={await Server.scorers.release(team.id, scorer.id)}
+        >
+          <Icon name={icons.x}/>
+        </button>
+      </li>
+    }
+  </ul>
+  <button aria-label="Add a scorer for {team.name}" on.click={@is_adding = true}>
+    <Icon name={icons.plus}/>"Add a scorer"
+  </button>
+  if @is_adding {
+    <ScorerDialog team={team} on.close={@is_adding = false}/>
+  }
+}
+
+view ScorerDialog(team: NamedTeam, on.close) {
+  var typed = ""
+  live everyone = Server.people.list()
+  live options = @everyone.map(all => {
+    all
+      .filter(person => person.team.is_empty() and not person.is_disabled)
+      .map(person => combobox.Option { value: person.id, label: "{person.name} ({person.email})" })
+      .filter(option => text_search.contains(option.label, @typed))
+  })
+
+  <dialog.Dialog aria-label="A scorer for {team.name}" on.close={on.close()}>
+    <form
+      on.submit={
+        await Server.scorers.assign(team.id, form)
+        on.close()
+      }
+    >
+      <h2>"A scorer for {team.name}"</h2>
+      <combobox.SearchableSelect
+        name="person_id"
+        aria-label="Scorer"
+        placeholder="Search by name or email"
+        options={@options}
+        no_options="Nobody who is free matches that."
+        on.search={@typed = value}
+        required
+        autofocus
+      />
+      <p class="muted">
+        "If they have no account yet, invite them from " <a href="/people">"People"</a> "."
+      </p>
+      <DialogButtons accept="Add scorer" on.cancel={on.close()}/>
     </form>
   </dialog.Dialog>
 }

@@ -1,73 +1,107 @@
 // The commissioners' list of accounts. For anyone else the query is refused, and they get the error
 // page.
+import icons { Icon }
+import extra/data_table
+import widgets/dialog
+import widgets/menus
 import ../../src/people { Person }
 import ../../src/roles { Role }
-import ./layout { Field, Shell }
+import ../../src/teams { NamedTeam }
+import ./layout { DialogButtons, Field, Shell }
 
 view PeopleScreen() at "/people" in Shell {
   live everyone = await Server.people.list()
+  live league = await Server.teams.list()
+  live columns = [
+    data_table.column("name", "Name"),
+    data_table.column("email", "Email"),
+    data_table.column("team", "Scores for"),
+    data_table.column("role", "Role"),
+    data_table.actions_column("Options"),
+  ]
+  live table = data_table.table(@everyone, person => person.id, @columns, default_sort: "name")
+  var is_inviting = false
 
   <title>"People"</title>
-  <h1>"People"</h1>
-  <ul class="list">
-    for person in @everyone { <PersonRow person={person}/> }
-  </ul>
-  <h2>"Invite someone"</h2>
-  <form
-    class="card"
-    on.submit={
-      await Server.people.invite(form)
-      form.reset()
+  <header>
+    <hgroup>
+      <h1>"People"</h1>
+      <p>"Anyone can join to follow the league. Only scorers hand in books."</p>
+    </hgroup>
+    <button class="primary" on.click={@is_inviting = true}>"Invite someone"</button>
+  </header>
+  <data_table.DataTable table={@table} label="People">
+    view cell(person, field) {
+      match field {
+        "role" => <RoleCell person={person}/>
+        "actions" => if person.may_change { <PersonMenu person={person}/> }
+        else => "{@table.cell_text(person, field)}"
+      }
     }
-  >
-    <Field label="Their name" name="name" required autocomplete="off"/>
-    <Field label="Their email" name="email" type="email" required autocomplete="off"/>
-    <label>
-      "Their role"
-      <select name="role">
-        for role in Role.all key role {
-          <option value={role}>{role.name}</option>
-        }
-      </select>
-    </label>
-    <p class="muted">"A commissioner can demote or disable any other, including you."</p>
-    <button class="primary">"Invite"</button>
-  </form>
+  </data_table.DataTable>
+  if @is_inviting {
+    <InviteDialog league={@league} on.close={@is_inviting = false}/>
+  }
 }
 
-view PersonRow(person: Person) {
-  <li tabindex="-1">
-    <div>
-      "{person.name} ({person.email})"
-      <small>
-        {person.role.name}
-        if person.is_invited { ", invited" }
-      </small>
-    </div>
-    if person.may_change {
-      for role in Role.all.filter(it => it != person.role) key role {
-        <button
-          aria-label="Make {person.email} {role.name}"
-          on.click={await Server.people.set_role(person.id, role)}
-        >
-          "Make {role.name}"
-        </button>
-      }
-      verb = if person.is_disabled { "Enable" } else { "Disable" }
-      <button
-        aria-label="{verb} {person.email}"
-        on.click={await Server.people.set_disabled(person.id, not person.is_disabled)}
-      >
-        {verb}
-      </button>
-      if person.is_invited {
-        <button
-          aria-label="Delete {person.email}"
-          on.click={await Server.people.withdraw(person.id)}
-        >
-          "Delete"
-        </button>
-      }
+table title_of(role: Role) -> Str {
+  :member       => "Member"
+  :commissioner => "Commissioner"
+}
+
+view RoleCell(person: Person) {
+  <span class="row">
+    {title_of(person.role)}
+    if person.is_invited { <span class="badge">"Invited"</span> }
+    if person.is_disabled { <span class="badge danger">"Disabled"</span> }
+  </span>
+}
+
+view PersonMenu(person: Person) {
+  <menus.Menu aria-label="Options for {person.email}" class="ghost icon small">
+    view label() { <Icon name={icons.ellipsis}/> }
+    for role in Role.all if role != person.role {
+      <menus.MenuItem on.click={await Server.people.set_role(person.id, role)}>
+        "Make a {role.name}"
+      </menus.MenuItem>
     }
-  </li>
+    <menus.MenuItem on.click={await Server.people.set_disabled(person.id, not person.is_disabled)}>
+      if person.is_disabled { "Enable account" } else { "Disable account" }
+    </menus.MenuItem>
+    if person.is_invited {
+      <menus.MenuItem on.click={await Server.people.withdraw(person.id)}>
+        "Withdraw invitation"
+      </menus.MenuItem>
+    }
+  </menus.Menu>
+}
+
+view InviteDialog(league: [NamedTeam], on.close) {
+  <dialog.Dialog aria-label="Invitation" on.close={on.close()}>
+    <form
+      on.submit={
+        await Server.people.invite(form)
+        on.close()
+      }
+    >
+      <h2>"Invite someone"</h2>
+      <Field label="Their name" name="name" required autocomplete="off" autofocus/>
+      <Field label="Their email" name="email" type="email" required autocomplete="off"/>
+      <label>
+        "Scores for"
+        <select name="team_id">
+          <option value="">"No team"</option>
+          for team in league { <option value={team.id}>{team.name}</option> }
+        </select>
+      </label>
+      <label>
+        "Their role"
+        <select name="role">
+          for role in Role.all { <option value={role}>{title_of(role)}</option> }
+        </select>
+      </label>
+      <p class="muted">"A commissioner can demote or disable any other, including you."</p>
+      <DialogButtons accept="Invite" on.cancel={on.close()}/>
+    </form>
+  </dialog.Dialog>
 }

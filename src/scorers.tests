@@ -1,0 +1,89 @@
+import calls { Seen }
+import test_tabs { css }
+import server/scenarios { TestClient }
+import ./account { commissioner }
+import ./main { play }
+import ./people { invited }
+
+with scenarios
+
+fn roster_names(office: TestClient) -> List<Text> {
+  office.send(Server.scorers.rosters()).map(roster => {
+    "{roster.team.name}: {roster.scorers.map(scorer => copy scorer.name).join(", ")}"
+  })
+}
+
+test "a commissioner gives a team a scorer, and takes them off again" with test_tabs {
+  play(() => {
+    (office, (ann, _)) = (commissioner(), invited("ann"))
+    _ = office.send(Server.teams.add("Otters"))
+    tab = office.open_tab("/league")
+    expect tab.is_visible("No scorer yet")
+
+    tab.click("Add a scorer for Otters")
+    tab.type("Scorer", "ann")
+    tab.click(css("[role=option]"))
+    tab.click("Add scorer")
+    expect tab.texts(css(".team-card li span")) == ["ann"]
+    expect ann.send(Server.account.me()).team?.name == "Otters"
+
+    tab.click("Take ann off Otters")
+    expect tab.is_visible("No scorer yet") and ann.send(Server.account.me()).team is none
+  })
+}
+
+test "someone can be invited as a team's scorer" with test_tabs {
+  play(() => {
+    office = commissioner()
+    _ = office.send(Server.teams.add("Otters"))
+    tab = office.open_tab("/people")
+    tab.click("Invite someone")
+    tab.type("Their name", "ann")
+    tab.type("Their email", "ann@example.com")
+    tab.type("Scores for", "Otters")
+    tab.click("Invite")
+    expect tab.has_text(css("tbody tr", showing: "ann@example.com"), "Otters")
+
+    tab.click("Options for ann@example.com")
+    tab.click("Withdraw invitation")
+    expect roster_names(office) == ["Otters: "]
+  })
+}
+
+test "a person scores for one team, and a screen that's behind can't undo a move" {
+  play(() => {
+    (office, (_, ann)) = (commissioner(), invited("ann"))
+    otters = office.send(Server.teams.add("Otters"))
+    herons = office.send(Server.teams.add("Herons"))
+    office.send(Server.scorers.assign(otters, ann))
+    expect office.send(Server.scorers.assign(herons, ann)) fails e
+      and e.message == "ann already scores for Otters."
+
+    office.send(Server.scorers.release(otters, ann))
+    office.send(Server.scorers.assign(herons, ann))
+    office.send(Server.scorers.release(otters, ann))
+    expect roster_names(office) == ["Herons: ann", "Otters: "]
+  })
+}
+
+test "a scorer is let go when their account is disabled, or their team is removed" {
+  play(() => {
+    (office, (_, ann), (bo, bo_id)) = (commissioner(), invited("ann"), invited("bo"))
+    id = office.send(Server.teams.add("Otters"))
+    for person in [copy ann, bo_id] { office.send(Server.scorers.assign(id, person)) }
+    office.send(Server.people.set_disabled(ann, true))
+    expect roster_names(office) == ["Otters: bo"]
+    expect office.send(Server.scorers.assign(id, ann)) fails e
+      and e.message == "That account is disabled."
+
+    office.send(Server.teams.remove(Seen.of(NamedTeam { id, name: "Otters" })))
+    expect bo.send(Server.account.me()).team is none
+  })
+}
+
+test "a member can't make themselves a scorer" {
+  play(() => {
+    (otters, (ann, ann_id)) = (commissioner().send(Server.teams.add("Otters")), invited("ann"))
+    expect ann.send(Server.scorers.assign(otters, ann_id)) fails e and e.kind is :forbidden
+  })
+}
