@@ -51,6 +51,7 @@ The league:
 - Anyone can join, and follow the league as a member.
 - A person scores for at most one team. A team may have several scorers, and any of them can replace its book until the other team's is in.
 - Disabling an account takes that person off their team. The books that they entered stay.
+- A team can't have two games that start at the same moment, and can't be removed while it has games. No two teams share a name.
 - A half-inning that a book doesn't have, such as an unplayed bottom of the 7th, counts as 0 runs. So a blank and a 0 agree.
 - A book has 1 to 30 innings, and a half-inning has 0 to 99 runs.
 - A game that ends level is a tie, which counts as half a win.

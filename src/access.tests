@@ -13,6 +13,7 @@ test "each route keeps users apart" with scenarios {
     :shared("/_calls/account/join"),
     :shared("/_calls/reset/*"),
     :shared("/_calls/teams/list"),
+    :shared("/_calls/games/*"),
   ])
 }
 
@@ -42,6 +43,7 @@ fn set_up_users(name: Str) -> Customer {
     staff: [copy admin],
     staff_only: [
       "/_calls/people/*",
+      "/_calls/schedule/*",
       "/_calls/scorers/*",
       "/_calls/teams/add",
       "/_calls/teams/rename",

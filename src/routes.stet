@@ -3,8 +3,10 @@ import server/backend
 import server/http
 import ./account
 import ./account_mail
+import ./games
 import ./people
 import ./reset
+import ./schedule
 import ./scorers
 import ./state { database }
 import ./teams
@@ -19,8 +21,10 @@ pub fn config() -> http.Config {
 // A file's add_routes serves its queries and mutations.
 pub fn add(edit router: backend.Router) {
   account.add_routes(edit router)
+  games.add_routes(edit router)
   people.add_routes(edit router)
   reset.add_routes(edit router)
+  schedule.add_routes(edit router)
   scorers.add_routes(edit router)
   teams.add_routes(edit router)
   backend.add_sign_out(edit router, database)

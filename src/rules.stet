@@ -10,7 +10,7 @@ pub State is saved_state.Stored {
 
   fn rules(before: State, after: State, edit tx: saved_state.Tx) {
     // A new table won't compile until it's listed here.
-    State { names, teams, scorers } = after
+    State { names, teams, scorers, games } = after
     is_commissioner = roles.is_commissioner(tx.role)
 
     only_own_name = names.all_changes(before.names, (id, _, _) => id == tx.user_id)
@@ -18,8 +18,25 @@ pub State is saved_state.Stored {
 
     is_same_league = teams.all_changes(before.teams, (_, _, _) => false)
       and scorers.all_changes(before.scorers, (_, _, _) => false)
+      and games.all_changes(before.games, (_, _, _) => false)
     kept_league =
       tx.keeps_rule("only a commissioner changes the league", is_same_league or is_commissioner)
     proved require kept_league
+  }
+
+  fn invariants(before: State, after: State, edit checks: saved_state.Checks) {
+    State { teams, games, .. } = after
+    teams_exist = games.all_new_values(
+      before.games,
+      game => game.team_ids,
+      ids => teams.has(ids.away) and teams.has(ids.home),
+    )
+    checks.guard_rule("a game's teams are in the league", teams_exist)
+
+    no_games_left = teams.all_changes(
+      before.teams,
+      (id, _, _) => teams.has(id) or games.count_by(it => it.team, id) == 0,
+    )
+    checks.guard_rule("a team that has games isn't removed", no_games_left)
   }
 }

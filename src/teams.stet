@@ -40,6 +40,10 @@ export mutation rename(_: Staff, edit db: State, id: Text, change: Edit<TeamName
 export mutation remove(_: Staff, edit db: State, seen: Seen<NamedTeam>) {
   id = seen.value.id
   seen.check_unchanged(named(db, id))
+  if db.games.count_by(it => it.team, id) > 0 {
+    fail calls.invalid("A team can't be removed while it has games.")
+  }
+
   for scorer_id in db.scorers.all_with_key(it => it.team, id).keys() {
     db.scorers.remove(scorer_id)
   }

@@ -1,0 +1,14 @@
+// The two sides of a game. The away team bats in the top of each inning.
+pub type Side = away | home
+
+pub table Side.other(self) -> Side {
+  :away => :home
+  :home => :away
+}
+
+// Something that each side has one of.
+pub data Both<T> { away: T, home: T }
+
+pub fn Both.of<T>(self, side: Side) -> read T {
+  if side is :away { @away } else { @home }
+}

@@ -1,0 +1,42 @@
+// A game in a list.
+import avatar { Avatar }
+import locale
+import ../../share/sides { Side }
+import ../../src/games { Summary }
+
+pub view GameCards(listed: [Summary], with_dates: Bool = false) {
+  <ul class="game-cards">
+    for game in listed key game.fixture.id {
+      <li><GameCard game={game} with_date={with_dates}/></li>
+    }
+  </ul>
+}
+
+view GameCard(game: Summary, with_date: Bool) {
+  live starts = game.fixture.starts
+
+  <a class="card game-card" href="/games/{game.fixture.id}">
+    for side in Side.all {
+      name = game.fixture.teams.of(side).name
+      <div class="team">
+        <Avatar name={name} aria-hidden="true"/>
+        <span class="team-name">{name}</span>
+      </div>
+    }
+    <div class="particulars">
+      <small class="muted">
+        if with_date { "{locale.moment_date(@starts, :month_and_day)} · " }
+        {locale.moment_time(@starts)}
+        if not game.fixture.field.is_blank() { " · {game.fixture.field}" }
+      </small>
+      <StageBadge game={game}/>
+    </div>
+  </a>
+}
+
+pub view StageBadge(game: Summary) {
+  match game.stage {
+    :upcoming => <span class="badge">"Upcoming"</span>
+    :no_books => <span class="badge">"No books in"</span>
+  }
+}

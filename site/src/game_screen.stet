@@ -1,0 +1,32 @@
+// One game, from its place on the schedule to its final score.
+import locale
+import ../../src/games { Fixture }
+import ./game_card { StageBadge }
+import ./layout { Shell }
+import ./schedule_forms { RescheduleMenu }
+
+view GameScreen(id: Text) at "/games/{id}" in Shell {
+  live game = await Server.games.details(id)
+  live fixture = @game.summary.fixture
+  live title = "{@fixture.teams.away.name} at {@fixture.teams.home.name}"
+
+  <title>{@title}</title>
+  <header>
+    <hgroup>
+      <h1>{@title}</h1>
+      <p>{time_and_place(@fixture)}</p>
+    </hgroup>
+    <StageBadge game={@game.summary}/>
+    if @game.may_reschedule { <RescheduleMenu fixture={@fixture}/> }
+  </header>
+}
+
+fn time_and_place(fixture: Fixture) -> Text {
+  parts = [
+    locale.moment_date(fixture.starts, :full),
+    locale.moment_time(fixture.starts),
+    copy fixture.field,
+  ]
+
+  parts.filter(part => not part.is_blank()).join(" · ")
+}
