@@ -1,5 +1,7 @@
 // Lays two books together, and works out how much of the result they leave in doubt. The server
 // decides with this, and the page uses it to say what a concession or a ruling would do.
+part scoring_proofs
+
 import ./line_score { HalfNumber, Line, Runs, batting }
 import ./sides { Both, Side }
 
@@ -45,18 +47,18 @@ pub fn Half.can_settle_at(self, runs: Int) -> Bool {
 // The totals that a team can still end up with.
 pub data Range { lowest: Int, highest: Int }
 
-pub fn range_of(halves: [Half], side: Side) -> Range {
+fn range_of(halves: [Half], side: Side) -> Range {
   Range {
     lowest: halves.sum(half => lowest_for(half, side)),
     highest: halves.sum(half => highest_for(half, side)),
   }
 }
 
-pub fn lowest_for(half: Half, side: Side) -> Int {
+fn lowest_for(half: Half, side: Side) -> Int {
   if batting(half.number) == side { half.lowest() } else { 0 }
 }
 
-pub fn highest_for(half: Half, side: Side) -> Int {
+fn highest_for(half: Half, side: Side) -> Int {
   if batting(half.number) == side { half.highest() } else { 0 }
 }
 

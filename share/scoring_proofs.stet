@@ -1,0 +1,90 @@
+// What the league relies on from scoring.stet, proved for every game. An *ending* is one way that a
+// game could finally be settled, with a number of runs for each half-inning.
+part of scoring
+
+spec fn can_end_with(half: Half, runs: Int) -> Bool {
+  (a, b) = (half.books.away else 0, half.books.home else 0)
+  if half.settled is some(settled) { runs == settled } else { a <= runs <= b or b <= runs <= a }
+}
+
+spec fn is_ending(halves: [Half], ending: [Int]) -> Bool {
+  ending.size == halves.size and every i in 0..halves.size { can_end_with(halves[i], ending[i]) }
+}
+
+spec fn total_in(halves: [Half], ending: [Int], side: Side) -> Int {
+  if halves.is_empty() or ending.is_empty() { return 0 }
+  is_batting = (halves[0].number % 2 == 0) == (side is :away)
+  (if is_batting { ending[0] } else { 0 }) + total_in(halves[1..], ending[1..], side)
+}
+
+spec fn wins_in(halves: [Half], ending: [Int], side: Side) -> Bool {
+  total_in(halves, ending, side) > total_in(halves, ending, side.other())
+}
+
+// The ending in which every open half-inning goes against `side`.
+spec fn worst_for(halves: [Half], side: Side) -> [Int] {
+  halves.map(half => Int(if batting(half.number) == side { half.lowest() } else { half.highest() }))
+}
+
+// A win that's counted is a win however the open half-innings are settled.
+pub proof fn no_win_comes_too_soon(halves: [Half], ending: [Int], side: Side) {
+  require is_ending(halves, ending) and score(halves).winner() == side
+  claim wins_in(halves, ending, side)
+
+  totals_are_in_range(halves, ending, :away)
+  totals_are_in_range(halves, ending, :home)
+}
+
+// A win is only held back if there's a way of settling the game in which that team doesn't win.
+pub proof fn no_win_waits_needlessly(halves: [Half], side: Side) {
+  require score(halves).winner() != side
+  claim is_ending(halves, worst_for(halves, side))
+  claim not wins_in(halves, worst_for(halves, side), side)
+
+  worst_ending_meets_the_ranges(halves, side)
+  totals_are_in_range(halves, worst_for(halves, side), :away)
+  totals_are_in_range(halves, worst_for(halves, side), :home)
+}
+
+// No concession or ruling takes away a win that has been counted.
+pub proof fn a_win_is_never_lost(halves: [Half], at: Int, runs: Runs, side: Side) {
+  require 0 <= at < halves.size and halves[at].can_settle_at(runs)
+  require score(halves).winner() == side
+  claim score(halves.with_item_at(at, Half { ..halves[at], settled: runs })).winner() == side
+
+  settled = halves.with_item_at(at, Half { ..halves[at], settled: runs })
+  ranges_are_in_order(settled, :away)
+  ranges_are_in_order(settled, :home)
+}
+
+// A final score is the only one that the game can end with.
+pub proof fn a_final_score_is_exact(halves: [Half], ending: [Int], side: Side) {
+  require is_ending(halves, ending) and score(halves).is_final()
+  claim score(halves).runs.of(side).lowest == total_in(halves, ending, side)
+  claim score(halves).runs.of(side).highest == total_in(halves, ending, side)
+
+  totals_are_in_range(halves, ending, side)
+  sum_same(halves, half => lowest_for(half, side), half => highest_for(half, side))
+}
+
+proof fn ranges_are_in_order(halves: [Half], side: Side) {
+  claim range_of(halves, side).lowest <= range_of(halves, side).highest
+
+  sum_le(halves, half => lowest_for(half, side), half => highest_for(half, side))
+}
+
+proof fn totals_are_in_range(halves: [Half], ending: [Int], side: Side) {
+  require is_ending(halves, ending)
+  claim range_of(halves, side).lowest <= total_in(halves, ending, side)
+  claim total_in(halves, ending, side) <= range_of(halves, side).highest
+
+  if halves.size > 0 { totals_are_in_range(halves[1..], ending[1..], side) }
+}
+
+proof fn worst_ending_meets_the_ranges(halves: [Half], side: Side) {
+  spec worst = worst_for(halves, side)
+  claim total_in(halves, worst, side) == range_of(halves, side).lowest
+  claim total_in(halves, worst, side.other()) == range_of(halves, side.other()).highest
+
+  if halves.size > 0 { worst_ending_meets_the_ranges(halves[1..], side) }
+}
