@@ -23,7 +23,7 @@ Who may do what:
 The books:
 
 1. Until both books are in, nobody sees a book but the person who entered it.
-2. Only a team's own scorer can enter or correct its book, and never the other team's.
+2. Only a team's own scorer can enter its book, and only the person who entered it can correct it.
 3. One person never enters both books of a game, even if they change teams.
 4. Once both books are in, neither one ever changes.
 5. No book is taken before its game starts.
@@ -49,7 +49,7 @@ The league:
 ## Other rules
 
 - Anyone can join, and follow the league as a member.
-- A person scores for at most one team. A team may have several scorers, and any of them can replace its book until the other team's is in.
+- A person scores for at most one team. A team may have several scorers. The first to hand in a game's book speaks for them all, and any of them can concede.
 - Disabling an account takes that person off their team. The books that they entered stay.
 - A team can't have two games that start at the same moment, and can't be removed while it has games. No two teams share a name.
 - A half-inning that a book doesn't have, such as an unplayed bottom of the 7th, counts as 0 runs. So a blank and a 0 agree.

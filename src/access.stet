@@ -1,9 +1,12 @@
 // Who may see and do what. Queries and mutations get their rows from these functions, and don't
 // test the user themselves.
 import calls
-import server/backend { User }
+import server/backend { Staff, User }
+import server/private_rows
+import ../share/line_score { Line }
+import ../share/sides { Side }
 import ./roles
-import ./state { Game, State, Team }
+import ./state { Book, Game, OpenedBooks, SealedBook, State, Team }
 
 // Every member may see every team.
 pub fn team(db: State, id: Str) -> Team {
@@ -15,4 +18,85 @@ pub fn game(db: State, id: Str) -> Game {
   db.games.get(id) else fail calls.not_found("That game isn't on the schedule.")
 }
 
-pub fn may_reschedule(user: User) -> Bool { roles.is_commissioner(user.role) }
+pub fn may_reschedule(db: State, user: User, game_id: Str) -> Bool {
+  roles.is_commissioner(user.role) and not db.has_book(game_id)
+}
+
+pub fn game_to_reschedule(db: State, _: Staff, id: Str) -> Game {
+  if db.has_book(id) {
+    fail calls.invalid("A book has been handed in, so this game can't be moved or removed.")
+  }
+
+  game(db, id)
+}
+
+// ## Scorers
+
+// The side that the user keeps the book for today.
+fn team_side(db: State, user: User, played: Game) -> Side? {
+  team_id = try db.scorers.get(user.id)
+  if team_id == played.team_ids.away { return :away }
+  if team_id == played.team_ids.home { :home } else { none }
+}
+
+// They may have changed teams since.
+fn has_entered(db: State, user: User, game_id: Str, side: Side) -> Bool {
+  db.opened.get(game_id) is some(books) and books.of(side).scorer_id == user.id
+    or db.sealed.get(game_id) is some(sealed)
+      and sealed.side == side
+      and sealed.line.owner == user.id
+}
+
+// Returns the side that the user speaks for in a game.
+pub fn scorer_side(db: State, user: User, game_id: Str) -> Side {
+  side = team_side(db, user, game(db, game_id))
+    else fail calls.forbidden("Only a scorer for one of this game's teams can do that.")
+  if has_entered(db, user, game_id, side.other()) {
+    fail calls.forbidden("You entered the other team's book, so you can't speak for this one.")
+  }
+
+  side
+}
+
+// Returns the side whose book the user may now enter or correct.
+pub fn book_to_enter(db: State, user: User, game_id: Str, now: Moment) -> Side {
+  side = scorer_side(db, user, game_id)
+  if now < game(db, game_id).starts { fail calls.invalid("This game hasn't started yet.") }
+  if db.opened.has(game_id) {
+    fail calls.invalid("Both books are in, so neither can change. You can still concede an inning.")
+  }
+
+  if db.sealed.get(game_id)?.side == side and not has_entered(db, user, game_id, side) {
+    fail calls.forbidden(
+      "Another scorer has handed in your team's book, and only they can correct it."
+    )
+  }
+
+  side
+}
+
+// ## Sealed books
+// main.stet claims that no other function can look inside one.
+
+// Returns none unless the user entered this book.
+pub fn own_line(user: User, sealed: SealedBook) -> Line? {
+  claim (result is not none) == (sealed.line.owner == user.id)
+
+  sealed.line.read(private_rows.read_as(user.id))
+}
+
+// Saves the sealed book beside the second, where everyone can read them. It returns nothing, so a
+// query can't use it to peek, and the rules say who may save this.
+pub fn open_books(edit db: State, game_id: Str, second: Book) {
+  sealed = db.sealed.get(game_id) else panic("there's no first book")
+  scorer_id = sealed.line.owner
+  line = sealed.line.read(private_rows.read_as(scorer_id)) else panic("its owner can read it")
+  first = Book { scorer_id, handed_in: sealed.handed_in, line }
+  books = match sealed.side {
+    :away => OpenedBooks { away: first, home: second }
+    :home => OpenedBooks { away: second, home: first }
+  }
+
+  db.opened.insert(game_id, books)
+  db.sealed.remove(game_id)
+}

@@ -1,9 +1,15 @@
+import calls { Seen }
 import server/access_test { Customer }
-import server/scenarios { anonymous }
+import server/scenarios { TestClient, anonymous }
 import server/two_worlds
 import ./account { joined, signed_in }
+import ./league { details, hand_in, new_game, new_league }
 import ./main { play }
 import ./people { invited }
+import ./books
+import ./schedule
+import ./teams
+import ./scorers
 
 // This fails if a user can see or change what's another's, or use what's only for commissioners.
 // It finds each export by itself. What the whole league is meant to see is listed here.
@@ -14,6 +20,7 @@ test "each route keeps users apart" with scenarios {
     :shared("/_calls/reset/*"),
     :shared("/_calls/teams/list"),
     :shared("/_calls/games/*"),
+    :shared("/_calls/game_details/get"),
   ])
 }
 
@@ -32,12 +39,37 @@ test "only commissioners can tell what a member's email address is" with scenari
   })
 }
 
+test "nobody else can tell what's in a sealed book" with scenarios {
+  set_time_limit(5m)
+  two_worlds.run(play, worlds => {
+    (league, fan) = (new_league(), joined("fan"))
+    turn = details(league.ann, league.game).turn else panic("she may enter it")
+    _ = worlds.secretly_either(
+      owner: league.ann,
+      outsiders: [copy league.bo, copy league.office, copy fan, anonymous()],
+      () => league.ann.post_call(Server.books.hand_in(Seen.of(turn), [7, 0, 1, 0, 2, 3])),
+      () => league.ann.post_call(Server.books.hand_in(Seen.of(turn), [0, 12, 0])),
+    )
+
+    // The test can't make up a removal by itself, so this sends one that's refused and one that
+    // works.
+    spare = league.schedule(league.herons, league.otters, "03-08T18:00")
+    for id in [copy league.game, spare] {
+      removal = Server.schedule.remove(Seen.of(details(league.office, id).summary.fixture))
+      for outsider in [copy league.bo, copy fan, anonymous(), copy league.office] {
+        _ = outsider.post_call(removal)
+      }
+    }
+  })
+}
+
 // This is called for each of two users, on one server. If the test can't make an export work, it
 // prints a line to add here, and a release waits for that.
 fn set_up_users(name: Str) -> Customer {
-  (user, signed_out, admin) = (joined(name), joined("old-{name}"), signed_in("admin"))
+  ((user, user_id), signed_out, admin) = (invited(name), joined("old-{name}"), signed_in("admin"))
   expect signed_out.post("/_calls/sign_out", "").status() == 204
   (leaver, leaver_id) = invited("left-{name}", :commissioner)
+  set_up_games(admin, user, user_id, name)
   Customer {
     people: [user],
     staff: [copy admin],
@@ -52,4 +84,14 @@ fn set_up_users(name: Str) -> Customer {
     refused: [(signed_out, "/_calls/account/me")],
     leavers: [(leaver, admin.new_call(Server.people.set_disabled(leaver_id, true)))],
   }
+}
+
+// Makes the user a team's scorer, and gives that team some games.
+fn set_up_games(admin: TestClient, user: TestClient, user_id: Str, name: Str) {
+  ours = admin.send(Server.teams.add("{name}s"))
+  theirs = admin.send(Server.teams.add("{name} rivals"))
+  admin.send(Server.scorers.assign(ours, user_id))
+  sealed = admin.send(Server.schedule.add(new_game(ours, theirs, "02-27T18:00")))
+  _ = admin.send(Server.schedule.add(new_game(ours, theirs, "02-28T18:00")))
+  hand_in(user, sealed, [1, 2])
 }

@@ -1,7 +1,7 @@
 // The games, as every member sees them.
 import server/backend { Now, User }
-import ../share/sides { Both }
-import ./access
+import ../share/scoring { Half, Score }
+import ../share/sides { Both, Side }
 import ./state { Game, State }
 import ./teams { NamedTeam }
 
@@ -9,7 +9,11 @@ import ./teams { NamedTeam }
 pub data Fixture { key id: Text, teams: Both<NamedTeam>, starts: Moment, field: state.FieldName }
 
 // How far a game has got.
-pub type Stage = upcoming | no_books
+pub type Stage =
+  | upcoming
+  | no_books
+  | one_book(Side)  // This side's is in.
+  | compared(Score)
 
 pub data Summary { fixture: Fixture, stage: Stage }
 
@@ -22,12 +26,20 @@ pub fn fixture(db: State, id: Str, game: Game) -> Fixture {
   Fixture { id, teams: playing, starts: game.starts, field: game.field }
 }
 
-fn stage(game: Game, now: Moment) -> Stage {
+// Returns a game's half-innings, or none until both books are in.
+pub fn halves(db: State, id: Str) -> List<Half>? {
+  books = try db.opened.get(id)
+  scoring.lay_together(books.lines(), _ => none)
+}
+
+fn stage(db: State, id: Str, game: Game, now: Moment) -> Stage {
+  if halves(db, id) is some(compared) { return :compared(scoring.score(compared)) }
+  if db.sealed.get(id) is some(sealed) { return :one_book(sealed.side) }
   if now < game.starts { :upcoming } else { :no_books }
 }
 
 pub fn summary(db: State, id: Str, game: Game, now: Moment) -> Summary {
-  Summary { fixture: fixture(db, id, game), stage: stage(game, now) }
+  Summary { fixture: fixture(db, id, game), stage: stage(db, id, game, now) }
 }
 
 // Gives every game, from the earliest to the latest.
@@ -35,12 +47,4 @@ export query list(_: User, db: State, now: Now) -> List<Summary> {
   var summaries = List<Summary>()
   for row in db.games.all() { summaries.push(summary(db, row.key(), row.value(), now)) }
   summaries.sorted_by(game => game.fixture.starts)
-}
-
-// All that one person sees of a game, and what they may do with it.
-pub data Details { summary: Summary, may_reschedule: Bool }
-
-export query details(user: User, db: State, now: Now, id: Text) -> Details {
-  game = access.game(db, id)
-  Details { summary: summary(db, id, game, now), may_reschedule: access.may_reschedule(user) }
 }

@@ -1,7 +1,11 @@
 // The league that most scenes are played in.
+import calls { Seen }
 import time
 import server/scenarios { TestClient }
+import ../share/line_score { Line }
 import ./account { commissioner }
+import ./books
+import ./game_details { Details }
 import ./people { invited }
 import ./schedule { NewGame }
 import ./teams
@@ -39,4 +43,14 @@ pub fn new_game(away_id: Str, home_id: Str, when: Str) -> NewGame {
 
 pub fn League.schedule(self, away_id: Str, home_id: Str, when: Str) -> Text {
   @office.send(Server.schedule.add(new_game(away_id, home_id, when)))
+}
+
+pub fn details(viewer: TestClient, game_id: Str) -> Details {
+  viewer.send(Server.game_details.get(game_id))
+}
+
+// Hands in the book that the page would offer this scorer.
+pub fn hand_in(scorer: TestClient, game_id: Str, line: Line) {
+  turn = details(scorer, game_id).turn else panic("they may not enter a book")
+  scorer.send(Server.books.hand_in(Seen.of(turn), line))
 }

@@ -3,6 +3,8 @@ import server/backend
 import server/http
 import ./account
 import ./account_mail
+import ./books
+import ./game_details
 import ./games
 import ./people
 import ./reset
@@ -21,6 +23,8 @@ pub fn config() -> http.Config {
 // A file's add_routes serves its queries and mutations.
 pub fn add(edit router: backend.Router) {
   account.add_routes(edit router)
+  books.add_routes(edit router)
+  game_details.add_routes(edit router)
   games.add_routes(edit router)
   people.add_routes(edit router)
   reset.add_routes(edit router)

@@ -10,7 +10,7 @@ pub State is saved_state.Stored {
 
   fn rules(before: State, after: State, edit tx: saved_state.Tx) {
     // A new table won't compile until it's listed here.
-    State { names, teams, scorers, games } = after
+    State { names, teams, scorers, games, sealed, opened } = after
     is_commissioner = roles.is_commissioner(tx.role)
 
     only_own_name = names.all_changes(before.names, (id, _, _) => id == tx.user_id)
@@ -22,6 +22,42 @@ pub State is saved_state.Stored {
     kept_league =
       tx.keeps_rule("only a commissioner changes the league", is_same_league or is_commissioner)
     proved require kept_league
+
+    kept_games = tx.keeps_rule(
+      "a game keeps its teams, and stays put once it has a book",
+      games.all_changes(before.games, (id, was, now) => game_may_change(after, id, was, now)),
+    )
+    proved require kept_games
+
+    kept_first_books = tx.keeps_rule(
+      "a team's scorer enters its book after the game starts, and only they correct it",
+      sealed.all_changes(before.sealed, (id, _, now) => {
+        book = now else return true
+        may_seal(before, tx.user_id, tx.now, id, book)
+      }),
+    )
+    proved require kept_first_books
+
+    kept_sealed = tx.keeps_rule(
+      "a sealed book is only ever removed by being opened",
+      sealed.all_changes(before.sealed, (id, _, now) => now is not none or opened.has(id)),
+    )
+    proved require kept_sealed
+
+    kept_second_books = tx.keeps_rule(
+      "the other team's scorer opens the books, and the first is as it was handed in",
+      opened.all_changes(before.opened, (id, _, now) => {
+        books = now else return true
+        may_open(before, tx.user_id, id, books) and not sealed.has(id)
+      }),
+    )
+    proved require kept_second_books
+
+    kept_books = tx.keeps_rule(
+      "once both books are in, neither changes",
+      opened.all_old_rows(before.opened, _ => false),
+    )
+    proved require kept_books
   }
 
   fn invariants(before: State, after: State, edit checks: saved_state.Checks) {
@@ -39,4 +75,40 @@ pub State is saved_state.Stored {
     )
     checks.guard_rule("a team that has games isn't removed", no_games_left)
   }
+}
+
+// These say again what access.stet says, on purpose. If they shared its code, one slip would change
+// both a rule and the check on it.
+
+fn scores_for(db: State, user_id: Str, game_id: Str, side: Side) -> Bool {
+  db.games.get(game_id) is some(game) and db.scorers.get(user_id) == game.team_ids.of(side)
+}
+
+fn game_may_change(db: State, id: Str, was: Game?, now: Game?) -> Bool {
+  old_game = was else return true
+  has_book = db.sealed.has(id) or db.opened.has(id)
+  game = now else return not has_book
+  is_moved = game.starts != old_game.starts or game.field != old_game.field
+  game.team_ids == old_game.team_ids and not (has_book and is_moved)
+}
+
+fn may_seal(db: State, user_id: Str, now: Moment, game_id: Str, book: SealedBook) -> Bool {
+  if db.sealed.get(game_id) is some(earlier) {
+    if earlier.side != book.side or earlier.line.owner != user_id { return false }
+  }
+
+  book.line.owner == user_id
+    and scores_for(db, user_id, game_id, book.side)
+    and db.games.get(game_id) is some(game)
+    and game.starts <= now
+    and not db.opened.has(game_id)
+}
+
+fn may_open(db: State, user_id: Str, game_id: Str, books: OpenedBooks) -> Bool {
+  sealed = db.sealed.get(game_id) else return false
+  (first, second) = (books.of(sealed.side), books.of(sealed.side.other()))
+  Private(first.scorer_id, first.line) == sealed.line
+    and second.scorer_id == user_id
+    and first.scorer_id != user_id
+    and scores_for(db, user_id, game_id, sealed.side.other())
 }

@@ -24,8 +24,8 @@ export mutation add(_: Staff, edit db: State, edit tx: Tx, game: NewGame) -> Tex
   id
 }
 
-export mutation move(_: Staff, edit db: State, id: Text, change: Edit<Slot>) -> Slot {
-  game = access.game(db, id)
+export mutation move(staff: Staff, edit db: State, id: Text, change: Edit<Slot>) -> Slot {
+  game = access.game_to_reschedule(db, staff, id)
   slot = change.over(Slot { starts: game.starts, field: game.field })
   moved = Game { ..game, starts: slot.starts, field: slot.field }
   check_teams_are_free(db, id, moved)
@@ -33,9 +33,9 @@ export mutation move(_: Staff, edit db: State, id: Text, change: Edit<Slot>) -> 
   slot
 }
 
-export mutation remove(_: Staff, edit db: State, seen: Seen<Fixture>) {
+export mutation remove(staff: Staff, edit db: State, seen: Seen<Fixture>) {
   id = seen.value.id
-  seen.check_unchanged(games.fixture(db, id, access.game(db, id)))
+  seen.check_unchanged(games.fixture(db, id, access.game_to_reschedule(db, staff, id)))
   db.games.remove(id)
 }
 

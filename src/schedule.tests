@@ -1,6 +1,6 @@
 import test_tabs { css }
 import server/scenarios
-import ./league { moment, new_game, new_league }
+import ./league { details, moment, new_game, new_league }
 import ./main { play }
 import ./teams { NamedTeam }
 
@@ -71,7 +71,7 @@ test "a team can't play itself, or two games at once, or leave while it has game
 test "a scorer can't change the schedule" {
   play(() => {
     league = new_league()
-    shown = league.ann.send(Server.games.details(league.game))
+    shown = details(league.ann, league.game)
     slot = Slot { starts: moment("02-28T18:00"), field: "Mill Park" }
     adding = Server.schedule.add(new_game(league.herons, league.otters, "03-08T18:00"))
     expect not shown.may_reschedule

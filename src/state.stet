@@ -3,9 +3,11 @@
 part rules
 
 import server/members
+import server/private_rows { Private }
 import server/saved_state
 import server/store
-import ../share/sides { Both }
+import ../share/line_score { Line }
+import ../share/sides { Both, Side }
 import ./roles { Role }
 
 // A form shows the message that follows each `where`.
@@ -37,6 +39,20 @@ pub GameIndexes is store.Indexes<Text, Game> {
   }
 }
 
+// The first of a game's two books. Its line belongs to the scorer who entered it.
+pub data SealedBook { side: Side, handed_in: Moment, line: Private<Line> }
+
+// One of a game's books, once both are in.
+pub data Book { scorer_id: Text, handed_in: Moment, line: Line }
+
+pub data OpenedBooks { away: Book, home: Book }
+
+pub fn OpenedBooks.of(self, side: Side) -> read Book {
+  if side is :away { @away } else { @home }
+}
+
+pub fn OpenedBooks.lines(self) -> Both<Line> { Both { away: @away.line, home: @home.line } }
+
 pub type State {
   // By user id. Show these to others, and not email addresses.
   pub names: store.Table<Text, UserName> = store.Table(),
@@ -45,9 +61,15 @@ pub type State {
   // The id of the team that each scorer keeps the book for, by user id.
   pub scorers: store.Table<Text, Text, store.InMemory, ScorerIndexes> = store.Table(),
   pub games: store.Table<Text, Game, store.InMemory, GameIndexes> = store.Table(),  // by id
+
+  // Both by game id. A game is in `sealed` while it has one book, and in `opened` once it has two.
+  pub sealed: store.Table<Text, SealedBook> = store.Table(),
+  pub opened: store.Table<Text, OpenedBooks> = store.Table(),
 }
 
 pub State is store.Tables
+
+pub fn State.has_book(self, game_id: Str) -> Bool { @sealed.has(game_id) or @opened.has(game_id) }
 
 pub const database = saved_state.Database<State>.new()
 

@@ -44,3 +44,91 @@ test "a game's teams are in the league, and stay there" {
   expect not is_allowed("office", league, db => db.games.put("new", game_between("voles", "rats")))
   expect not is_allowed("office", league, db => db.teams.remove(each("otters", "herons")))
 }
+
+fn sealed_by(scorer_id: Str, side: Side, line: Line) -> SealedBook {
+  SealedBook { side, handed_in: Moment.epoch(), line: Private(scorer_id, line) }
+}
+
+fn book_by(scorer_id: Str, line: Line) -> Book {
+  Book { scorer_id, handed_in: Moment.epoch(), line }
+}
+
+fn with_anns_book() -> State {
+  var league = sample_league()
+  league.sealed.insert("game", sealed_by("ann", :away, [5, 1]))
+  league
+}
+
+fn open(edit db: State, away: Book, home: Book) {
+  db.sealed.remove("game")
+  db.opened.put("game", OpenedBooks { away, home })
+}
+
+// The books differ in the top of the 1st, with 5 in Ann's and 2 in Bo's.
+fn with_both_books() -> State {
+  var league = sample_league()
+  open(edit league, book_by("ann", [5, 1]), book_by("bo", [2, 1]))
+  league
+}
+
+test "a game keeps its teams, and stays put once it has a book" {
+  later = Game { ..game_between("otters", "herons"), starts: Moment.epoch() + 1h }
+  expect is_allowed("office", sample_league(), db => db.games.put("game", later))
+  expect not is_allowed(
+    "office",
+    sample_league(),
+    db => db.games.put("game", game_between("otters", "voles")),
+  )
+
+  played = if each(true, false) { with_anns_book() } else { with_both_books() }
+  expect not is_allowed("office", played, db => db.games.put("game", later))
+  expect not is_allowed("office", played, db => db.games.remove("game"))
+}
+
+test "a team's scorer enters its book after the game starts" {
+  (who, side) = (each("ann", "bo", "office"), each(Side.away, Side.home))
+  is_theirs = (who, side) is ("ann", :away) | ("bo", :home)
+  book = sealed_by(who, side, [0, 0])
+  expect is_allowed(who, sample_league(), db => db.sealed.put("game", book)) == is_theirs
+  expect not is_allowed(who, with_both_books(), db => db.sealed.put("game", book))
+  expect not is_allowed("ann", sample_league(), db => db.sealed.put("game", sealed_by("bo", :away, [
+    0, 0,
+  ])))
+
+  var tomorrow = sample_league()
+  _ = tomorrow.games.update("game", game => { game.starts = Moment.epoch() + 24h })
+  expect not is_allowed(who, tomorrow, db => db.sealed.put("game", book))
+}
+
+test "only the person who entered a sealed book corrects it, and nobody removes it" {
+  var league = with_anns_book()
+  league.scorers.insert("amy", "otters")
+  (who, side) = (each("ann", "amy", "bo"), each(Side.away, Side.home))
+  expect is_allowed(who, league, db => db.sealed.put("game", sealed_by(who, side, [0, 0])))
+    == (who == "ann" and side is :away)
+  expect not is_allowed(who, league, db => db.sealed.remove("game"))
+}
+
+test "the other team's scorer opens the books, and the first is as it was handed in" {
+  (anns, bos) = (book_by("ann", [5, 1]), book_by("bo", [2, 1]))
+  expect is_allowed("bo", with_anns_book(), db => open(edit db, anns, bos))
+  expect not is_allowed("bo", with_anns_book(), db => open(edit db, book_by("ann", [2, 1]), bos))
+  expect not is_allowed("bo", sample_league(), db => open(edit db, anns, bos))
+  expect not is_allowed("office", with_anns_book(), db => open(edit db, anns, book_by("office", [
+    2, 1,
+  ])))
+
+  var traded = with_anns_book()
+  traded.scorers.put("ann", "herons")
+  expect not is_allowed("ann", traded, db => open(edit db, anns, anns))
+}
+
+test "once both books are in, neither changes" {
+  who = each("ann", "bo", "office")
+  expect not is_allowed(who, with_both_books(), db => db.opened.remove("game"))
+  expect not is_allowed(
+    who,
+    with_both_books(),
+    db => open(edit db, book_by("ann", [5, 1]), book_by("bo", [5, 1])),
+  )
+}

@@ -38,5 +38,7 @@ pub view StageBadge(game: Summary) {
   match game.stage {
     :upcoming => <span class="badge">"Upcoming"</span>
     :no_books => <span class="badge">"No books in"</span>
+    :one_book(_) => <span class="badge">"One book in"</span>
+    :compared(_) => <span class="badge">"Both books in"</span>
   }
 }

@@ -1,12 +1,13 @@
 // One game, from its place on the schedule to its final score.
 import locale
+import ../../src/game_details
 import ../../src/games { Fixture }
 import ./game_card { StageBadge }
 import ./layout { Shell }
 import ./schedule_forms { RescheduleMenu }
 
 view GameScreen(id: Text) at "/games/{id}" in Shell {
-  live game = await Server.games.details(id)
+  live game = await Server.game_details.get(id)
   live fixture = @game.summary.fixture
   live title = "{@fixture.teams.away.name} at {@fixture.teams.home.name}"
 

@@ -132,6 +132,7 @@ view ScorerDialog(team: NamedTeam, on.close) {
   })
 
   <dialog.Dialog aria-label="A scorer for {team.name}" on.close={on.close()}>
+    // allow(unchecked-edit): this adds a scorer, and its field starts blank.
     <form
       on.submit={
         await Server.scorers.assign(team.id, form)

@@ -1,0 +1,33 @@
+// Handing in a book. The first of a game's two is sealed, and the second opens them both.
+import calls { Seen }
+import server/backend { Tx, User }
+import server/private_rows { Private }
+import ../share/line_score { Line }
+import ../share/sides { Side }
+import ./access
+import ./state { Book, SealedBook, State }
+
+// The book that a scorer is about to enter. If they're correcting it, `replaces` is when they last
+// handed it in, so that an older screen of theirs can't undo a correction.
+pub data Turn { game_id: Text, side: Side, replaces: Moment? }
+
+pub fn turn(db: State, game_id: Str, side: Side) -> Turn {
+  sealed = db.sealed.get(game_id)
+  Turn { game_id, side, replaces: if sealed?.side == side { sealed?.handed_in } else { none } }
+}
+
+// Nothing here depends on what's in the other book, so no refusal can give that away.
+export mutation hand_in(user: User, edit db: State, edit tx: Tx, seen: Seen<Turn>, line: Line) {
+  id = seen.value.game_id
+  side = access.book_to_enter(db, user, id, tx.now)
+  seen.check_unchanged(
+    turn(db, id, side),
+    message: "Your book has changed since you saw it. Check it, and try again.",
+  )
+
+  if db.sealed.get(id)?.side == side.other() {
+    access.open_books(edit db, id, Book { scorer_id: user.id, handed_in: tx.now, line })
+  } else {
+    db.sealed.put(id, SealedBook { side, handed_in: tx.now, line: Private(user.id, line) })
+  }
+}

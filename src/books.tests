@@ -1,0 +1,145 @@
+import tasks
+import server/scenarios { TestClient, kill, start, wait }
+import ./account { joined }
+import ./league { details, hand_in, new_league }
+import ./main { play }
+import ./people { invited }
+import ./schedule { Slot }
+import ./scorers
+import ./teams
+
+with scenarios
+
+fn sealed_line(viewer: TestClient, game_id: Str) -> Line? { details(viewer, game_id).sealed?.line }
+
+fn opened_lines(viewer: TestClient, game_id: Str) -> (Line, Line) {
+  opened = details(viewer, game_id).opened else panic("the books are still sealed")
+  (opened.books.away.line, opened.books.home.line)
+}
+
+// A first hand-in for `side`, whether or not the page would offer it.
+fn forced(game_id: Str, side: Side, line: Line) -> calls.ExportCall<()> {
+  Server.books.hand_in(Seen.of(Turn { game_id, side, replaces: none }), line)
+}
+
+test "a book is sealed from everyone else until the other is in, even through a restart" {
+  play(() => {
+    (league, fan) = (new_league(), joined("fan"))
+    hand_in(league.bo, league.game, [1, 2])
+    kill()
+    start([])
+    expect sealed_line(league.bo, league.game) == some([1, 2])
+    for viewer in [copy league.ann, copy league.office, copy fan] {
+      expect details(viewer, league.game).summary.stage == :one_book(:home)
+      expect sealed_line(viewer, league.game) is none
+    }
+
+    hand_in(league.ann, league.game, [3, 4])
+    expect opened_lines(fan, league.game) == ([3, 4], [1, 2])
+  })
+}
+
+test "a scorer corrects their book until the other is in, but not from an older screen" {
+  play(() => {
+    league = new_league()
+    hand_in(league.ann, league.game, [1, 2])
+    older = details(league.ann, league.game).turn else panic("she may correct it")
+    wait(1m)
+    hand_in(league.ann, league.game, [5, 2])
+    expect league.ann.send(Server.books.hand_in(Seen.of(older), [9, 9])) fails e
+      and e.message.contains("has changed since you saw it")
+
+    latest = details(league.ann, league.game).turn else panic("she may correct it")
+    hand_in(league.bo, league.game, [3, 4])
+    expect details(league.ann, league.game).turn is none
+    expect league.ann.send(Server.books.hand_in(Seen.of(latest), [9, 9])) fails e
+      and e.message.contains("Both books are in")
+    expect opened_lines(league.ann, league.game) == ([5, 2], [3, 4])
+  })
+}
+
+test "nobody enters a book for a team that isn't theirs" {
+  play(() => {
+    (league, (cy, cy_id)) = (new_league(), invited("cy"))
+    league.office.send(Server.scorers.assign(league.office.send(Server.teams.add("Voles")), cy_id))
+    for stranger in [cy, copy league.office, joined("fan")] {
+      expect details(stranger, league.game).turn is none
+      expect stranger.send(forced(league.game, :away, [9, 0])) fails e
+        and e.message == "Only a scorer for one of this game's teams can do that."
+    }
+
+    expect league.bo.send(forced(league.game, :away, [0, 9])) fails _
+    expect details(league.ann, league.game).summary.stage is :no_books
+  })
+}
+
+test "changing teams lets nobody read or replace a sealed book, or enter both" {
+  play(() => {
+    league = new_league()
+    hand_in(league.ann, league.game, [1, 2])
+    league.office.send(Server.scorers.release(league.otters, league.ann_id))
+    league.office.send(Server.scorers.release(league.herons, league.bo_id))
+    league.office.send(Server.scorers.assign(league.herons, league.ann_id))
+    league.office.send(Server.scorers.assign(league.otters, league.bo_id))
+
+    expect sealed_line(league.bo, league.game) is none
+    expect league.bo.send(forced(league.game, :away, [0, 9])) fails e
+      and e.message
+        == "Another scorer has handed in your team's book, and only they can correct it."
+    expect league.ann.send(forced(league.game, :home, [1, 2])) fails e
+      and e.message.contains("You entered the other team's book")
+  })
+}
+
+test "no book is taken before its game starts" {
+  play(() => {
+    league = new_league()
+    tonight = league.schedule(league.otters, league.herons, "03-01T18:00")
+    expect details(league.ann, tonight).turn is none
+    expect league.ann.send(forced(tonight, :away, [1, 0])) fails e
+      and e.message == "This game hasn't started yet."
+    wait(9h)
+    hand_in(league.ann, tonight, [1, 0])
+  })
+}
+
+test "a game that has a book can't be moved or removed" {
+  play(() => {
+    league = new_league()
+    fixture = details(league.office, league.game).summary.fixture
+    hand_in(league.ann, league.game, [1, 2])
+    if each(false, true) { hand_in(league.bo, league.game, [1, 2]) }
+
+    slot = Slot { starts: fixture.starts, field: fixture.field }
+    moving =
+      Server.schedule.move(league.game, calls.Edit.of(slot, Slot { ..slot, field: "Elsewhere" }))
+    expect not details(league.office, league.game).may_reschedule
+    expect league.office.send(moving) fails e and e.message.contains("A book has been handed in")
+    expect league.office.send(Server.schedule.remove(Seen.of(fixture))) fails e
+      and e.message.contains("A book has been handed in")
+  })
+}
+
+test "two books that are handed in at once both count" {
+  play(() => {
+    simulate(only: [], () => {
+      league = new_league()
+      senders = [copy league.ann, copy league.bo]
+      sent = [forced(league.game, :away, [1, 2]), forced(league.game, :home, [3, 4])]
+      replies = tasks.map_index(2, i => senders[i].post_call(sent[i]))
+      expect replies.all(reply => reply.status() == 200)
+      expect opened_lines(league.office, league.game) == ([1, 2], [3, 4])
+    })
+  })
+}
+
+test "the second book is saved once, even if the server crashes or its disk fails" {
+  play(() => {
+    league = new_league()
+    hand_in(league.ann, league.game, [1, 2])
+    same_call = league.bo.with_header("idempotency-key", "second-book")
+    _ = simulate(() => same_call.post_call(forced(league.game, :home, [3, 4])))
+    same_call.send(forced(league.game, :home, [3, 4]))
+    expect opened_lines(league.office, league.game) == ([1, 2], [3, 4])
+  })
+}

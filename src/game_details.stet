@@ -1,0 +1,67 @@
+// All that one person sees of a game, and what they may do with it.
+import server/backend { Now, User }
+import ../share/line_score { Line }
+import ../share/scoring { Half }
+import ../share/sides { Both, Side }
+import ./access
+import ./account
+import ./books { Turn }
+import ./games { Summary }
+import ./state { Book, State }
+
+// The first book. Only the scorer who entered it gets its line.
+pub data Sealed { side: Side, scorer: Text, handed_in: Moment, line: Line? }
+
+pub data OpenBook { scorer: Text, handed_in: Moment, line: Line }
+
+pub data Opened { books: Both<OpenBook>, halves: List<Half> }
+
+pub data Details {
+  summary: Summary,
+  sealed: Sealed?,
+  opened: Opened?,
+  turn: Turn?,  // The book that this person may enter or correct.
+  may_reschedule: Bool,
+}
+
+export query get(user: User, db: State, now: Now, id: Text) -> Details {
+  Details {
+    summary: games.summary(db, id, access.game(db, id), now),
+    sealed: sealed(db, user, id),
+    opened: opened(db, id),
+    turn: turn(db, user, id, now),
+    may_reschedule: access.may_reschedule(db, user, id),
+  }
+}
+
+fn sealed(db: State, user: User, id: Str) -> Sealed? {
+  book = try db.sealed.get(id)
+  Sealed {
+    side: book.side,
+    scorer: account.name_of(db, book.line.owner),
+    handed_in: book.handed_in,
+    line: access.own_line(user, book),
+  }
+}
+
+fn opened(db: State, id: Str) -> Opened? {
+  both = try db.opened.get(id)
+  Opened {
+    books: Both { away: open_book(db, both.away), home: open_book(db, both.home) },
+    halves: try games.halves(db, id),
+  }
+}
+
+fn open_book(db: State, book: Book) -> OpenBook {
+  OpenBook {
+    scorer: account.name_of(db, book.scorer_id),
+    handed_in: book.handed_in,
+    line: book.line,
+  }
+}
+
+// The page offers just what the mutation would allow, since they ask the same function.
+pub fn turn(db: State, user: User, id: Str, now: Moment) -> Turn? {
+  side = access.book_to_enter(db, user, id, now) catch _ { return none }
+  books.turn(db, id, side)
+}
