@@ -1,4 +1,4 @@
-import calls { Seen }
+import calls { Edit, Seen }
 import server/access_test { Customer }
 import server/scenarios { TestClient, anonymous }
 import server/two_worlds
@@ -7,7 +7,7 @@ import ./league { details, hand_in, new_game, new_league }
 import ./main { play }
 import ./people { invited }
 import ./books
-import ./schedule
+import ./schedule { Slot }
 import ./teams
 import ./scorers
 
@@ -51,13 +51,15 @@ test "nobody else can tell what's in a sealed book" with scenarios {
       () => league.ann.post_call(Server.books.hand_in(Seen.of(turn), [0, 12, 0])),
     )
 
-    // The test can't make up a removal by itself, so this sends one that's refused and one that
-    // works.
+    // The test can't make up these calls by itself, so it's given some that work and some that
+    // don't.
     spare = league.schedule(league.herons, league.otters, "03-08T18:00")
     for id in [copy league.game, spare] {
-      removal = Server.schedule.remove(Seen.of(details(league.office, id).summary.fixture))
+      fixture = details(league.office, id).summary.fixture
+      slot = Slot { starts: fixture.starts, field: fixture.field }
       for outsider in [copy league.bo, copy fan, anonymous(), copy league.office] {
-        _ = outsider.post_call(removal)
+        _ = outsider.post_call(Server.schedule.move(id, Edit.of(slot, slot)))
+        _ = outsider.post_call(Server.schedule.remove(Seen.of(fixture)))
       }
     }
   })

@@ -1,5 +1,6 @@
 // The league that most scenes are played in.
 import calls { Seen }
+import test_tabs { BrowserTab, css }
 import time
 import server/scenarios { TestClient }
 import ../share/line_score { Line }
@@ -54,3 +55,10 @@ pub fn hand_in(scorer: TestClient, game_id: Str, line: Line) {
   turn = details(scorer, game_id).turn else panic("they may not enter a book")
   scorer.send(Server.books.hand_in(Seen.of(turn), line))
 }
+
+// Returns the text of each match, with one space between its words.
+pub fn read_all(tab: BrowserTab, selector: Str) -> List<Text> {
+  tab.texts(css(selector)).map(text => text.words().list().join(" "))
+}
+
+pub fn board(tab: BrowserTab) -> List<Text> { read_all(tab, ".scoreboard tbody tr") }

@@ -5,6 +5,7 @@ import ../../src/games { Fixture }
 import ./game_card { StageBadge }
 import ./layout { Shell }
 import ./schedule_forms { RescheduleMenu }
+import ./waiting_for_books { WaitingForBooks }
 
 view GameScreen(id: Text) at "/games/{id}" in Shell {
   live game = await Server.game_details.get(id)
@@ -20,6 +21,7 @@ view GameScreen(id: Text) at "/games/{id}" in Shell {
     <StageBadge game={@game.summary}/>
     if @game.may_reschedule { <RescheduleMenu fixture={@fixture}/> }
   </header>
+  if @game.opened is none { <WaitingForBooks game={@game}/> }
 }
 
 fn time_and_place(fixture: Fixture) -> Text {

@@ -1,0 +1,56 @@
+// A line score, with a row for each team and a column for each inning.
+import fields
+import extra/data_table
+import ../../share/line_score { Runs, half_number, total }
+import ../../share/sides { Both, Side }
+import ../../src/teams { NamedTeam }
+
+data TeamRow { side: Side, team: Text }
+
+TeamRow is fields.Fields
+
+fn columns_for(half_count: Size) -> List<data_table.Column> {
+  var columns: List<data_table.Column> = [data_table.column("team", "Team", sortable: false)]
+  for inning in 1..=half_count.ceil_div(2) {
+    columns.push(data_table.column("{inning}", "{inning}", has_data: false))
+  }
+
+  columns.push(data_table.column("runs", "Runs", has_data: false))
+  columns
+}
+
+// `half` draws a half-inning, given its number, and `runs` draws a team's total.
+view Scoreboard(
+  playing: Both<NamedTeam>,
+  half_count: Size,
+  label: Str,
+  half: view(Int),
+  runs: view(Side),
+) {
+  live rows = Side.all.map(side => TeamRow { side, team: playing.of(side).name })
+  live columns = columns_for(half_count)
+  live table = data_table.table(@rows, row => row.side.name, @columns)
+
+  <data_table.Table table={@table} label={label} cards={false} class="scoreboard pin-first">
+    view cell(row, field) {
+      if field.to_int() is some(inning) {
+        half(half_number(inning, row.side))
+      } else if field == "runs" {
+        <strong class="total">runs(row.side)</strong>
+      } else {
+        <strong>{row.team}</strong>
+      }
+    }
+  </data_table.Table>
+}
+
+// One book, as it was handed in.
+pub view BookBoard(line: [Runs], playing: Both<NamedTeam>, label: Str) {
+  <Scoreboard playing={playing} half_count={line.size} label={label}>
+    view half(number) { {written(line.get(number))} }
+    view runs(side) { "{total(line, side)}" }
+  </Scoreboard>
+}
+
+// A half-inning that wasn't played gets an X, as it does on paper.
+pub fn written(runs: Runs?) -> Text { runs.map(count => "{count}") else "X" }

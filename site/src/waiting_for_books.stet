@@ -1,0 +1,65 @@
+// A game that doesn't have both its books yet.
+import icons { Icon }
+import widgets/relative_time { RelativeTime }
+import ../../share/sides { Side }
+import ../../src/game_details { Details, Sealed }
+import ./book_form { BookForm }
+import ./scoreboard { BookBoard }
+
+pub view WaitingForBooks(game: Details) {
+  live playing = game.summary.fixture.teams
+  live own_line = game.sealed?.line
+  var is_correcting = false
+
+  if game.summary.stage is :upcoming {
+    <p class="empty">"Each team's scorer can hand in their book once the game has started."</p>
+  } else {
+    <div class="columns">
+      for side in Side.all {
+        <Envelope
+          team={@playing.of(side).name}
+          book={if game.sealed?.side == side { game.sealed } else { none }}
+        />
+      }
+    </div>
+  }
+  if game.turn is some(turn) and (turn.replaces is none or @is_correcting) {
+    <BookForm
+      turn={turn}
+      playing={@playing}
+      saved={@own_line else []}
+      is_last={game.sealed?.side == turn.side.other()}
+      on.close={@is_correcting = false}
+    />
+  } else if @own_line is some(line) {
+    <section>
+      <header>
+        <hgroup>
+          <h2>"Your book"</h2>
+          <p>"Nobody else can see this until the other team's is in."</p>
+        </hgroup>
+        if game.turn is not none {
+          <button on.click={@is_correcting = true}>"Correct it"</button>
+        }
+      </header>
+      <BookBoard line={line} playing={@playing} label="Your book"/>
+    </section>
+  }
+}
+
+view Envelope(team: Str, book: Sealed?) {
+  <div class="envelope" class.sealed={book is not none}>
+    <Icon name={if book is none { icons.hourglass } else { icons.lock }}/>
+    <div>
+      <strong>"{team} book"</strong>
+      <p class="muted">
+        if book is some(sealed) {
+          "Sealed by {sealed.scorer}, "
+          <RelativeTime at={sealed.handed_in} is_past={true}/>
+        } else {
+          "Not in yet"
+        }
+      </p>
+    </div>
+  </div>
+}

@@ -1,0 +1,102 @@
+// Scenes in which a scorer copies their book into the page.
+import test_tabs { BrowserTab, css }
+import server/scenarios { becomes_true, wait }
+import ../share/line_score { half_name }
+import ./league { board, details, hand_in, new_league }
+import ./main { play }
+
+with scenarios, test_tabs
+
+fn box(half: Int) -> Text {
+  "{if half % 2 == 0 { "Otters" } else { "Herons" }}, {half_name(half)}"
+}
+
+// `typed` has what goes in each box, with commas between.
+fn fill_in(tab: BrowserTab, typed: Str) {
+  for half, text in typed.split(',').list() { tab.type(box(half), text) }
+}
+
+test "a scorer hands in their book and corrects it, while the other sees only that it's in" {
+  play(() => {
+    league = new_league()
+    (ann, bo) =
+      (league.ann.open_tab("/games/{league.game}"), league.bo.open_tab("/games/{league.game}"))
+    fill_in(ann, "3,10,0,4,2,x")
+    expect ann.texts(css("output")) == ["5", "14"]
+    ann.click("Hand in book")
+    expect ann.is_visible("Otters 5, Herons 14")
+    ann.click("Hand it in")
+    expect board(ann) == ["Otters 3 0 2 5", "Herons 10 4 X 14"]
+
+    expect becomes_true(3s, () => bo.has_text(css(".envelope"), "Sealed by ann"))
+    expect board(bo).is_empty() and bo.value(box(0)) == ""
+
+    ann.click("Correct it")
+    expect ann.value(box(1)) == "10"
+    ann.type(box(1), "1")
+    ann.click("Hand in book")
+    ann.click("Hand it in")
+    expect board(ann) == ["Otters 3 0 2 5", "Herons 1 4 X 5"]
+  })
+}
+
+test "a skipped box is pointed out, and what was typed stays" {
+  play(() => {
+    league = new_league()
+    tab = league.ann.open_tab("/games/{league.game}")
+    fill_in(tab, "3,1,,4")
+    tab.click("Hand in book")
+    expect tab.has_text(css("form"), "Fill in the top of the 2nd. If nobody scored, enter 0.")
+    expect tab.is_focused(box(2)) and tab.value(box(3)) == "4"
+    expect details(league.ann, league.game).sealed is none
+  })
+}
+
+test "a book can run to extra innings, and survives a reload while it's being typed" {
+  play(() => {
+    league = new_league()
+    tab = league.ann.open_tab("/games/{league.game}")
+    fill_in(tab, "1,1,0,0,0,0,0,0,0,0,0,0,0,0")
+    tab.reload()
+    tab.click("Extra inning")
+    tab.type(box(14), "0")
+    tab.type(box(15), "2")
+    tab.click("Hand in book")
+    tab.click("Hand it in")
+    expect board(tab) == ["Otters 1 0 0 0 0 0 0 0 1", "Herons 1 0 0 0 0 0 0 2 3"]
+  })
+}
+
+test "a book is handed in once, whatever the network does" {
+  play(() => {
+    league = new_league()
+    hand_in(league.bo, league.game, [1, 2])
+    tab = league.ann.open_tab("/games/{league.game}")
+    fill_in(tab, "1,2")
+    tab.click("Hand in book")
+    expect tab.has_text(css("dialog"), "this opens both, and neither can be changed")
+    tab.set_network(each(:lost_request(1), :lost_reply(1), :repeat(5s)))
+    tab.click("Hand it in")
+    wait(45s)
+    expect details(league.bo, league.game).opened is not none
+    expect not tab.has_text(css("body"), "Both books are in, so neither can change")
+  })
+}
+
+test "a correction that arrives after the other book is refused, and the scorer is told why" {
+  play(() => {
+    league = new_league()
+    hand_in(league.ann, league.game, [1, 2])
+    tab = league.ann.open_tab("/games/{league.game}")
+    tab.click("Correct it")
+    tab.type(box(0), "9")
+    tab.click("Hand in book")
+    tab.set_network(:late_request(2s))
+    tab.click("Hand it in")
+    hand_in(league.bo, league.game, [1, 2])
+    expect becomes_true(
+      10s,
+      () => tab.has_text(css("body"), "Both books are in, so neither can change"),
+    )
+  })
+}
