@@ -12,3 +12,7 @@
 .sign-in-again > .row { order: -1 }
 .sign-in-again::backdrop { background: var(--background) }
 fieldset[name=code] { display: contents }
+
+/* Each team's book has its own ink, wherever the two are side by side. */
+.away-book { background: light-dark(#d9e7fb, #1d3557); color: light-dark(#17427e, #bcd6fb) }
+.home-book { background: light-dark(#fadcdc, #55222a); color: light-dark(#8f1d2c, #fbc4c9) }

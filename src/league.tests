@@ -56,6 +56,11 @@ pub fn hand_in(scorer: TestClient, game_id: Str, line: Line) {
   scorer.send(Server.books.hand_in(Seen.of(turn), line))
 }
 
+pub fn League.hand_in_both(self, otters_book: Line, herons_book: Line) {
+  hand_in(@ann, @game, otters_book)
+  hand_in(@bo, @game, herons_book)
+}
+
 // Returns the text of each match, with one space between its words.
 pub fn read_all(tab: BrowserTab, selector: Str) -> List<Text> {
   tab.texts(css(selector)).map(text => text.words().list().join(" "))

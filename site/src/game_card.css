@@ -11,3 +11,5 @@
 .team { display: flex; align-items: center; gap: .6rem; min-width: 0 }
 .team-name { flex: 1; overflow-wrap: anywhere }
 .particulars { display: flex; flex-wrap: wrap; align-items: center; justify-content: space-between; gap: .25rem .75rem; margin-top: .2rem }
+.runs { font-size: 1.2rem; font-variant-numeric: tabular-nums }
+.winner { font-weight: 700 }

@@ -3,6 +3,7 @@ import avatar { Avatar }
 import locale
 import ../../share/sides { Side }
 import ../../src/games { Summary }
+import ./wording
 
 pub view GameCards(listed: [Summary], with_dates: Bool = false) {
   <ul class="game-cards">
@@ -14,13 +15,17 @@ pub view GameCards(listed: [Summary], with_dates: Bool = false) {
 
 view GameCard(game: Summary, with_date: Bool) {
   live starts = game.fixture.starts
+  live score = if game.stage is :compared(known) { some(known) } else { none }
 
   <a class="card game-card" href="/games/{game.fixture.id}">
     for side in Side.all {
       name = game.fixture.teams.of(side).name
-      <div class="team">
+      <div class="team" class.winner={@score?.winner() == side}>
         <Avatar name={name} aria-hidden="true"/>
         <span class="team-name">{name}</span>
+        if @score is some(known) {
+          <span class="runs">{wording.range_text(known.runs.of(side))}</span>
+        }
       </div>
     }
     <div class="particulars">
@@ -39,6 +44,8 @@ pub view StageBadge(game: Summary) {
     :upcoming => <span class="badge">"Upcoming"</span>
     :no_books => <span class="badge">"No books in"</span>
     :one_book(_) => <span class="badge">"One book in"</span>
-    :compared(_) => <span class="badge">"Both books in"</span>
+    :compared(score) if score.is_final() => <span class="badge success">"Final"</span>
+    :compared(score) if score.winner() is none => <span class="badge warning">"In dispute"</span>
+    :compared(_) => <span class="badge hue-1">"Won, runs waiting"</span>
   }
 }

@@ -2,6 +2,7 @@
 import locale
 import ../../src/game_details
 import ../../src/games { Fixture }
+import ./compared_books { ComparedBooks }
 import ./game_card { StageBadge }
 import ./layout { Shell }
 import ./schedule_forms { RescheduleMenu }
@@ -21,7 +22,11 @@ view GameScreen(id: Text) at "/games/{id}" in Shell {
     <StageBadge game={@game.summary}/>
     if @game.may_reschedule { <RescheduleMenu fixture={@fixture}/> }
   </header>
-  if @game.opened is none { <WaitingForBooks game={@game}/> }
+  if @game.opened is some(opened) {
+    <ComparedBooks opened={opened} playing={@fixture.teams}/>
+  } else {
+    <WaitingForBooks game={@game}/>
+  }
 }
 
 fn time_and_place(fixture: Fixture) -> Text {

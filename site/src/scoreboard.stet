@@ -2,8 +2,10 @@
 import fields
 import extra/data_table
 import ../../share/line_score { Runs, half_number, total }
+import ../../share/scoring { Half }
 import ../../share/sides { Both, Side }
 import ../../src/teams { NamedTeam }
+import ./wording
 
 data TeamRow { side: Side, team: Text }
 
@@ -50,6 +52,44 @@ pub view BookBoard(line: [Runs], playing: Both<NamedTeam>, label: Str) {
     view half(number) { {written(line.get(number))} }
     view runs(side) { "{total(line, side)}" }
   </Scoreboard>
+}
+
+// The two books laid together. Where they differ, it shows both numbers.
+pub view JointBoard(halves: [Half], playing: Both<NamedTeam>) {
+  live score = scoring.score(halves)
+
+  <Scoreboard playing={playing} half_count={halves.size} label="Both books">
+    view half(number) {
+      if halves.get(number) is some(found) {
+        <JointCell half={found} playing={playing}/>
+      } else {
+        "X"
+      }
+    }
+    view runs(side) { {wording.range_text(@score.runs.of(side))} }
+  </Scoreboard>
+  <small class="row muted">
+    if halves.any(half => half.is_open()) {
+      "Where they differ:"
+      for side in Side.all {
+        <span class="badge {side.name}-book">"{playing.of(side).name} book"</span>
+      }
+    } else if not halves.any(half => half.differs()) {
+      "The two books agree on every inning."
+    }
+  </small>
+}
+
+view JointCell(half: Half, playing: Both<NamedTeam>) {
+  if half.is_open() {
+    <span class="differs" role="img" aria-label={wording.both_numbers(half, playing)}>
+      for side in Side.all {
+        <span class="{side.name}-book">{written(half.books.of(side))}</span>
+      }
+    </span>
+  } else {
+    "{half.lowest()}"
+  }
 }
 
 // A half-inning that wasn't played gets an X, as it does on paper.

@@ -1,0 +1,46 @@
+// A game that has both its books.
+import locale
+import widgets/tabs
+import ../../share/scoring
+import ../../share/sides { Both, Side }
+import ../../src/game_details { Opened }
+import ../../src/teams { NamedTeam }
+import ./scoreboard { BookBoard, JointBoard }
+import ./verdict { Verdict }
+
+// None stands for the two books together.
+const board_choices: List<Side?> = [none, some(:away), some(:home)]
+
+pub view ComparedBooks(opened: Opened, playing: Both<NamedTeam>) {
+  <Verdict score={scoring.score(opened.halves)} playing={playing}/>
+  <Boards opened={opened} playing={playing}/>
+}
+
+view Boards(opened: Opened, playing: Both<NamedTeam>) {
+  var shown: Side? = none
+
+  <div class="stack">
+    <tabs.Tabs
+      id="books"
+      aria-label="Books"
+      items={board_choices}
+      selected={@shown}
+      on.select={@shown = value}
+    >
+      view label(choice) {
+        if choice is some(side) { "{playing.of(side).name} book" } else { "Both books" }
+      }
+    </tabs.Tabs>
+    <tabs.Panel id="books" class="stack">
+      if @shown is some(side) {
+        book = opened.books.of(side)
+        <BookBoard line={book.line} playing={playing} label="{playing.of(side).name} book"/>
+        <small class="muted">
+          "Handed in by {book.scorer} on {locale.date_time(book.handed_in)}."
+        </small>
+      } else {
+        <JointBoard halves={opened.halves} playing={playing}/>
+      }
+    </tabs.Panel>
+  </div>
+}
