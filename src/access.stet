@@ -33,25 +33,23 @@ pub fn game_to_reschedule(db: State, _: Staff, id: Str) -> Game {
 // ## Scorers
 
 // The side that the user keeps the book for today.
-fn team_side(db: State, user: User, played: Game) -> Side? {
-  team_id = try db.scorers.get(user.id)
+fn team_side(db: State, user_id: Str, played: Game) -> Side? {
+  team_id = try db.scorers.get(user_id)
   if team_id == played.team_ids.away { return :away }
   if team_id == played.team_ids.home { :home } else { none }
 }
 
 // They may have changed teams since.
-fn has_entered(db: State, user: User, game_id: Str, side: Side) -> Bool {
-  db.opened.get(game_id) is some(books) and books.of(side).scorer_id == user.id
-    or db.sealed.get(game_id) is some(sealed)
-      and sealed.side == side
-      and sealed.line.owner == user.id
+fn has_entered(db: State, user_id: Str, game_id: Str, side: Side) -> Bool {
+  if db.opened.get(game_id) is some(books) and books.of(side).scorer_id == user_id { return true }
+  db.sealed.get(game_id) is some(sealed) and sealed.side == side and sealed.line.owner == user_id
 }
 
 // Returns the side that the user speaks for in a game.
 pub fn scorer_side(db: State, user: User, game_id: Str) -> Side {
-  side = team_side(db, user, game(db, game_id))
+  side = team_side(db, user.id, game(db, game_id))
     else fail calls.forbidden("Only a scorer for one of this game's teams can do that.")
-  if has_entered(db, user, game_id, side.other()) {
+  if has_entered(db, user.id, game_id, side.other()) {
     fail calls.forbidden("You entered the other team's book, so you can't speak for this one.")
   }
 
@@ -66,13 +64,35 @@ pub fn book_to_enter(db: State, user: User, game_id: Str, now: Moment) -> Side {
     fail calls.invalid("Both books are in, so neither can change. You can still concede an inning.")
   }
 
-  if db.sealed.get(game_id)?.side == side and not has_entered(db, user, game_id, side) {
+  if db.sealed.get(game_id)?.side == side and not has_entered(db, user.id, game_id, side) {
     fail calls.forbidden(
       "Another scorer has handed in your team's book, and only they can correct it."
     )
   }
 
   side
+}
+
+// ## Commissioners
+
+fn is_neutral(db: State, user_id: Str, game_id: Str) -> Bool {
+  db.games.get(game_id) is some(played)
+    and team_side(db, user_id, played) is none
+    and not has_entered(db, user_id, game_id, :away)
+    and not has_entered(db, user_id, game_id, :home)
+}
+
+pub fn may_judge(db: State, user: User, game_id: Str) -> Bool {
+  roles.is_commissioner(user.role) and is_neutral(db, user.id, game_id)
+}
+
+pub fn check_is_neutral(db: State, user_id: Str, game_id: Str) {
+  _ = game(db, game_id)
+  if not is_neutral(db, user_id, game_id) {
+    fail calls.forbidden(
+      "You keep score for a team in this game, so it takes another commissioner."
+    )
+  }
 }
 
 // ## Sealed books

@@ -3,13 +3,14 @@ import server/access_test { Customer }
 import server/scenarios { TestClient, anonymous }
 import server/two_worlds
 import ./account { joined, signed_in }
-import ./league { details, hand_in, new_game, new_league }
+import ./league { League, details, hand_in, new_game, new_league }
 import ./main { play }
 import ./people { invited }
 import ./books
 import ./schedule { Slot }
 import ./teams
 import ./scorers
+import ./disputes
 
 // This fails if a user can see or change what's another's, or use what's only for commissioners.
 // It finds each export by itself. What the whole league is meant to see is listed here.
@@ -39,30 +40,48 @@ test "only commissioners can tell what a member's email address is" with scenari
   })
 }
 
+// Handing in the second book is meant to open the first, so the scene has only hand-ins that are
+// refused.
 test "nobody else can tell what's in a sealed book" with scenarios {
   set_time_limit(5m)
-  two_worlds.run(play, worlds => {
-    (league, fan) = (new_league(), joined("fan"))
-    turn = details(league.ann, league.game).turn else panic("she may enter it")
-    _ = worlds.secretly_either(
-      owner: league.ann,
-      outsiders: [copy league.bo, copy league.office, copy fan, anonymous()],
-      () => league.ann.post_call(Server.books.hand_in(Seen.of(turn), [7, 0, 1, 0, 2, 3])),
-      () => league.ann.post_call(Server.books.hand_in(Seen.of(turn), [0, 12, 0])),
-    )
+  two_worlds.run(
+    play,
+    worlds => {
+      (league, fan) = (new_league(), joined("fan"))
+      turn = details(league.ann, league.game).turn else panic("she may enter it")
+      _ = worlds.secretly_either(
+        owner: league.ann,
+        outsiders: [copy league.bo, copy league.office, copy fan, anonymous()],
+        () => league.ann.post_call(Server.books.hand_in(Seen.of(turn), [7, 0, 1, 0, 2, 3])),
+        () => league.ann.post_call(Server.books.hand_in(Seen.of(turn), [0, 12, 0])),
+      )
 
-    // The test can't make up these calls by itself, so it's given some that work and some that
-    // don't.
-    spare = league.schedule(league.herons, league.otters, "03-08T18:00")
-    for id in [copy league.game, spare] {
-      fixture = details(league.office, id).summary.fixture
-      slot = Slot { starts: fixture.starts, field: fixture.field }
-      for outsider in [copy league.bo, copy fan, anonymous(), copy league.office] {
-        _ = outsider.post_call(Server.schedule.move(id, Edit.of(slot, slot)))
-        _ = outsider.post_call(Server.schedule.remove(Seen.of(fixture)))
+      for outsider in [copy league.bo, copy league.office, copy fan] {
+        _ = outsider.post_call(Server.books.hand_in(Seen.of(turn), [0, 12, 0]))
       }
-    }
-  })
+
+      try_calls_on(league, league.game, fan)
+      try_calls_on(league, league.schedule(league.herons, league.otters, "03-08T18:00"), fan)
+      disputed = league.schedule(league.otters, league.herons, "02-21T18:00")
+      hand_in(league.ann, disputed, [1, 1, 1, 1])
+      hand_in(league.bo, disputed, [0, 0, 0, 0])
+      try_calls_on(league, disputed, fan)
+    },
+    except: ["POST /_calls/books/hand_in"],
+  )
+}
+
+// `two_worlds` can't make up these calls by itself. It's given them for the sealed game, and for
+// games where they work. Their numbers are right for just one of the two sealed books.
+fn try_calls_on(league: League, id: Str, fan: TestClient) {
+  fixture = details(league.office, id).summary.fixture
+  slot = Slot { starts: fixture.starts, field: fixture.field }
+  for outsider in [copy league.bo, copy fan, anonymous(), copy league.office] {
+    _ = outsider.post_call(Server.disputes.concede(id, 2, 1))
+    _ = outsider.post_call(Server.disputes.rule(id, 1, 0, ""))
+    _ = outsider.post_call(Server.schedule.move(id, Edit.of(slot, slot)))
+    _ = outsider.post_call(Server.schedule.remove(Seen.of(fixture)))
+  }
 }
 
 // This is called for each of two users, on one server. If the test can't make an export work, it
@@ -71,12 +90,13 @@ fn set_up_users(name: Str) -> Customer {
   ((user, user_id), signed_out, admin) = (invited(name), joined("old-{name}"), signed_in("admin"))
   expect signed_out.post("/_calls/sign_out", "").status() == 204
   (leaver, leaver_id) = invited("left-{name}", :commissioner)
-  set_up_games(admin, user, user_id, name)
+  rival = set_up_games(admin, user, user_id, name)
   Customer {
-    people: [user],
+    people: [user, rival],
     staff: [copy admin],
     staff_only: [
       "/_calls/people/*",
+      "/_calls/disputes/rule",
       "/_calls/schedule/*",
       "/_calls/scorers/*",
       "/_calls/teams/add",
@@ -88,12 +108,21 @@ fn set_up_users(name: Str) -> Customer {
   }
 }
 
-// Makes the user a team's scorer, and gives that team some games.
-fn set_up_games(admin: TestClient, user: TestClient, user_id: Str, name: Str) {
+// Makes the user a team's scorer, and gives that team a game that's disputed, one that's sealed and
+// one with no books. Returns the other team's scorer.
+fn set_up_games(admin: TestClient, user: TestClient, user_id: Str, name: Str) -> TestClient {
+  (rival, rival_id) = invited("rival-{name}")
   ours = admin.send(Server.teams.add("{name}s"))
   theirs = admin.send(Server.teams.add("{name} rivals"))
   admin.send(Server.scorers.assign(ours, user_id))
+  admin.send(Server.scorers.assign(theirs, rival_id))
+  disputed = admin.send(Server.schedule.add(new_game(ours, theirs, "02-26T18:00")))
   sealed = admin.send(Server.schedule.add(new_game(ours, theirs, "02-27T18:00")))
   _ = admin.send(Server.schedule.add(new_game(ours, theirs, "02-28T18:00")))
   hand_in(user, sealed, [1, 2])
+  hand_in(user, disputed, [0, 0, 0, 0])
+  hand_in(rival, disputed, [1, 1, 1, 1])
+  user.send(Server.disputes.concede(disputed, 2, 1))
+  admin.send(Server.disputes.rule(disputed, 3, 1, ""))
+  rival
 }

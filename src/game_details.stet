@@ -14,7 +14,12 @@ pub data Sealed { side: Side, scorer: Text, handed_in: Moment, line: Line? }
 
 pub data OpenBook { scorer: Text, handed_in: Moment, line: Line }
 
-pub data Opened { books: Both<OpenBook>, halves: List<Half> }
+pub data Opened {
+  books: Both<OpenBook>,
+  halves: List<Half>,
+  my_side: Side?,  // The side that this person may concede for.
+  may_rule: Bool,
+}
 
 pub data Details {
   summary: Summary,
@@ -28,7 +33,7 @@ export query get(user: User, db: State, now: Now, id: Text) -> Details {
   Details {
     summary: games.summary(db, id, access.game(db, id), now),
     sealed: sealed(db, user, id),
-    opened: opened(db, id),
+    opened: opened(db, user, id),
     turn: turn(db, user, id, now),
     may_reschedule: access.may_reschedule(db, user, id),
   }
@@ -44,11 +49,13 @@ fn sealed(db: State, user: User, id: Str) -> Sealed? {
   }
 }
 
-fn opened(db: State, id: Str) -> Opened? {
+fn opened(db: State, user: User, id: Str) -> Opened? {
   both = try db.opened.get(id)
   Opened {
     books: Both { away: open_book(db, both.away), home: open_book(db, both.home) },
     halves: try games.halves(db, id),
+    my_side: my_side(db, user, id),
+    may_rule: access.may_judge(db, user, id),
   }
 }
 
@@ -60,7 +67,11 @@ fn open_book(db: State, book: Book) -> OpenBook {
   }
 }
 
-// The page offers just what the mutation would allow, since they ask the same function.
+// The page offers just what the mutations would allow, since these two ask the same functions.
+pub fn my_side(db: State, user: User, id: Str) -> Side? {
+  access.scorer_side(db, user, id) catch _ { return none }
+}
+
 pub fn turn(db: State, user: User, id: Str, now: Moment) -> Turn? {
   side = access.book_to_enter(db, user, id, now) catch _ { return none }
   books.turn(db, id, side)

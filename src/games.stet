@@ -29,7 +29,7 @@ pub fn fixture(db: State, id: Str, game: Game) -> Fixture {
 // Returns a game's half-innings, or none until both books are in.
 pub fn halves(db: State, id: Str) -> List<Half>? {
   books = try db.opened.get(id)
-  scoring.lay_together(books.lines(), _ => none)
+  scoring.lay_together(books.lines(), number => db.settlements.get((id, number))?.runs)
 }
 
 fn stage(db: State, id: Str, game: Game, now: Moment) -> Stage {

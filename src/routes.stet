@@ -4,6 +4,7 @@ import server/http
 import ./account
 import ./account_mail
 import ./books
+import ./disputes
 import ./game_details
 import ./games
 import ./people
@@ -24,6 +25,7 @@ pub fn config() -> http.Config {
 pub fn add(edit router: backend.Router) {
   account.add_routes(edit router)
   books.add_routes(edit router)
+  disputes.add_routes(edit router)
   game_details.add_routes(edit router)
   games.add_routes(edit router)
   people.add_routes(edit router)

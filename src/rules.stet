@@ -10,7 +10,7 @@ pub State is saved_state.Stored {
 
   fn rules(before: State, after: State, edit tx: saved_state.Tx) {
     // A new table won't compile until it's listed here.
-    State { names, teams, scorers, games, sealed, opened } = after
+    State { names, teams, scorers, games, sealed, opened, settlements } = after
     is_commissioner = roles.is_commissioner(tx.role)
 
     only_own_name = names.all_changes(before.names, (id, _, _) => id == tx.user_id)
@@ -58,6 +58,33 @@ pub State is saved_state.Stored {
       opened.all_old_rows(before.opened, _ => false),
     )
     proved require kept_books
+
+    kept_bounds = tx.keeps_rule(
+      "a half-inning is only settled if the books differ, and within their two numbers",
+      settlements.all_changes(before.settlements, (key, _, now) => {
+        settlement = now else return true
+        is_within_books(before, key, settlement.runs)
+      }),
+    )
+    proved require kept_bounds
+
+    kept_settlers = tx.keeps_rule(
+      "a scorer concedes to the other book, or a neutral commissioner rules",
+      settlements.all_changes(before.settlements, (key, _, now) => {
+        settlement = now else return true
+        settlement.user_id == tx.user_id and match settlement.how {
+          :conceded(side) => may_concede(before, tx.user_id, key, side, settlement.runs)
+          :ruled(_) => is_commissioner and is_neutral(before, tx.user_id, key.0)
+        }
+      }),
+    )
+    proved require kept_settlers
+
+    kept_settlements = tx.keeps_rule(
+      "a half-inning is settled once",
+      settlements.all_old_rows(before.settlements, _ => false),
+    )
+    proved require kept_settlements
   }
 
   fn invariants(before: State, after: State, edit checks: saved_state.Checks) {
@@ -111,4 +138,27 @@ fn may_open(db: State, user_id: Str, game_id: Str, books: OpenedBooks) -> Bool {
     and second.scorer_id == user_id
     and first.scorer_id != user_id
     and scores_for(db, user_id, game_id, sealed.side.other())
+}
+
+fn is_within_books(db: State, key: (Text, Int), runs: Runs) -> Bool {
+  books = db.opened.get(key.0) else return false
+  (a, b) = (books.away.line.get(key.1) else 0, books.home.line.get(key.1) else 0)
+  a != b and min(a, b) <= runs <= max(a, b)
+}
+
+fn may_concede(db: State, user_id: Str, key: (Text, Int), side: Side, runs: Runs) -> Bool {
+  books = db.opened.get(key.0) else return false
+  other_book = books.of(side.other())
+  scores_for(db, user_id, key.0, side)
+    and other_book.scorer_id != user_id
+    and runs == (other_book.line.get(key.1) else 0)
+}
+
+fn is_neutral(db: State, user_id: Str, game_id: Str) -> Bool {
+  if db.sealed.get(game_id)?.line.owner == user_id { return false }
+  if db.opened.get(game_id) is some(books) {
+    if books.away.scorer_id == user_id or books.home.scorer_id == user_id { return false }
+  }
+
+  not scores_for(db, user_id, game_id, :away) and not scores_for(db, user_id, game_id, :home)
 }

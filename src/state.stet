@@ -6,7 +6,7 @@ import server/members
 import server/private_rows { Private }
 import server/saved_state
 import server/store
-import ../share/line_score { Line }
+import ../share/line_score { Line, Runs }
 import ../share/sides { Both, Side }
 import ./roles { Role }
 
@@ -18,6 +18,8 @@ pub type TeamName = Text
   where not it.is_blank() and it.char_count() <= 40, "Enter a name of up to 40 characters."
 
 pub type FieldName = Text where it.char_count() <= 60, "Keep the field's name to 60 characters."
+
+pub type Reason = Text where it.char_count() <= 500, "Keep it to 500 characters."
 
 pub data Team { name: TeamName }
 
@@ -53,6 +55,11 @@ pub fn OpenedBooks.of(self, side: Side) -> read Book {
 
 pub fn OpenedBooks.lines(self) -> Both<Line> { Both { away: @away.line, home: @home.line } }
 
+// `conceded` has the side that gave way.
+pub type Resolution = conceded(Side) | ruled(Reason)
+
+pub data Settlement { runs: Runs, how: Resolution, user_id: Text, at: Moment }
+
 pub type State {
   // By user id. Show these to others, and not email addresses.
   pub names: store.Table<Text, UserName> = store.Table(),
@@ -65,6 +72,9 @@ pub type State {
   // Both by game id. A game is in `sealed` while it has one book, and in `opened` once it has two.
   pub sealed: store.Table<Text, SealedBook> = store.Table(),
   pub opened: store.Table<Text, OpenedBooks> = store.Table(),
+
+  // By game id and half-inning.
+  pub settlements: store.Table<(Text, Int), Settlement> = store.Table(),
 }
 
 pub State is store.Tables

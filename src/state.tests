@@ -132,3 +132,43 @@ test "once both books are in, neither changes" {
     db => open(edit db, book_by("ann", [5, 1]), book_by("bo", [5, 1])),
   )
 }
+
+fn may_settle(who: Str, before: State, half: Int, runs: Runs, how: Resolution) -> Bool {
+  settlement = Settlement { runs, how, user_id: who, at: Moment.epoch() }
+  is_allowed(who, before, db => db.settlements.put(("game", half), settlement))
+}
+
+test "a half-inning is only settled if the books differ, and within their two numbers" {
+  runs = Runs(each(0..=7))
+  expect may_settle("office", with_both_books(), 0, runs, :ruled("")) == (2 <= runs <= 5)
+  expect not may_settle("office", with_both_books(), each(1, 2), runs, :ruled(""))
+  expect not may_settle("office", with_anns_book(), 0, runs, :ruled(""))
+}
+
+test "a scorer concedes for their own team, to the other book" {
+  (who, side, runs) = (each("ann", "bo", "office"), each(Side.away, Side.home), Runs(each(2..=5)))
+  is_a_concession = (who, side, runs) is ("ann", :away, 2) | ("bo", :home, 5)
+  expect may_settle(who, with_both_books(), 0, runs, :conceded(side)) == is_a_concession
+
+  var traded = with_both_books()
+  traded.scorers.put("ann", "herons")
+  expect not may_settle("ann", traded, 0, 5, :conceded(:home))
+}
+
+test "only a neutral commissioner rules" {
+  expect not may_settle(each("ann", "fan"), with_both_books(), 0, 3, :ruled(""))
+
+  var playing = with_both_books(), wrote_a_book = sample_league()
+  playing.scorers.put("office", each("otters", "herons"))
+  open(edit wrote_a_book, book_by("office", [5, 1]), book_by("bo", [2, 1]))
+  expect not may_settle("office", playing, 0, 3, :ruled(""))
+  expect not may_settle("office", wrote_a_book, 0, 3, :ruled(""))
+}
+
+test "a half-inning is settled once" {
+  var league = with_both_books()
+  ruling = Settlement { runs: 3, how: :ruled(""), user_id: "office", at: Moment.epoch() }
+  league.settlements.insert(("game", 0), ruling)
+  expect not may_settle("office", league, 0, 4, :ruled(""))
+  expect not is_allowed("office", league, db => db.settlements.remove(("game", 0)))
+}
