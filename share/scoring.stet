@@ -88,3 +88,12 @@ pub fn score_if_settled(halves: [Half], number: HalfNumber, runs: Runs) -> Score
     half
   }))
 }
+
+// Whether a game that's too close to call could get a winner from this half-inning alone.
+pub fn could_decide(halves: [Half], half: Half) -> Bool {
+  half.is_open()
+    and score(halves).winner() is none
+    and Side.all.any(
+      book => score_if_settled(halves, half.number, half.runs_in(book)).winner() is not none
+    )
+}

@@ -41,6 +41,7 @@ test "settling one half-inning can decide a game that still has another open" {
   decided = score_if_settled(halves, 0, 3)
   expect decided.winner() == :away and decided.open_count == 1
   expect score_if_settled(halves, 0, 2).winner() is none
+  expect halves.map(half => could_decide(halves, half)) == [true, false, false, true]
 }
 
 type FewRuns = Int where 0 <= it <= 3

@@ -1,22 +1,26 @@
 // All that one person sees of a game, and what they may do with it.
 import server/backend { Now, User }
-import ../share/line_score { Line }
+import ../share/line_score { Line, Runs }
 import ../share/scoring { Half }
 import ../share/sides { Both, Side }
 import ./access
 import ./account
 import ./books { Turn }
 import ./games { Summary }
-import ./state { Book, State }
+import ./state { Book, Resolution, State }
 
 // The first book. Only the scorer who entered it gets its line.
 pub data Sealed { side: Side, scorer: Text, handed_in: Moment, line: Line? }
 
 pub data OpenBook { scorer: Text, handed_in: Moment, line: Line }
 
+// How a half-inning was settled, and by whom.
+pub data Settled { number: Int, runs: Runs, how: Resolution, name: Text, at: Moment }
+
 pub data Opened {
   books: Both<OpenBook>,
   halves: List<Half>,
+  settled: List<Settled>,
   my_side: Side?,  // The side that this person may concede for.
   may_rule: Bool,
 }
@@ -54,9 +58,17 @@ fn opened(db: State, user: User, id: Str) -> Opened? {
   Opened {
     books: Both { away: open_book(db, both.away), home: open_book(db, both.home) },
     halves: try games.halves(db, id),
+    settled: settled(db, id),
     my_side: my_side(db, user, id),
     may_rule: access.may_judge(db, user, id),
   }
+}
+
+fn settled(db: State, id: Str) -> List<Settled> {
+  db.settlements.all().under(id).map(row => {
+    state.Settlement { runs, how, user_id, at } = row.value()
+    Settled { number: row.key().1, runs, how, name: account.name_of(db, user_id), at }
+  })
 }
 
 fn open_book(db: State, book: Book) -> OpenBook {

@@ -23,7 +23,7 @@ view GameScreen(id: Text) at "/games/{id}" in Shell {
     if @game.may_reschedule { <RescheduleMenu fixture={@fixture}/> }
   </header>
   if @game.opened is some(opened) {
-    <ComparedBooks opened={opened} playing={@fixture.teams}/>
+    <ComparedBooks game_id={id} opened={opened} playing={@fixture.teams}/>
   } else {
     <WaitingForBooks game={@game}/>
   }

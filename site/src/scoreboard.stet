@@ -77,6 +77,7 @@ pub view JointBoard(halves: [Half], playing: Both<NamedTeam>) {
     } else if not halves.any(half => half.differs()) {
       "The two books agree on every inning."
     }
+    if halves.any(half => half.settled is not none) { <span class="badge success">"Settled"</span> }
   </small>
 }
 
@@ -86,6 +87,10 @@ view JointCell(half: Half, playing: Both<NamedTeam>) {
       for side in Side.all {
         <span class="{side.name}-book">{written(half.books.of(side))}</span>
       }
+    </span>
+  } else if half.settled is some(runs) {
+    <span class="settled" title="Settled, from {wording.both_numbers(half, playing)}">
+      "{runs}"
     </span>
   } else {
     "{half.lowest()}"

@@ -1,4 +1,5 @@
 // How a score is put into words.
+import ../../share/line_score { HalfNumber, Runs }
 import ../../share/scoring { Half, Range, Score }
 import ../../share/sides { Both, Side }
 import ../../src/teams { NamedTeam }
@@ -6,6 +7,8 @@ import ../../src/teams { NamedTeam }
 pub fn range_text(range: Range) -> Text {
   if range.lowest == range.highest { "{range.lowest}" } else { "{range.lowest}–{range.highest}" }
 }
+
+pub fn runs(count: Int) -> Text { count.with_noun("run", "runs") }
 
 pub fn half_innings(count: Int) -> Text { count.with_noun("half-inning", "half-innings") }
 
@@ -35,4 +38,17 @@ pub fn explanation(score: Score, playing: Both<NamedTeam>) -> Text {
   (least, most) = (score.runs.of(side).lowest, score.runs.of(side.other()).highest)
   margin = "{playing.of(side).name} scored at least {least}, and {playing.of(side.other()).name} at most {most}."
   "{margin} The win is in the standings, and the runs wait on {open}."
+}
+
+pub fn effect_of_settling(
+  halves: [Half],
+  number: HalfNumber,
+  scored: Runs,
+  playing: Both<NamedTeam>,
+) -> Text {
+  after = scoring.score_if_settled(halves, number, scored)
+  if after.is_final() { return "That makes it final: {headline(after, playing)}." }
+  side = after.winner() else return "The game will still be too close to call."
+  if scoring.score(halves).winner() == side { return "{playing.of(side).name} win either way." }
+  "That gives {playing.of(side).name} the win, though the runs still wait."
 }

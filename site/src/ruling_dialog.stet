@@ -1,0 +1,59 @@
+// Where a commissioner rules on a half-inning, and sees beforehand what that will do.
+import widgets/dialog
+import ../../share/line_score { Runs, half_name }
+import ../../share/scoring { Half }
+import ../../share/sides { Both, Side }
+import ../../src/disputes
+import ../../src/teams { NamedTeam }
+import ./layout { DialogButtons }
+import ./wording
+
+pub view RulingDialog(
+  game_id: Text,
+  half: Half,
+  halves: [Half],
+  playing: Both<NamedTeam>,
+  on.close,
+) {
+  var chosen = ""
+
+  <dialog.Dialog aria-label="Ruling" on.close={on.close()}>
+    <form
+      on.submit={
+        await Server.disputes.rule(game_id, half.number, form)
+        on.close()
+      }
+    >
+      <h2>"Rule on the {half_name(half.number)}"</h2>
+      <div>
+        <label>
+          "Runs scored"
+          <select name="runs" required autofocus on.change={@chosen = value}>
+            <option value="">"Choose a number"</option>
+            for runs in half.lowest()..=half.highest() {
+              <option value="{runs}">{choice_label(half, runs, playing)}</option>
+            }
+          </select>
+        </label>
+      </div>
+      <div>
+        <label>
+          "Why"
+          <textarea name="reason" placeholder="Optional. The whole league sees this."></textarea>
+        </label>
+      </div>
+      <p class="muted" role="status">
+        if @chosen.to_int() is some(count) and Runs.of(count) is some(runs) {
+          "{wording.effect_of_settling(halves, half.number, runs, playing)} "
+        }
+        "A ruling can't be undone."
+      </p>
+      <DialogButtons accept="Make ruling" on.cancel={on.close()}/>
+    </form>
+  </dialog.Dialog>
+}
+
+fn choice_label(half: Half, runs: Int, playing: Both<NamedTeam>) -> Text {
+  side = Side.all.first_where(book => half.runs_in(book) == runs) else return "{runs}"
+  "{runs}, as in the {playing.of(side).name} book"
+}

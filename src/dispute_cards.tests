@@ -1,0 +1,86 @@
+// Scenes in which a dispute is settled through the page.
+import test_tabs { css }
+import server/scenarios { becomes_true, wait }
+import ./account { joined }
+import ./disputes { disputed_league }
+import ./league { board, read_all }
+import ./main { play }
+
+with scenarios, test_tabs
+
+test "a concession decides the game, and a ruling then makes it final" {
+  play(() => {
+    league = disputed_league()
+    address = "/games/{league.game}"
+    (bo, office) = (league.bo.open_tab(address), league.office.open_tab(address))
+    expect read_all(bo, ".dispute h3") == ["top of the 1st", "bottom of the 2nd"]
+    expect read_all(bo, ".dispute dd") == ["6", "2", "0", "1"]
+    expect read_all(bo, ".dispute:has(.badge) h3") == ["top of the 1st"]
+
+    bo.click("Concede the top of the 1st")
+    expect bo.is_visible("Concede the top of the 1st at 6 runs?")
+    expect bo.has_text(css("dialog"), "That gives Otters the win, though the runs still wait.")
+    bo.click("Concede")
+    expect board(bo) == ["Otters 6 1 7", "Herons 3 0 1 3–4"]
+    expect becomes_true(3s, () => office.is_visible("Otters win, whatever is settled"))
+    expect office.has_text(css(".outcome"), "bo conceded for Herons")
+
+    wait(1s)
+    office.click("Rule on the bottom of the 2nd")
+    office.type("Runs scored", "0, as in the Otters book")
+    office.type("Why", "The runner missed home.")
+    expect office.has_text(css("dialog"), "That makes it final: Otters win, 7 to 3.")
+    office.click("Make ruling")
+    expect board(office) == ["Otters 6 1 7", "Herons 3 0 3"]
+    expect office.is_visible("2 of 2 settled") and office.is_visible("The runner missed home.")
+  })
+}
+
+test "a ruling offers each number from one book's to the other's" {
+  play(() => {
+    league = disputed_league()
+    tab = league.office.open_tab("/games/{league.game}")
+    tab.click("Rule on the top of the 1st")
+    tab.type("Runs scored", "3")
+    expect tab.count(css("option")) == 6
+    expect tab.has_text(css("dialog"), "The game will still be too close to call.")
+    tab.click("Make ruling")
+    expect board(tab) == ["Otters 3 1 4", "Herons 3 0 1 3–4"]
+  })
+}
+
+test "a fan sees the dispute, with nothing to press" {
+  play(() => {
+    league = disputed_league()
+    tab = joined("fan").open_tab("/games/{league.game}")
+    expect tab.count(css(".dispute")) == 2 and tab.count(css(".dispute button")) == 0
+  })
+}
+
+test "of two scorers who concede at once, the second is told how it was settled" {
+  play(() => {
+    league = disputed_league()
+    tab = league.bo.open_tab("/games/{league.game}")
+    tab.click("Concede the top of the 1st")
+    tab.set_network(:late_request(2s))
+    tab.click("Concede")
+    league.ann.send(Server.disputes.concede(league.game, 0, 2))
+    expect becomes_true(
+      10s,
+      () => tab.is_visible("The top of the 1st has already been settled at 2 runs."),
+    )
+    expect tab.has_text(css(".outcome"), "ann conceded for Otters")
+  })
+}
+
+test "a concession whose reply is lost isn't refused when it's sent again" {
+  play(() => {
+    league = disputed_league()
+    tab = league.ann.open_tab("/games/{league.game}")
+    tab.click("Concede the top of the 1st")
+    tab.set_network(:lost_reply(1))
+    tab.click("Concede")
+    wait(45s)
+    expect tab.is_visible("Settled at 2 runs") and not tab.has_text(css("body"), "already been")
+  })
+}
