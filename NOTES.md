@@ -55,3 +55,4 @@ The league:
 - A half-inning that a book doesn't have, such as an unplayed bottom of the 7th, counts as 0 runs. So a blank and a 0 agree.
 - A book has 1 to 30 innings, and a half-inning has 0 to 99 runs.
 - A game that ends level is a tie, which counts as half a win.
+- Teams rank by their share of wins, then by wins less losses, and then by run difference. A team with no result yet ranks as if at .500. Games behind are counted from the team with the most wins less losses.

@@ -45,7 +45,7 @@ pub fn Half.can_settle_at(self, runs: Int) -> Bool {
 }
 
 // The totals that a team can still end up with.
-pub data Range { lowest: Int, highest: Int }
+pub data Range { lowest: Int, highest: Int } where lowest <= highest
 
 fn range_of(halves: [Half], side: Side) -> Range {
   Range {

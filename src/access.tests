@@ -21,6 +21,7 @@ test "each route keeps users apart" with scenarios {
     :shared("/_calls/reset/*"),
     :shared("/_calls/teams/list"),
     :shared("/_calls/games/*"),
+    :shared("/_calls/standings/list"),
     :shared("/_calls/game_details/get"),
   ])
 }

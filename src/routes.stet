@@ -11,6 +11,7 @@ import ./people
 import ./reset
 import ./schedule
 import ./scorers
+import ./standings
 import ./state { database }
 import ./teams
 
@@ -32,6 +33,7 @@ pub fn add(edit router: backend.Router) {
   reset.add_routes(edit router)
   schedule.add_routes(edit router)
   scorers.add_routes(edit router)
+  standings.add_routes(edit router)
   teams.add_routes(edit router)
   backend.add_sign_out(edit router, database)
   router.background(() => account_mail.send_codes(database))

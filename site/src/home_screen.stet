@@ -1,12 +1,40 @@
-// The first screen.
-import ../../src/teams
+// The first screen has the standings, with the games just played and the next ones.
+import ../../src/account
+import ../../src/games { Summary }
+import ../../src/standings
+import ./game_card { GameCards }
 import ./layout { Shell }
+import ./standings_table { StandingsTable }
 
 view HomeScreen() at "/" in Shell {
-  live league = await Server.teams.list()
+  live me = await Server.account.me()
+  live ranked = await Server.standings.list()
+  live season = await Server.games.list()
+  live played = @season.filter(game => game.stage is not :upcoming).reversed()
+  live upcoming = @season.filter(game => game.stage is :upcoming)
 
-  <h1>"The league"</h1>
-  <ul class="list">
-    for team in @league { <li>{team.name}</li> }
-  </ul>
+  <title>"Standings"</title>
+  <header>
+    <h1>"Standings"</h1>
+    if @me.is_commissioner and @ranked.size < 2 {
+      <a class="button primary" href="/league">"Add the teams"</a>
+    } else if @me.is_commissioner and @season.is_empty() {
+      <a class="button primary" href="/games">"Schedule the games"</a>
+    }
+  </header>
+  <div class="stack"><StandingsTable ranked={@ranked} my_team_id={@me.team?.id else ""}/></div>
+  <SomeGames title="Latest games" listed={@played.first_items(6)} href="/games?show=played"/>
+  <SomeGames title="Coming up" listed={@upcoming.first_items(3)} href="/games?show=upcoming"/>
+}
+
+view SomeGames(title: Str, listed: [Summary], href: Href) {
+  if not listed.is_empty() {
+    <section>
+      <header>
+        <h2>{title}</h2>
+        <a href={href} aria-label="{title}: see all">"See all"</a>
+      </header>
+      <GameCards listed={listed} with_dates={true}/>
+    </section>
+  }
 }

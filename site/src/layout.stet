@@ -34,6 +34,7 @@ pub view Shell(children: view()) in Layout {
     <header>
       <a class="brand" href="/"><Icon name={icons.book_open}/>"Two Scorebooks"</a>
       <nav>
+        <NavLink href="/" section=""><Icon name={icons.trophy}/>"Standings"</NavLink>
         <NavLink href="/games" section="games"><Icon name={icons.calendar_days}/>"Games"</NavLink>
         if @me.is_commissioner {
           <NavLink href="/league" section="league"><Icon name={icons.shield}/>"Teams"</NavLink>

@@ -1,0 +1,94 @@
+// The standings, as a table that can be sorted by any column.
+import fields
+import extra/data_table
+import ../../src/standings { Standing }
+
+data Row { standing: Standing, net_runs: Int }
+
+Row is fields.Fields
+
+fn columns() -> List<data_table.Column> {
+  [
+    data_table.column("standing.place", "Team", cell_class: "team"),
+    data_table.column("standing.record.wins", "W"),
+    data_table.column("standing.record.losses", "L"),
+    data_table.column("standing.record.ties", "T"),
+    data_table.column("standing.win_share", "Pct"),
+    data_table.column("standing.games_behind", "GB"),
+    data_table.column("standing.record.runs_for", "RS"),
+    data_table.column("standing.record.runs_against", "RA"),
+    data_table.column("net_runs", "Diff"),
+    data_table.column("pending", "Games pending", has_data: false),
+  ]
+}
+
+pub view StandingsTable(ranked: [Standing], my_team_id: Str) {
+  live rows = ranked.map(standing => Row {
+    standing,
+    net_runs: standing.record.runs_for - standing.record.runs_against,
+  })
+
+  live table = data_table.table(@rows, row => row.standing.team.id, columns())
+
+  <data_table.Table
+    table={@table}
+    label="Standings"
+    empty="There are no teams yet."
+    cards={false}
+    class="standings pin-first"
+  >
+    view cell(row, field) {
+      match field {
+        "standing.place" => <TeamCell
+          standing={row.standing}
+          is_mine={row.standing.team.id == my_team_id}
+        />
+        "standing.win_share" => "{share_text(row.standing.win_share)}"
+        "standing.games_behind" => "{games_behind_text(row.standing.games_behind)}"
+        "net_runs" => "{signed(row.net_runs)}"
+        "pending" => <Pending standing={row.standing}/>
+        else => "{@table.cell_text(row, field)}"
+      }
+    }
+  </data_table.Table>
+  if @table.page_count > 1 { <data_table.Footer table={@table}/> }
+  if not ranked.is_empty() {
+    <small class="muted">
+      "GB is games behind, and RS and RA are runs scored and allowed. A win counts once no disputed inning can change it. A game's runs count once every inning is settled."
+    </small>
+  }
+}
+
+view TeamCell(standing: Standing, is_mine: Bool) {
+  <span class="place muted">"{standing.place}"</span>
+  " "
+  <a href="/games?team={standing.team.id}" class.mine={is_mine}>{standing.team.name}</a>
+}
+
+view Pending(standing: Standing) {
+  <span class="pending">
+    if standing.record.undecided > 0 {
+      <span class="badge warning">"{standing.record.undecided} undecided"</span>
+    }
+    if standing.record.runs_waiting > 0 {
+      <span class="badge hue-1">"{standing.record.runs_waiting} awaiting runs"</span>
+    }
+  </span>
+}
+
+// Softball writes a share with no leading zero, as in .667.
+fn share_text(share: F64?) -> Text {
+  text = (share else return "–").to_fixed(3)
+  text.strip_prefix("0") else text
+}
+
+fn games_behind_text(games: F64) -> Text {
+  if games == 0.0 { "–" } else { games.to_fixed(1).replace(".0", "") }
+}
+
+fn signed(number: Int) -> Text {
+  if number > 0 { "+{number}" } else if number < 0 { "−{-number}" } else { "0" }
+}
+
+expect games_behind_text(0.5) == "0.5" and games_behind_text(10.0) == "10"
+expect share_text(2.0 / 3.0) == ".667"

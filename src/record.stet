@@ -1,0 +1,52 @@
+// One team's record, added up from its games.
+import ../share/scoring { Score }
+import ../share/sides { Side }
+
+pub data Record {
+  wins: Int = 0,
+  losses: Int = 0,
+  ties: Int = 0,
+  runs_for: Int = 0,
+  runs_against: Int = 0,
+  runs_waiting: Int = 0,  // Games that count as won or lost, but whose runs don't count yet.
+  undecided: Int = 0,     // Games that are too close to call.
+}
+
+// Adds a game in which the team was `side`.
+pub fn Record.add(edit self, score: Score, side: Side) {
+  spec ours = if side is :away { score.runs.away } else { score.runs.home }
+  spec theirs = if side is :away { score.runs.home } else { score.runs.away }
+  claim @wins == old @wins + (if ours.lowest > theirs.highest { 1 } else { 0 })
+  claim @losses == old @losses + (if theirs.lowest > ours.highest { 1 } else { 0 })
+  claim if score.open_count == 0 {
+    @runs_for == old @runs_for + ours.lowest and @runs_against == old @runs_against + theirs.lowest
+  } else {
+    @runs_for == old @runs_for and @runs_against == old @runs_against and @ties == old @ties
+  }
+
+  match score.winner() {
+    some(winner) => if winner == side { @wins += 1 } else { @losses += 1 }
+    none => if score.is_final() { @ties += 1 } else { @undecided += 1 }
+  }
+
+  if score.is_final() {
+    @runs_for += score.runs.of(side).lowest
+    @runs_against += score.runs.of(side.other()).lowest
+  } else if score.winner() is not none {
+    @runs_waiting += 1
+  }
+}
+
+// The share of its games that the team has won, where a tie is half a win. It's none until one
+// counts.
+pub fn Record.win_share(self) -> F64? {
+  played = @wins + @losses + @ties
+  if played == 0 { none } else { F64(2 * @wins + @ties) / F64(2 * played) }
+}
+
+pub fn Record.net_wins(self) -> Int { @wins - @losses }
+
+pub fn Record.net_runs(self) -> Int { @runs_for - @runs_against }
+
+// Teams are ranked by this, with the highest first. One that hasn't played ranks as if at .500.
+pub fn Record.merit(self) -> (F64, Int, Int) { (@win_share() else 0.5, @net_wins(), @net_runs()) }

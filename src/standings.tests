@@ -1,0 +1,82 @@
+import test_tabs { BrowserTab }
+import server/scenarios { becomes_true }
+import ./account { commissioner }
+import ./disputes { disputed_league }
+import ./league { hand_in, new_league, read_all }
+import ./main { play }
+import ./people { invited }
+import ./scorers
+
+// Each row has its place, team, W, L, T, Pct, GB, runs for and against, their difference, and
+// what's pending.
+pub fn table_in(tab: BrowserTab) -> List<Text> { read_all(tab, ".standings tbody tr") }
+
+test "a win counts as soon as it's certain, and the runs once they all are"
+    with scenarios, test_tabs {
+  play(() => {
+    league = disputed_league()
+    tab = league.ann.open_tab("/")
+    expect table_in(tab)
+      == ["1 Herons 0 0 0 – – 0 0 0 1 undecided", "1 Otters 0 0 0 – – 0 0 0 1 undecided"]
+
+    league.bo.send(Server.disputes.concede(league.game, 0, 6))
+    expect becomes_true(
+      3s,
+      () => table_in(tab) == [
+        "1 Otters 1 0 0 1.000 – 0 0 0 1 awaiting runs",
+        "2 Herons 0 1 0 .000 1 0 0 0 1 awaiting runs",
+      ],
+    )
+
+    league.ann.send(Server.disputes.concede(league.game, 3, 1))
+    expect becomes_true(
+      3s,
+      () => table_in(tab) == ["1 Otters 1 0 0 1.000 – 7 4 +3", "2 Herons 0 1 0 .000 1 4 7 −3"],
+    )
+  })
+}
+
+test "a season adds up, with a tie as half a win and a sealed game left out"
+    with scenarios, test_tabs {
+  play(() => {
+    (league, (cy, cy_id)) = (new_league(), invited("cy"))
+    voles = league.office.send(Server.teams.add("Voles"))
+    league.office.send(Server.scorers.assign(voles, cy_id))
+    league.hand_in_both([2, 9], [2, 9])
+
+    tie = league.schedule(voles, league.herons, "02-20T18:00")
+    for scorer in [copy cy, copy league.bo] { hand_in(scorer, tie, [4, 4]) }
+    win = league.schedule(league.herons, league.otters, "02-21T18:00")
+    for scorer in [copy league.ann, copy league.bo] { hand_in(scorer, win, [3, 1]) }
+    hand_in(cy, league.schedule(voles, league.otters, "02-22T18:00"), [20, 0])
+
+    expect table_in(cy.open_tab("/")) == [
+      "1 Herons 2 0 1 .833 – 16 7 +9",
+      "2 Voles 0 0 1 .500 1 4 4 0",
+      "3 Otters 0 2 0 .000 2 3 12 −9",
+    ]
+  })
+}
+
+test "a league with no teams says so" with scenarios, test_tabs {
+  play(() => {
+    expect commissioner().open_tab("/").is_visible("There are no teams yet.")
+  })
+}
+
+test "teams rank by their share of wins, then by wins less losses, and then by runs" {
+  ranked = rank([
+    (NamedTeam { id: "a", name: "a" }, Record { wins: 4, losses: 2, runs_for: 9 }),
+    (NamedTeam { id: "b", name: "b" }, Record { wins: 1 }),
+    (NamedTeam { id: "c", name: "c" }, Record { wins: 2, losses: 1, runs_for: 50 }),
+    (
+      NamedTeam { id: "d", name: "d" },
+      Record { wins: 4, losses: 2, runs_for: 20, runs_against: 5 },
+    ),
+    (NamedTeam { id: "e", name: "e" }, Record { losses: 1 }),
+    (NamedTeam { id: "f", name: "f" }, Record {}),
+  ])
+
+  expect ranked.map(it => copy it.team.name).join("") == "bdacfe"
+  expect ranked.map(it => it.games_behind) == [0.5, 0.0, 0.0, 0.5, 1.0, 1.5]
+}
