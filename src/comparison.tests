@@ -18,7 +18,7 @@ fn compared(otters_book: Line, herons_book: Line) -> BrowserTab {
 test "just the half-innings that differ are highlighted, with each book's number" {
   play(() => {
     tab = compared([4, 1, 2, 0, 0, 3], [3, 1, 2, 0, 0, 5, 0, 1])
-    expect board(tab) == ["Otters 4 3 2 0 0 5–6", "Herons 1 0 3 5 X 1 4–7"]
+    expect board(tab) == ["Otters 4 3 2 0 0 5 or 6", "Herons 1 0 3 5 X 1 4 to 7"]
     expect read_all(tab, ".differs .away-book") == ["4", "3", "X"]
     expect read_all(tab, ".differs .home-book") == ["3", "5", "1"]
     expect tab.is_visible("Too close to call")
@@ -38,7 +38,7 @@ test "a win that can't be changed is announced, and the bars show why" {
     expect tab.is_visible(
       "Herons scored at least 6, and Otters at most 4. The win is in the standings, and the runs wait on 2 half-innings."
     )
-    expect read_all(tab, ".bars .runs") == ["2–4", "6–10"]
+    expect read_all(tab, ".bars .runs") == ["2 to 4", "6 to 10"]
     widths = ["2) .certain", "2) .disputed", "5) .certain", "5) .disputed"].map(part => {
       tab.attribute(css(".bar:nth-child({part}"), "style")
     })
@@ -46,7 +46,7 @@ test "a win that can't be changed is announced, and the bars show why" {
     expect widths == ["20", "20", "60", "40"].map(width => some("width: {width}%;"))
 
     tab.click("Games")
-    expect read_all(tab, ".game-card .runs") == ["2–4", "6–10"]
+    expect read_all(tab, ".game-card .runs") == ["2 to 4", "6 to 10"]
     expect read_all(tab, ".game-card .winner .team-name") == ["Herons"]
     expect tab.is_visible("Won, runs waiting")
   })
@@ -55,11 +55,11 @@ test "a win that can't be changed is announced, and the bars show why" {
 test "books that agree are final at once" {
   play(() => {
     tab = compared([2, 3, 0], [2, 3, 0, 0])
-    expect tab.is_visible("Herons win, 3 to 2") and tab.is_visible("Final")
+    expect tab.is_visible("Herons win, 3–2") and tab.is_visible("Final")
     expect board(tab) == ["Otters 2 0 2", "Herons 3 0 3"] and tab.count(css(".differs")) == 0
   })
 }
 
 test "a game that ends level is a tie" {
-  play(() => { expect compared([0, 0], [0, 0]).is_visible("A tie, 0 to 0") })
+  play(() => { expect compared([0, 0], [0, 0]).is_visible("A tie, 0–0") })
 }

@@ -21,7 +21,7 @@ test "a concession decides the game, and a ruling then makes it final" {
     expect bo.is_visible("Concede the top of the 1st at 6 runs?")
     expect bo.has_text(css("dialog"), "That gives Otters the win, though the runs still wait.")
     bo.click("Concede")
-    expect board(bo) == ["Otters 6 1 7", "Herons 3 0 1 3–4"]
+    expect board(bo) == ["Otters 6 1 7", "Herons 3 0 1 3 or 4"]
     expect becomes_true(3s, () => office.is_visible("Otters win, whatever is settled"))
     expect office.has_text(css(".outcome"), "bo conceded for Herons")
 
@@ -29,7 +29,7 @@ test "a concession decides the game, and a ruling then makes it final" {
     office.click("Rule on the bottom of the 2nd")
     office.type("Runs scored", "0, as in the Otters book")
     office.type("Why", "The runner missed home.")
-    expect office.has_text(css("dialog"), "That makes it final: Otters win, 7 to 3.")
+    expect office.has_text(css("dialog"), "That makes it final: Otters win, 7–3.")
     office.click("Make ruling")
     expect board(office) == ["Otters 6 1 7", "Herons 3 0 3"]
     expect office.is_visible("2 of 2 settled") and office.is_visible("The runner missed home.")
@@ -45,7 +45,7 @@ test "a ruling offers each number from one book's to the other's" {
     expect tab.count(css("option")) == 6
     expect tab.has_text(css("dialog"), "The game will still be too close to call.")
     tab.click("Make ruling")
-    expect board(tab) == ["Otters 3 1 4", "Herons 3 0 1 3–4"]
+    expect board(tab) == ["Otters 3 1 4", "Herons 3 0 1 3 or 4"]
   })
 }
 

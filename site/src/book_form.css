@@ -1,8 +1,10 @@
+.book-form { max-width: none }
+
 .innings {
   display: grid;
   grid-auto-flow: column;
   grid-template: repeat(3, auto) / minmax(7rem, 13rem);
-  grid-auto-columns: minmax(3rem, 4.5rem);
+  grid-auto-columns: minmax(3rem, 1fr);
   gap: .5rem;
   align-items: center;
   padding: .25rem;

@@ -30,7 +30,7 @@ pub view BookForm(turn: Turn, playing: Both<NamedTeam>, saved: [Runs], is_last: 
     }
   }
 
-  <form class="card" key={turn.game_id} on.submit={await hand_in()}>
+  <form class="card book-form" key={turn.game_id} on.submit={await hand_in()}>
     <hgroup>
       <h2>"Your book for {playing.of(turn.side).name}"</h2>
       <p>"Copy the runs for both teams from your paper book. Leave blank what wasn't played."</p>

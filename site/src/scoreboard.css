@@ -1,10 +1,31 @@
-.scoreboard :global(td) { height: 3.75rem; font-size: 1.2rem; font-variant-numeric: tabular-nums }
-.scoreboard :global(:is(td, th):not(:first-child)) { text-align: center; border-inline-start: 1px solid var(--border) }
-.scoreboard :global(td:first-child) { font-size: 1rem }
-.total { font-size: 1.4rem }
+/* It's painted like the board beyond the outfield fence, in light mode and dark. */
+.fence {
+  --background: #143524;
+  --row-background: #143524;
+  --border: #2f5842;
+  padding: .5rem 1.25rem .75rem;
+  border-radius: calc(var(--radius) * 1.5);
+  background: var(--background);
+  color: var(--foreground);
+}
+.scoreboard :global(td) { height: 4.25rem; padding-block: .25rem; font-size: 1.35rem; font-variant-numeric: tabular-nums }
+.scoreboard :global(tr:last-child td) { border-bottom: 0 }
+.scoreboard :global(:is(td, th):not(:first-child)) { min-width: 3.5rem; text-align: center }
+.scoreboard :global(td:first-child) { width: 25%; font-size: 1.05rem }
+.total { color: #ffe08a }
 
-.scoreboard :global(td:has(.differs)) { background: var(--warning-soft); box-shadow: inset 0 0 0 2px var(--warning-mark) }
-.differs { display: inline-flex; gap: 3px; vertical-align: middle; font-weight: 700 }
-.differs span { min-width: 1.7rem; padding: .15rem .25rem; border-radius: 4px }
-.scoreboard :global(td:has(.settled)) { background: var(--success-soft) }
+.differs { display: inline-grid; overflow: hidden; border-radius: 5px; outline: 3px solid #ffc53d; vertical-align: middle }
+.differs span { min-width: 2.25rem; font-size: 1.1rem; font-weight: 700; line-height: 1.55rem }
+.differs .away-book, .differs .home-book { color-scheme: light }
 .settled { color: var(--success); font-weight: 700; text-decoration: underline dotted; text-underline-offset: .25em }
+
+/* Seven innings fit across a phone. */
+@media (max-width: 640px) {
+  .fence { padding-inline: .6rem }
+  .scoreboard :global(td) { font-size: 1.05rem }
+  .scoreboard :global(:is(td, th):not(:first-child)) { min-width: 1.9rem; padding-inline: .15rem }
+  .scoreboard :global(td:first-child) { width: auto; padding-inline-end: .3rem }
+  .scoreboard :global(td:last-child) { white-space: normal; line-height: 1.2 }
+  .differs { outline-width: 2px }
+  .differs span { min-width: 1.5rem; font-size: 1rem }
+}

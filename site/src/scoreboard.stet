@@ -1,4 +1,5 @@
 // A line score, with a row for each team and a column for each inning.
+import avatar { Avatar }
 import fields
 import extra/data_table
 import ../../share/line_score { Runs, half_number, total }
@@ -33,17 +34,20 @@ view Scoreboard(
   live columns = columns_for(half_count)
   live table = data_table.table(@rows, row => row.side.name, @columns)
 
-  <data_table.Table table={@table} label={label} cards={false} class="scoreboard pin-first">
-    view cell(row, field) {
-      if field.to_int() is some(inning) {
-        half(half_number(inning, row.side))
-      } else if field == "runs" {
-        <strong class="total">runs(row.side)</strong>
-      } else {
-        <strong>{row.team}</strong>
+  <div class="fence dark">
+    <data_table.Table table={@table} label={label} cards={false} class="scoreboard pin-first">
+      view cell(row, field) {
+        if field.to_int() is some(inning) {
+          half(half_number(inning, row.side))
+        } else if field == "runs" {
+          <strong class="total">runs(row.side)</strong>
+        } else {
+          <strong class="wide-only">{row.team}</strong>
+          <Avatar class="narrow-only" name={row.team} title={row.team}/>
+        }
       }
-    }
-  </data_table.Table>
+    </data_table.Table>
+  </div>
 }
 
 // One book, as it was handed in.
@@ -70,14 +74,16 @@ pub view JointBoard(halves: [Half], playing: Both<NamedTeam>) {
   </Scoreboard>
   <small class="row muted">
     if halves.any(half => half.is_open()) {
-      "Where they differ:"
+      "Boxed innings show"
       for side in Side.all {
         <span class="badge {side.name}-book">"{playing.of(side).name} book"</span>
       }
     } else if not halves.any(half => half.differs()) {
       "The two books agree on every inning."
     }
-    if halves.any(half => half.settled is not none) { <span class="badge success">"Settled"</span> }
+    if halves.any(half => half.settled is not none) {
+      <span class="end">"Underlined numbers have been settled."</span>
+    }
   </small>
 }
 

@@ -4,3 +4,9 @@
 .standings a:hover { text-decoration: underline }
 .place { display: inline-block; min-width: 1.25rem }
 .pending { display: inline-flex; gap: .35rem }
+
+/* The wins and losses fit across a phone, and the rest scrolls. */
+@media (max-width: 640px) {
+  .standings :global(td:first-child) { min-width: 9rem; white-space: normal }
+  .standings :global(:is(td, th):not(:first-child)) { padding-inline: .2rem }
+}

@@ -9,7 +9,7 @@ Row is fields.Fields
 
 fn columns() -> List<data_table.Column> {
   [
-    data_table.column("standing.place", "Team", cell_class: "team"),
+    data_table.column("standing.place", "Team"),
     data_table.column("standing.record.wins", "W"),
     data_table.column("standing.record.losses", "L"),
     data_table.column("standing.record.ties", "T"),

@@ -4,8 +4,13 @@ import ../../share/scoring { Half, Range, Score }
 import ../../share/sides { Both, Side }
 import ../../src/teams { NamedTeam }
 
+// A range has no dash in it, since 6–7 would be read as a score.
 pub fn range_text(range: Range) -> Text {
-  if range.lowest == range.highest { "{range.lowest}" } else { "{range.lowest}–{range.highest}" }
+  match range.highest - range.lowest {
+    0 => "{range.lowest}"
+    1 => "{range.lowest} or {range.highest}"
+    else => "{range.lowest} to {range.highest}"
+  }
 }
 
 pub fn runs(count: Int) -> Text { count.with_noun("run", "runs") }
@@ -26,7 +31,7 @@ pub fn headline(score: Score, playing: Both<NamedTeam>) -> Text {
 }
 
 fn final_runs(score: Score, first: Side) -> Text {
-  "{score.runs.of(first).lowest} to {score.runs.of(first.other()).lowest}"
+  "{score.runs.of(first).lowest}–{score.runs.of(first.other()).lowest}"
 }
 
 // Says what the standings have of this game, and why.
