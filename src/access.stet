@@ -18,6 +18,12 @@ pub fn game(db: State, id: Str) -> Game {
   db.games.get(id) else fail calls.not_found("That game isn't on the schedule.")
 }
 
+pub fn check_is_not_struck(db: State, game_id: Str) {
+  if db.strikes.has(game_id) {
+    fail calls.invalid("This game has been struck from the standings.")
+  }
+}
+
 pub fn may_reschedule(db: State, user: User, game_id: Str) -> Bool {
   roles.is_commissioner(user.role) and not db.has_book(game_id)
 }
@@ -53,6 +59,7 @@ pub fn scorer_side(db: State, user: User, game_id: Str) -> Side {
     fail calls.forbidden("You entered the other team's book, so you can't speak for this one.")
   }
 
+  check_is_not_struck(db, game_id)
   side
 }
 
@@ -82,8 +89,16 @@ fn is_neutral(db: State, user_id: Str, game_id: Str) -> Bool {
     and not has_entered(db, user_id, game_id, :home)
 }
 
-pub fn may_judge(db: State, user: User, game_id: Str) -> Bool {
+fn may_judge(db: State, user: User, game_id: Str) -> Bool {
   roles.is_commissioner(user.role) and is_neutral(db, user.id, game_id)
+}
+
+pub fn may_rule(db: State, user: User, game_id: Str) -> Bool {
+  may_judge(db, user, game_id) and not db.strikes.has(game_id)
+}
+
+pub fn may_strike(db: State, user: User, game_id: Str) -> Bool {
+  may_judge(db, user, game_id) and db.has_book(game_id)
 }
 
 pub fn check_is_neutral(db: State, user_id: Str, game_id: Str) {

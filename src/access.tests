@@ -11,6 +11,7 @@ import ./schedule { Slot }
 import ./teams
 import ./scorers
 import ./disputes
+import ./strikes
 
 // This fails if a user can see or change what's another's, or use what's only for commissioners.
 // It finds each export by itself. What the whole league is meant to see is listed here.
@@ -75,12 +76,16 @@ test "nobody else can tell what's in a sealed book" with scenarios {
 // `two_worlds` can't make up these calls by itself. It's given them for the sealed game, and for
 // games where they work. Their numbers are right for just one of the two sealed books.
 fn try_calls_on(league: League, id: Str, fan: TestClient) {
-  fixture = details(league.office, id).summary.fixture
+  summary = details(fan, id).summary
+  fixture = summary.fixture
   slot = Slot { starts: fixture.starts, field: fixture.field }
   for outsider in [copy league.bo, copy fan, anonymous(), copy league.office] {
     _ = outsider.post_call(Server.disputes.concede(id, 2, 1))
     _ = outsider.post_call(Server.disputes.rule(id, 1, 0, ""))
     _ = outsider.post_call(Server.schedule.move(id, Edit.of(slot, slot)))
+    _ = outsider.post_call(Server.strikes.strike(Seen.of(summary), "Why not."))
+    struck_at = details(fan, id).struck?.at else Moment.epoch()
+    _ = outsider.post_call(Server.strikes.restore(id, Seen.of(struck_at)))
     _ = outsider.post_call(Server.schedule.remove(Seen.of(fixture)))
   }
 }
@@ -100,6 +105,7 @@ fn set_up_users(name: Str) -> Customer {
       "/_calls/disputes/rule",
       "/_calls/schedule/*",
       "/_calls/scorers/*",
+      "/_calls/strikes/*",
       "/_calls/teams/add",
       "/_calls/teams/rename",
       "/_calls/teams/remove",
@@ -109,8 +115,8 @@ fn set_up_users(name: Str) -> Customer {
   }
 }
 
-// Makes the user a team's scorer, and gives that team a game that's disputed, one that's sealed and
-// one with no books. Returns the other team's scorer.
+// Makes the user a team's scorer, and gives that team a game that's disputed, one that's sealed,
+// one that's struck and one with no books. Returns the other team's scorer.
 fn set_up_games(admin: TestClient, user: TestClient, user_id: Str, name: Str) -> TestClient {
   (rival, rival_id) = invited("rival-{name}")
   ours = admin.send(Server.teams.add("{name}s"))
@@ -120,10 +126,12 @@ fn set_up_games(admin: TestClient, user: TestClient, user_id: Str, name: Str) ->
   disputed = admin.send(Server.schedule.add(new_game(ours, theirs, "02-26T18:00")))
   sealed = admin.send(Server.schedule.add(new_game(ours, theirs, "02-27T18:00")))
   _ = admin.send(Server.schedule.add(new_game(ours, theirs, "02-28T18:00")))
-  hand_in(user, sealed, [1, 2])
+  struck = admin.send(Server.schedule.add(new_game(ours, theirs, "02-25T18:00")))
+  for id in [sealed, copy struck] { hand_in(user, id, [1, 2]) }
   hand_in(user, disputed, [0, 0, 0, 0])
   hand_in(rival, disputed, [1, 1, 1, 1])
   user.send(Server.disputes.concede(disputed, 2, 1))
   admin.send(Server.disputes.rule(disputed, 3, 1, ""))
+  admin.send(Server.strikes.strike(Seen.of(details(admin, struck).summary), "Rained out."))
   rival
 }

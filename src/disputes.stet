@@ -39,6 +39,7 @@ export mutation rule(
   reason: Reason,
 ) {
   access.check_is_neutral(db, tx.user_id, game_id)
+  access.check_is_not_struck(db, game_id)
   half = open_half(db, game_id, number)
   if not half.can_settle_at(runs) {
     fail calls.invalid(

@@ -25,12 +25,16 @@ pub data Opened {
   may_rule: Bool,
 }
 
+pub data Struck { reason: Text, name: Text, at: Moment }
+
 pub data Details {
   summary: Summary,
   sealed: Sealed?,
   opened: Opened?,
+  struck: Struck?,
   turn: Turn?,  // The book that this person may enter or correct.
   may_reschedule: Bool,
+  may_strike: Bool,  // or restore
 }
 
 export query get(user: User, db: State, now: Now, id: Text) -> Details {
@@ -38,8 +42,10 @@ export query get(user: User, db: State, now: Now, id: Text) -> Details {
     summary: games.summary(db, id, access.game(db, id), now),
     sealed: sealed(db, user, id),
     opened: opened(db, user, id),
+    struck: struck(db, id),
     turn: turn(db, user, id, now),
     may_reschedule: access.may_reschedule(db, user, id),
+    may_strike: access.may_strike(db, user, id),
   }
 }
 
@@ -60,7 +66,7 @@ fn opened(db: State, user: User, id: Str) -> Opened? {
     halves: try games.halves(db, id),
     settled: settled(db, id),
     my_side: my_side(db, user, id),
-    may_rule: access.may_judge(db, user, id),
+    may_rule: access.may_rule(db, user, id),
   }
 }
 
@@ -69,6 +75,11 @@ fn settled(db: State, id: Str) -> List<Settled> {
     state.Settlement { runs, how, user_id, at } = row.value()
     Settled { number: row.key().1, runs, how, name: account.name_of(db, user_id), at }
   })
+}
+
+fn struck(db: State, id: Str) -> Struck? {
+  strike = try db.strikes.get(id)
+  Struck { reason: strike.reason, name: account.name_of(db, strike.user_id), at: strike.at }
 }
 
 fn open_book(db: State, book: Book) -> OpenBook {

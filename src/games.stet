@@ -14,6 +14,7 @@ pub type Stage =
   | no_books
   | one_book(Side)  // This side's is in.
   | compared(Score)
+  | struck
 
 pub data Summary { fixture: Fixture, stage: Stage }
 
@@ -33,6 +34,7 @@ pub fn halves(db: State, id: Str) -> List<Half>? {
 }
 
 fn stage(db: State, id: Str, game: Game, now: Moment) -> Stage {
+  if db.strikes.has(id) { return :struck }
   if halves(db, id) is some(compared) { return :compared(scoring.score(compared)) }
   if db.sealed.get(id) is some(sealed) { return :one_book(sealed.side) }
   if now < game.starts { :upcoming } else { :no_books }

@@ -13,6 +13,7 @@ import ./schedule
 import ./scorers
 import ./standings
 import ./state { database }
+import ./strikes
 import ./teams
 
 // To keep one user from filling the server, add `calls_per_tenant` (`stet doc OVERLOAD`).
@@ -34,6 +35,7 @@ pub fn add(edit router: backend.Router) {
   schedule.add_routes(edit router)
   scorers.add_routes(edit router)
   standings.add_routes(edit router)
+  strikes.add_routes(edit router)
   teams.add_routes(edit router)
   backend.add_sign_out(edit router, database)
   router.background(() => account_mail.send_codes(database))

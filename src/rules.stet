@@ -10,7 +10,7 @@ pub State is saved_state.Stored {
 
   fn rules(before: State, after: State, edit tx: saved_state.Tx) {
     // A new table won't compile until it's listed here.
-    State { names, teams, scorers, games, sealed, opened, settlements } = after
+    State { names, teams, scorers, games, sealed, opened, settlements, strikes } = after
     is_commissioner = roles.is_commissioner(tx.role)
 
     only_own_name = names.all_changes(before.names, (id, _, _) => id == tx.user_id)
@@ -85,6 +85,15 @@ pub State is saved_state.Stored {
       settlements.all_old_rows(before.settlements, _ => false),
     )
     proved require kept_settlements
+
+    kept_strikes = tx.keeps_rule(
+      "only a neutral commissioner strikes or restores a game",
+      strikes.all_changes(
+        before.strikes,
+        (id, _, _) => is_commissioner and is_neutral(before, tx.user_id, id),
+      ),
+    )
+    proved require kept_strikes
   }
 
   fn invariants(before: State, after: State, edit checks: saved_state.Checks) {

@@ -41,11 +41,12 @@ export mutation remove(staff: Staff, edit db: State, seen: Seen<Fixture>) {
 
 // This mostly catches a game that's being entered twice. A doubleheader's games start at different
 // times.
-fn check_teams_are_free(db: State, id: Str, game: Game) {
+pub fn check_teams_are_free(db: State, id: Str, game: Game) {
   for team_id in [copy game.team_ids.away, copy game.team_ids.home] {
     team = access.team(db, team_id)
     for other in db.games.all_with_key(it => it.team, team_id) {
-      if other.key() != id and other.value().starts == game.starts {
+      if other.key() == id or db.strikes.has(other.key()) { continue }
+      if other.value().starts == game.starts {
         fail calls.invalid("There's already a game for {team.name} at that time.", field: "starts")
       }
     }

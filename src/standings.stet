@@ -26,6 +26,7 @@ export query list(_: User, db: State) -> List<Standing> {
 fn record_of(db: State, team_id: Str) -> Record {
   var total = Record {}
   for row in db.games.all_with_key(it => it.team, team_id) {
+    if db.strikes.has(row.key()) { continue }
     halves = games.halves(db, row.key()) else continue
     side = if row.value().team_ids.away == team_id { Side.away } else { Side.home }
     total.add(scoring.score(halves), side)

@@ -21,6 +21,9 @@ pub type FieldName = Text where it.char_count() <= 60, "Keep the field's name to
 
 pub type Reason = Text where it.char_count() <= 500, "Keep it to 500 characters."
 
+pub type StrikeReason = Text
+  where not it.is_blank() and it.char_count() <= 500, "Give a reason, in up to 500 characters."
+
 pub data Team { name: TeamName }
 
 pub data ScorerIndexes { team: store.Index<Text> }
@@ -60,6 +63,8 @@ pub type Resolution = conceded(Side) | ruled(Reason)
 
 pub data Settlement { runs: Runs, how: Resolution, user_id: Text, at: Moment }
 
+pub data Strike { reason: StrikeReason, user_id: Text, at: Moment }
+
 pub type State {
   // By user id. Show these to others, and not email addresses.
   pub names: store.Table<Text, UserName> = store.Table(),
@@ -75,6 +80,9 @@ pub type State {
 
   // By game id and half-inning.
   pub settlements: store.Table<(Text, Int), Settlement> = store.Table(),
+
+  // The games that don't count, by id.
+  pub strikes: store.Table<Text, Strike> = store.Table(),
 }
 
 pub State is store.Tables

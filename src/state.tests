@@ -172,3 +172,14 @@ test "a half-inning is settled once" {
   expect not may_settle("office", league, 0, 4, :ruled(""))
   expect not is_allowed("office", league, db => db.settlements.remove(("game", 0)))
 }
+
+test "only a neutral commissioner strikes or restores a game" {
+  (who, is_playing) = (each("bo", "fan", "office"), each(false, true))
+  may = who == "office" and not is_playing
+  strike = Strike { reason: "Rain", user_id: who, at: Moment.epoch() }
+  var league = with_anns_book()
+  if is_playing { league.scorers.put(who, "herons") }
+  expect is_allowed(who, league, db => db.strikes.put("game", strike)) == may
+  league.strikes.put("game", strike)
+  expect is_allowed(who, league, db => db.strikes.remove("game")) == may
+}

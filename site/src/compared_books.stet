@@ -1,19 +1,16 @@
 // A game that has both its books.
 import locale
 import widgets/tabs
-import ../../share/scoring
 import ../../share/sides { Both, Side }
 import ../../src/game_details { Opened }
 import ../../src/teams { NamedTeam }
 import ./dispute_cards { DisputeCards }
 import ./scoreboard { BookBoard, JointBoard }
-import ./verdict { Verdict }
 
 // None stands for the two books together.
 const board_choices: List<Side?> = [none, some(:away), some(:home)]
 
 pub view ComparedBooks(game_id: Text, opened: Opened, playing: Both<NamedTeam>) {
-  <Verdict score={scoring.score(opened.halves)} playing={playing}/>
   <Boards opened={opened} playing={playing}/>
   <DisputeCards game_id={game_id} opened={opened} playing={playing}/>
 }

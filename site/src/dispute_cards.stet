@@ -62,7 +62,7 @@ view DisputeCard(game_id: Text, half: Half, opened: Opened, playing: Both<NamedT
     } else if opened.may_rule {
       <RuleButton game_id={game_id} half={half} halves={opened.halves} playing={playing}/>
     } else {
-      <p class="muted">"Waiting for a scorer to concede, or a commissioner to rule."</p>
+      <p class="muted">"This hasn't been conceded or ruled on."</p>
     }
   </article>
 }

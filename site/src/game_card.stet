@@ -42,6 +42,7 @@ view GameCard(game: Summary, with_date: Bool) {
 pub view StageBadge(game: Summary) {
   match game.stage {
     :upcoming => <span class="badge">"Upcoming"</span>
+    :struck => <span class="badge danger">"Struck"</span>
     :no_books => <span class="badge">"No books in"</span>
     :one_book(_) => <span class="badge">"One book in"</span>
     :compared(score) if score.is_final() => <span class="badge success">"Final"</span>

@@ -6,6 +6,8 @@ import ./compared_books { ComparedBooks }
 import ./game_card { StageBadge }
 import ./layout { Shell }
 import ./schedule_forms { RescheduleMenu }
+import ./striking { StrikeMenu, StruckNotice }
+import ./verdict { Verdict }
 import ./waiting_for_books { WaitingForBooks }
 
 view GameScreen(id: Text) at "/games/{id}" in Shell {
@@ -21,7 +23,12 @@ view GameScreen(id: Text) at "/games/{id}" in Shell {
     </hgroup>
     <StageBadge game={@game.summary}/>
     if @game.may_reschedule { <RescheduleMenu fixture={@fixture}/> }
+    if @game.may_strike and @game.struck is none { <StrikeMenu game={@game.summary}/> }
   </header>
+  if @game.struck is some(struck) {
+    <StruckNotice game_id={id} struck={struck} may_restore={@game.may_strike}/>
+  }
+  if @game.summary.stage is :compared(score) { <Verdict score={score} playing={@fixture.teams}/> }
   if @game.opened is some(opened) {
     <ComparedBooks game_id={id} opened={opened} playing={@fixture.teams}/>
   } else {

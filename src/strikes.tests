@@ -1,0 +1,105 @@
+import test_tabs { css }
+import server/scenarios { wait }
+import ./books
+import ./disputes { disputed_league }
+import ./league { League, details, hand_in, new_league }
+import ./main { play }
+import ./people
+import ./standings { table_in }
+
+with scenarios
+
+fn striking(league: League) -> calls.ExportCall<()> {
+  Server.strikes.strike(Seen.of(details(league.office, league.game).summary), "Wrong game.")
+}
+
+fn restoring(league: League) -> calls.ExportCall<()> {
+  struck = details(league.office, league.game).struck else panic("it isn't struck")
+  Server.strikes.restore(league.game, Seen.of(struck.at))
+}
+
+test "a struck game leaves the standings until it's restored" with test_tabs {
+  play(() => {
+    league = new_league()
+    league.hand_in_both([5, 2], [5, 2])
+    tab = league.office.open_tab("/games/{league.game}")
+    tab.click("Game options")
+    tab.click("Strike from the standings")
+    tab.type("Why", "Both books are from last week.")
+    tab.click("Strike game")
+
+    seen_by_ann = league.ann.open_tab("/games/{league.game}")
+    expect seen_by_ann.has_text(css(".alert"), "Both books are from last week.")
+    expect not seen_by_ann.is_visible("Restore") and not seen_by_ann.is_visible("Otters win, 5–2")
+    seen_by_ann.click("Standings")
+    expect table_in(seen_by_ann) == ["1 Herons 0 0 0 – – 0 0 0", "1 Otters 0 0 0 – – 0 0 0"]
+
+    tab.click("Restore")
+    tab.click("Standings")
+    expect table_in(tab) == ["1 Otters 1 0 0 1.000 – 5 2 +3", "2 Herons 0 1 0 .000 1 2 5 −3"]
+  })
+}
+
+test "nothing is settled in a struck game" {
+  play(() => {
+    league = disputed_league()
+    league.office.send(striking(league))
+    expect details(league.ann, league.game).opened?.my_side is none
+    expect details(league.office, league.game).opened?.may_rule == false
+    expect league.ann.send(Server.disputes.concede(league.game, 0, 2)) fails e
+      and e.message == "This game has been struck from the standings."
+    expect league.office.send(Server.disputes.rule(league.game, 0, 2, "")) fails e
+      and e.message == "This game has been struck from the standings."
+  })
+}
+
+test "a struck game takes no second book, and its first stays sealed" {
+  play(() => {
+    league = new_league()
+    hand_in(league.ann, league.game, [5, 2])
+    turn = details(league.bo, league.game).turn else panic("he may enter it")
+    league.office.send(striking(league))
+    expect league.bo.send(Server.books.hand_in(Seen.of(turn), [5, 2])) fails e
+      and e.message == "This game has been struck from the standings."
+    expect details(league.bo, league.game).sealed?.line is none
+  })
+}
+
+test "a struck game can be scheduled again, but then can't be restored as well" {
+  play(() => {
+    league = disputed_league()
+    league.office.send(striking(league))
+    _ = league.schedule(league.otters, league.herons, "02-28T18:00")
+    expect league.office.send(restoring(league)) fails e and e.message.contains("already a game")
+  })
+}
+
+test "a screen that's behind can't strike a game that has moved on, or undo a later strike" {
+  play(() => {
+    league = disputed_league()
+    early_strike = striking(league)
+    league.bo.send(Server.disputes.concede(league.game, 0, 6))
+    expect league.office.send(early_strike) fails e and e.code == "changed_elsewhere"
+
+    league.office.send(striking(league))
+    early_restore = restoring(league)
+    league.office.send(early_restore)
+    wait(1m)
+    league.office.send(striking(league))
+    expect league.office.send(early_restore) fails e and e.code == "changed_elsewhere"
+  })
+}
+
+test "a scorer can't strike or restore their own game, even as a commissioner" {
+  play(() => {
+    league = disputed_league()
+    if each(false, true) {
+      league.office.send(Server.people.set_role(league.bo_id, :commissioner))
+    }
+
+    expect not details(league.bo, league.game).may_strike
+    expect league.bo.send(striking(league)) fails e and e.kind is :forbidden
+    league.office.send(striking(league))
+    expect league.bo.send(restoring(league)) fails e and e.kind is :forbidden
+  })
+}
