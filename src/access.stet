@@ -110,6 +110,12 @@ pub fn check_is_neutral(db: State, user_id: Str, game_id: Str) {
   }
 }
 
+// Returns the side that the user leaves a note for, or none if it's as a commissioner.
+pub fn note_writer(db: State, user: User, game_id: Str) -> Side? {
+  check_is_not_struck(db, game_id)
+  if may_judge(db, user, game_id) { none } else { scorer_side(db, user, game_id) }
+}
+
 // ## Sealed books
 // main.stet claims that no other function can look inside one.
 

@@ -12,6 +12,7 @@ import ./teams
 import ./scorers
 import ./disputes
 import ./strikes
+import ./notes
 
 // This fails if a user can see or change what's another's, or use what's only for commissioners.
 // It finds each export by itself. What the whole league is meant to see is listed here.
@@ -80,6 +81,7 @@ fn try_calls_on(league: League, id: Str, fan: TestClient) {
   fixture = summary.fixture
   slot = Slot { starts: fixture.starts, field: fixture.field }
   for outsider in [copy league.bo, copy fan, anonymous(), copy league.office] {
+    _ = outsider.post_call(Server.notes.add(id, 0, "I saw it."))
     _ = outsider.post_call(Server.disputes.concede(id, 2, 1))
     _ = outsider.post_call(Server.disputes.rule(id, 1, 0, ""))
     _ = outsider.post_call(Server.schedule.move(id, Edit.of(slot, slot)))
@@ -130,6 +132,7 @@ fn set_up_games(admin: TestClient, user: TestClient, user_id: Str, name: Str) ->
   for id in [sealed, copy struck] { hand_in(user, id, [1, 2]) }
   hand_in(user, disputed, [0, 0, 0, 0])
   hand_in(rival, disputed, [1, 1, 1, 1])
+  user.send(Server.notes.add(disputed, 0, "I saw it."))
   user.send(Server.disputes.concede(disputed, 2, 1))
   admin.send(Server.disputes.rule(disputed, 3, 1, ""))
   admin.send(Server.strikes.strike(Seen.of(details(admin, struck).summary), "Rained out."))

@@ -7,6 +7,7 @@ import ./access
 import ./account
 import ./books { Turn }
 import ./games { Summary }
+import ./notes { ShownNote }
 import ./state { Book, Resolution, State }
 
 // The first book. Only the scorer who entered it gets its line.
@@ -21,6 +22,7 @@ pub data Opened {
   books: Both<OpenBook>,
   halves: List<Half>,
   settled: List<Settled>,
+  notes: List<ShownNote>,
   my_side: Side?,  // The side that this person may concede for.
   may_rule: Bool,
 }
@@ -65,6 +67,7 @@ fn opened(db: State, user: User, id: Str) -> Opened? {
     books: Both { away: open_book(db, both.away), home: open_book(db, both.home) },
     halves: try games.halves(db, id),
     settled: settled(db, id),
+    notes: notes.of_game(db, id),
     my_side: my_side(db, user, id),
     may_rule: access.may_rule(db, user, id),
   }

@@ -7,6 +7,7 @@ import ./books
 import ./disputes
 import ./game_details
 import ./games
+import ./notes
 import ./people
 import ./reset
 import ./schedule
@@ -30,6 +31,7 @@ pub fn add(edit router: backend.Router) {
   disputes.add_routes(edit router)
   game_details.add_routes(edit router)
   games.add_routes(edit router)
+  notes.add_routes(edit router)
   people.add_routes(edit router)
   reset.add_routes(edit router)
   schedule.add_routes(edit router)

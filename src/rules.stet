@@ -10,7 +10,7 @@ pub State is saved_state.Stored {
 
   fn rules(before: State, after: State, edit tx: saved_state.Tx) {
     // A new table won't compile until it's listed here.
-    State { names, teams, scorers, games, sealed, opened, settlements, strikes } = after
+    State { names, teams, scorers, games, sealed, opened, settlements, notes, strikes } = after
     is_commissioner = roles.is_commissioner(tx.role)
 
     only_own_name = names.all_changes(before.names, (id, _, _) => id == tx.user_id)
@@ -85,6 +85,12 @@ pub State is saved_state.Stored {
       settlements.all_old_rows(before.settlements, _ => false),
     )
     proved require kept_settlements
+
+    kept_notes = tx.keeps_rule(
+      "a note is in its writer's name, and never changes",
+      notes.all_changes(before.notes, (_, was, now) => was is none and now?.user_id == tx.user_id),
+    )
+    proved require kept_notes
 
     kept_strikes = tx.keeps_rule(
       "only a neutral commissioner strikes or restores a game",

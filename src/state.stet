@@ -6,7 +6,7 @@ import server/members
 import server/private_rows { Private }
 import server/saved_state
 import server/store
-import ../share/line_score { Line, Runs }
+import ../share/line_score { HalfNumber, Line, Runs }
 import ../share/sides { Both, Side }
 import ./roles { Role }
 
@@ -23,6 +23,9 @@ pub type Reason = Text where it.char_count() <= 500, "Keep it to 500 characters.
 
 pub type StrikeReason = Text
   where not it.is_blank() and it.char_count() <= 500, "Give a reason, in up to 500 characters."
+
+pub type NoteText = Text
+  where not it.is_blank() and it.char_count() <= 500, "Write a note of up to 500 characters."
 
 pub data Team { name: TeamName }
 
@@ -63,6 +66,9 @@ pub type Resolution = conceded(Side) | ruled(Reason)
 
 pub data Settlement { runs: Runs, how: Resolution, user_id: Text, at: Moment }
 
+// A remark on a disputed half-inning. `side` is none for a commissioner's.
+pub data Note { number: HalfNumber, text: NoteText, side: Side?, user_id: Text, at: Moment }
+
 pub data Strike { reason: StrikeReason, user_id: Text, at: Moment }
 
 pub type State {
@@ -80,6 +86,7 @@ pub type State {
 
   // By game id and half-inning.
   pub settlements: store.Table<(Text, Int), Settlement> = store.Table(),
+  pub notes: store.Table<(Text, Text), Note> = store.Table(),  // by game id and id
 
   // The games that don't count, by id.
   pub strikes: store.Table<Text, Strike> = store.Table(),

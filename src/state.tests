@@ -183,3 +183,17 @@ test "only a neutral commissioner strikes or restores a game" {
   league.strikes.put("game", strike)
   expect is_allowed(who, league, db => db.strikes.remove("game")) == may
 }
+
+test "a note is in its writer's name, and never changes" {
+  note = Note { number: 0, text: "Safe", side: :away, user_id: "ann", at: Moment.epoch() }
+  var league = with_both_books()
+  expect is_allowed("ann", league, db => db.notes.put(("game", "1"), note))
+  expect not is_allowed("bo", league, db => db.notes.put(("game", "1"), note))
+  league.notes.insert(("game", "1"), note)
+  expect not is_allowed("ann", league, db => db.notes.put(("game", "1"), Note {
+    ..note,
+    text: "Out",
+  }))
+
+  expect not is_allowed("ann", league, db => db.notes.remove(("game", "1")))
+}

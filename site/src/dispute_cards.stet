@@ -8,6 +8,7 @@ import ../../share/sides { Both, Side }
 import ../../src/disputes
 import ../../src/game_details { Opened, Settled }
 import ../../src/teams { NamedTeam }
+import ./note_thread { NoteForm, NoteThread }
 import ./ruling_dialog { RulingDialog }
 import ./scoreboard { written }
 import ./wording
@@ -49,6 +50,10 @@ view DisputeCard(game_id: Text, half: Half, opened: Opened, playing: Both<NamedT
         </div>
       }
     </dl>
+    <NoteThread thread={opened.notes.filter(note => note.number == half.number)} playing={playing}/>
+    if half.is_open() and (opened.my_side is not none or opened.may_rule) {
+      <NoteForm game_id={game_id} number={half.number}/>
+    }
     if opened.settled.first_where(it => it.number == half.number) is some(settled) {
       <Outcome settled={settled} playing={playing}/>
     } else if opened.my_side is some(side) {
