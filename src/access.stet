@@ -63,6 +63,11 @@ pub fn scorer_side(db: State, user: User, game_id: Str) -> Side {
   side
 }
 
+// The same for a screen, which offers just what the mutations would allow.
+pub fn my_side(db: State, user: User, game_id: Str) -> Side? {
+  scorer_side(db, user, game_id) catch _ { return none }
+}
+
 // Returns the side whose book the user may now enter or correct.
 pub fn book_to_enter(db: State, user: User, game_id: Str, now: Moment) -> Side {
   side = scorer_side(db, user, game_id)
@@ -92,6 +97,8 @@ fn is_neutral(db: State, user_id: Str, game_id: Str) -> Bool {
 fn may_judge(db: State, user: User, game_id: Str) -> Bool {
   roles.is_commissioner(user.role) and is_neutral(db, user.id, game_id)
 }
+
+pub fn oversees_books(user: User) -> Bool { roles.is_commissioner(user.role) }
 
 pub fn may_rule(db: State, user: User, game_id: Str) -> Bool {
   may_judge(db, user, game_id) and not db.strikes.has(game_id)

@@ -68,7 +68,7 @@ fn opened(db: State, user: User, id: Str) -> Opened? {
     halves: try games.halves(db, id),
     settled: settled(db, id),
     notes: notes.of_game(db, id),
-    my_side: my_side(db, user, id),
+    my_side: access.my_side(db, user, id),
     may_rule: access.may_rule(db, user, id),
   }
 }
@@ -93,12 +93,8 @@ fn open_book(db: State, book: Book) -> OpenBook {
   }
 }
 
-// The page offers just what the mutations would allow, since these two ask the same functions.
-pub fn my_side(db: State, user: User, id: Str) -> Side? {
-  access.scorer_side(db, user, id) catch _ { return none }
-}
-
-pub fn turn(db: State, user: User, id: Str, now: Moment) -> Turn? {
+// The page offers just what the mutation would allow, since they ask the same function.
+fn turn(db: State, user: User, id: Str, now: Moment) -> Turn? {
   side = access.book_to_enter(db, user, id, now) catch _ { return none }
   books.turn(db, id, side)
 }

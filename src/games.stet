@@ -44,9 +44,11 @@ pub fn summary(db: State, id: Str, game: Game, now: Moment) -> Summary {
   Summary { fixture: fixture(db, id, game), stage: stage(db, id, game, now) }
 }
 
-// Gives every game, from the earliest to the latest.
-export query list(_: User, db: State, now: Now) -> List<Summary> {
+// Returns every game, from the earliest to the latest.
+pub fn in_order(db: State, now: Moment) -> List<Summary> {
   var summaries = List<Summary>()
   for row in db.games.all() { summaries.push(summary(db, row.key(), row.value(), now)) }
   summaries.sorted_by(game => game.fixture.starts)
 }
+
+export query list(_: User, db: State, now: Now) -> List<Summary> { in_order(db, now) }

@@ -16,6 +16,7 @@ import ./standings
 import ./state { database }
 import ./strikes
 import ./teams
+import ./to_do
 
 // To keep one user from filling the server, add `calls_per_tenant` (`stet doc OVERLOAD`).
 pub fn config() -> http.Config {
@@ -39,6 +40,7 @@ pub fn add(edit router: backend.Router) {
   standings.add_routes(edit router)
   strikes.add_routes(edit router)
   teams.add_routes(edit router)
+  to_do.add_routes(edit router)
   backend.add_sign_out(edit router, database)
   router.background(() => account_mail.send_codes(database))
   router.background(() => account_mail.send_links(database))

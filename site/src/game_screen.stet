@@ -9,11 +9,12 @@ import ./schedule_forms { RescheduleMenu }
 import ./striking { StrikeMenu, StruckNotice }
 import ./verdict { Verdict }
 import ./waiting_for_books { WaitingForBooks }
+import ./wording
 
 view GameScreen(id: Text) at "/games/{id}" in Shell {
   live game = await Server.game_details.get(id)
   live fixture = @game.summary.fixture
-  live title = "{@fixture.teams.away.name} at {@fixture.teams.home.name}"
+  live title = wording.matchup(@fixture.teams)
 
   <title>{@title}</title>
   <header>

@@ -1,19 +1,23 @@
-// The first screen has the standings, with the games just played and the next ones.
+// The first screen has what's waiting on this person, the standings, and the games around today.
 import ../../src/account
 import ../../src/games { Summary }
 import ../../src/standings
+import ../../src/to_do
 import ./game_card { GameCards }
 import ./layout { Shell }
 import ./standings_table { StandingsTable }
+import ./to_do_list { ToDoList }
 
 view HomeScreen() at "/" in Shell {
   live me = await Server.account.me()
   live ranked = await Server.standings.list()
   live season = await Server.games.list()
+  live tasks = await Server.to_do.list()
   live played = @season.filter(game => game.stage is not :upcoming).reversed()
   live upcoming = @season.filter(game => game.stage is :upcoming)
 
   <title>"Standings"</title>
+  <ToDoList tasks={@tasks}/>
   <header>
     <h1>"Standings"</h1>
     if @me.is_commissioner and @ranked.size < 2 {

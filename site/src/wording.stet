@@ -17,6 +17,8 @@ pub fn runs(count: Int) -> Text { count.with_noun("run", "runs") }
 
 pub fn half_innings(count: Int) -> Text { count.with_noun("half-inning", "half-innings") }
 
+pub fn matchup(playing: Both<NamedTeam>) -> Text { "{playing.away.name} at {playing.home.name}" }
+
 pub fn both_numbers(half: Half, playing: Both<NamedTeam>) -> Text {
   Side.all.map(side => "{half.runs_in(side)} in the {playing.of(side).name} book").join(", and ")
 }

@@ -1,0 +1,46 @@
+// The games that are waiting on one person.
+import server/backend { Now, User }
+import ../share/scoring { Score }
+import ./access
+import ./games { Summary }
+import ./state { State }
+
+// How long after a game starts before a commissioner is told that a book is missing.
+const time_to_hand_in = 24h
+
+pub type Need = own_book | agreement(Score) | ruling(Score) | late_books
+
+pub data Task { game: Summary, need: Need }
+
+// Gives the most urgent first, and then the oldest.
+export query list(user: User, db: State, now: Now) -> List<Task> {
+  tasks = games.in_order(db, now)
+    .filter_map(game => Task { game, need: try need_of(db, user, game, now) })
+  tasks.sorted_by(task => urgency(task.need))
+}
+
+fn need_of(db: State, user: User, game: Summary, now: Moment) -> Need? {
+  id = game.fixture.id
+  match game.stage {
+    :upcoming | :struck => none
+    :compared(score) if score.is_final() => none
+    :compared(score) if access.my_side(db, user, id) is not none => :agreement(score)
+    :compared(score) => if access.may_rule(db, user, id) { :ruling(score) } else { none }
+    :no_books | :one_book(_) => {
+      if access.my_side(db, user, id) is some(side) and game.stage != :one_book(side) {
+        return :own_book
+      }
+
+      is_late = now >= game.fixture.starts + time_to_hand_in
+      if is_late and access.oversees_books(user) { :late_books } else { none }
+    }
+  }
+}
+
+fn urgency(need: Need) -> Int {
+  match need {
+    :own_book => 0
+    :agreement(score) | :ruling(score) => if score.winner() is none { 1 } else { 2 }
+    :late_books => 3
+  }
+}
