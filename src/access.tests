@@ -118,7 +118,7 @@ fn set_up_users(name: Str) -> Customer {
 }
 
 // Makes the user a team's scorer, and gives that team a game that's disputed, one that's sealed,
-// one that's struck and one with no books. Returns the other team's scorer.
+// one that's struck and two with no books. Returns the other team's scorer.
 fn set_up_games(admin: TestClient, user: TestClient, user_id: Str, name: Str) -> TestClient {
   (rival, rival_id) = invited("rival-{name}")
   ours = admin.send(Server.teams.add("{name}s"))
@@ -127,7 +127,8 @@ fn set_up_games(admin: TestClient, user: TestClient, user_id: Str, name: Str) ->
   admin.send(Server.scorers.assign(theirs, rival_id))
   disputed = admin.send(Server.schedule.add(new_game(ours, theirs, "02-26T18:00")))
   sealed = admin.send(Server.schedule.add(new_game(ours, theirs, "02-27T18:00")))
-  _ = admin.send(Server.schedule.add(new_game(ours, theirs, "02-28T18:00")))
+  unplayed = [new_game(ours, theirs, "02-28T18:00"), new_game(theirs, ours, "03-08T18:00")]
+  admin.send(Server.schedule.add_all(unplayed))
   struck = admin.send(Server.schedule.add(new_game(ours, theirs, "02-25T18:00")))
   for id in [sealed, copy struck] { hand_in(user, id, [1, 2]) }
   hand_in(user, disputed, [0, 0, 0, 0])

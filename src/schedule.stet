@@ -6,22 +6,33 @@ import ./access
 import ./games { Fixture }
 import ./state { Game, State }
 
-// When and where a game is played.
-pub data Slot { starts: Moment, field: state.FieldName }
+pub type FieldName = state.FieldName
 
-pub data NewGame { away_id: Text, home_id: Text, starts: Moment, field: state.FieldName }
+// When and where a game is played.
+pub data Slot { starts: Moment, field: FieldName }
+
+pub data NewGame { away_id: Text, home_id: Text, starts: Moment, field: FieldName }
 
 export mutation add(_: Staff, edit db: State, edit tx: Tx, game: NewGame) -> Text {
+  id = tx.new_id()
+  insert(edit db, id, game)
+  id
+}
+
+// If any of them is refused, none is added.
+export mutation add_all(_: Staff, edit db: State, edit tx: Tx, season: List<NewGame>) {
+  for game in season { insert(edit db, tx.new_id(), game) }
+}
+
+fn insert(edit db: State, id: Str, game: NewGame) {
   NewGame { away_id, home_id, starts, field } = game
   if away_id == home_id {
     fail calls.invalid("A team can't play itself.", field: "home_id")
   }
 
-  id = tx.new_id()
   scheduled = Game { team_ids: Both { away: away_id, home: home_id }, starts, field }
   check_teams_are_free(db, id, scheduled)
   db.games.insert(id, scheduled)
-  id
 }
 
 export mutation move(staff: Staff, edit db: State, id: Text, change: Edit<Slot>) -> Slot {

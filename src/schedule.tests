@@ -1,5 +1,6 @@
-import test_tabs { css }
+import test_tabs { css, open_blank_tab }
 import server/scenarios
+import ./account { commissioner, sign_in_by_form }
 import ./league { details, moment, new_game, new_league }
 import ./main { play }
 import ./teams { NamedTeam }
@@ -28,6 +29,35 @@ test "a commissioner schedules a game, moves it and removes it" with test_tabs {
     tab.click("Remove")
     tab.click("Remove game")
     expect tab.address() == "/games" and tab.count(css(".game-card")) == 1
+  })
+}
+
+test "a season has a round each week, at the same local time when the clocks change"
+    with test_tabs {
+  play(() => {
+    office = commissioner()
+    for name in ["Ants", "Bats", "Cats", "Dogs"] { _ = office.send(Server.teams.add(name)) }
+    tab = open_blank_tab()
+    tab.set_time_zone("America/New_York")
+    tab.visit("/games")
+    sign_in_by_form(tab, "admin", "a-password")
+    tab.click("Schedule a season")
+    tab.type("Opening day", "2027-03-06")
+    expect tab.is_visible("That's 6 games over 3 weeks.")
+    tab.click("Add games")
+
+    starts = office.send(Server.games.list()).map(game => game.fixture.starts)
+    in_utc = [
+      "03-06T23:00", "03-07T00:15", "03-13T23:00", "03-14T00:15", "03-20T22:00", "03-20T23:15",
+    ]
+    expect starts == in_utc.map(when => moment(when))
+    expect tab.texts(css(".day h2")) == ["6", "13", "20"].map(day => "Saturday, March {day}, 2027")
+
+    tab.click("Schedule a season")
+    tab.type("Opening day", "2027-02-27")
+    tab.click("Add games")
+    expect tab.has_text(css("dialog"), "There's already a game for")
+    expect office.send(Server.games.list()).size == 6
   })
 }
 
@@ -75,6 +105,7 @@ test "a scorer can't change the schedule" {
     slot = Slot { starts: moment("02-28T18:00"), field: "Mill Park" }
     adding = Server.schedule.add(new_game(league.herons, league.otters, "03-08T18:00"))
     expect not shown.may_reschedule
+    expect league.ann.send(Server.schedule.add_all([])) fails e and e.kind is :forbidden
     expect league.ann.send(adding) fails e and e.kind is :forbidden
     expect league.ann.send(Server.schedule.move(league.game, Edit.of(slot, slot))) fails e
       and e.kind is :forbidden

@@ -7,6 +7,7 @@ import ../../src/teams
 import ./game_card { GameCards }
 import ./layout { Shell }
 import ./schedule_forms { NewGameDialog }
+import ./season_dialog { SeasonDialog }
 
 table Showing | label: Str {
   all_games   | "All"
@@ -43,11 +44,15 @@ view GamesScreen(edit team: Text = "", edit show: Showing = :all_games) at "/gam
   live season = await Server.games.list()
   live shown = @season.filter(game => includes(@show, game.stage) and is_for_team(game, @team))
   var is_adding = false
+  var is_planning = false
 
   <title>"Games"</title>
   <header>
     <h1>"Games"</h1>
     if @me.is_commissioner {
+      if @league.size >= 2 {
+        <button on.click={@is_planning = true}>"Schedule a season"</button>
+      }
       <button class="primary" on.click={@is_adding = true}>"Add a game"</button>
     }
   </header>
@@ -79,6 +84,9 @@ view GamesScreen(edit team: Text = "", edit show: Showing = :all_games) at "/gam
       </div>
     }
   </tabs.Panel>
+  if @is_planning {
+    <SeasonDialog league={@league} on.close={@is_planning = false}/>
+  }
   if @is_adding {
     <NewGameDialog league={@league} on.close={@is_adding = false}/>
   }
