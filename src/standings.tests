@@ -16,6 +16,7 @@ test "a win counts as soon as it's certain, and the runs once they all are"
   play(() => {
     league = disputed_league()
     tab = league.ann.open_tab("/")
+    expect tab.is_visible("You keep score for Otters.")
     expect table_in(tab)
       == ["1 Herons 0 0 0 – – 0 0 0 1 undecided", "1 Otters 0 0 0 – – 0 0 0 1 undecided"]
 

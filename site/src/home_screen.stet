@@ -19,7 +19,14 @@ view HomeScreen() at "/" in Shell {
   <title>"Standings"</title>
   <ToDoList tasks={@tasks}/>
   <header>
-    <h1>"Standings"</h1>
+    <hgroup>
+      <h1>"Standings"</h1>
+      if @me.team is some(team) {
+        <p>"You keep score for {team.name}."</p>
+      } else if not @me.is_commissioner {
+        <p>"If you keep a team's book, ask the commissioner to make you its scorer."</p>
+      }
+    </hgroup>
     if @me.is_commissioner and @ranked.size < 2 {
       <a class="button primary" href="/league">"Add the teams"</a>
     } else if @me.is_commissioner and @season.is_empty() {
