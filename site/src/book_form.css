@@ -23,3 +23,9 @@
   .innings { grid-auto-flow: row; grid-template: auto / 3rem 1fr 1fr }
   .team { text-align: center }
 }
+
+/* A box is too narrow for its message, which goes under the whole grid. */
+@media (min-width: 641px) {
+  .innings { position: relative; padding-bottom: 2rem }
+  .innings :global(.field-error) { position: absolute; bottom: 0; inset-inline-start: .25rem }
+}

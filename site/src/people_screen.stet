@@ -13,8 +13,7 @@ view PeopleScreen() at "/people" in Shell {
   live everyone = await Server.people.list()
   live league = await Server.teams.list()
   live columns = [
-    data_table.column("name", "Name"),
-    data_table.column("email", "Email"),
+    data_table.column("name", "Name", also_shows: ["email"]),
     data_table.column("team", "Scores for"),
     data_table.column("role", "Role"),
     data_table.actions_column("Options"),
@@ -33,6 +32,7 @@ view PeopleScreen() at "/people" in Shell {
   <data_table.DataTable table={@table} label="People">
     view cell(person, field) {
       match field {
+        "name" => <div>{person.name} <br/> <small class="muted">{person.email}</small></div>
         "role" => <RoleCell person={person}/>
         "actions" => if person.may_change { <PersonMenu person={person}/> }
         else => "{@table.cell_text(person, field)}"

@@ -2,11 +2,12 @@
 .standings :global(tr:has(.mine)) { --row-background: var(--selected) }
 .standings a { color: inherit; font-weight: 600; text-decoration: none }
 .standings a:hover { text-decoration: underline }
-.place { display: inline-block; min-width: 1.25rem }
+.team { display: flex; align-items: center }
+.place { flex: none; width: 1.5rem }
 .pending { display: inline-flex; gap: .35rem }
 
 /* The wins and losses fit across a phone, and the rest scrolls. */
 @media (max-width: 640px) {
-  .standings :global(td:first-child) { min-width: 9rem; white-space: normal }
+  .standings :global(td:first-child) { min-width: 9.5rem; white-space: normal }
   .standings :global(:is(td, th):not(:first-child)) { padding-inline: .2rem }
 }

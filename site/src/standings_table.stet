@@ -60,9 +60,10 @@ pub view StandingsTable(ranked: [Standing], my_team_id: Str) {
 }
 
 view TeamCell(standing: Standing, is_mine: Bool) {
-  <span class="place muted">"{standing.place}"</span>
-  " "
-  <a href="/games?team={standing.team.id}" class.mine={is_mine}>{standing.team.name}</a>
+  <span class="team">
+    <span class="place muted">"{standing.place}"</span>
+    <a href="/games?team={standing.team.id}" class.mine={is_mine}>{standing.team.name}</a>
+  </span>
 }
 
 view Pending(standing: Standing) {

@@ -1,9 +1,9 @@
 // Striking a game from the standings, and the notice that it has been.
 import calls
 import icons { Icon }
+import locale
 import widgets/dialog
 import widgets/menus
-import widgets/relative_time { RelativeTime }
 import ../../src/game_details { Struck }
 import ../../src/games { Summary }
 import ../../src/strikes
@@ -45,13 +45,9 @@ pub view StruckNotice(game_id: Text, struck: Struck, may_restore: Bool) {
   live decision = calls.deciding_on(struck.at)
 
   <div class="alert warning">
-    <div class="stack">
+    <div class="stack" style.gap="0.5rem">
       <strong>"This game doesn't count."</strong>
-      <p>
-        "{struck.name} struck it "
-        <RelativeTime at={struck.at} is_past={true}/> ": "
-        <q>{struck.reason}</q>
-      </p>
+      <p>"{struck.name} struck it on {locale.moment_date(struck.at)}: " <q>{struck.reason}</q></p>
       if may_restore {
         <button on.click={await Server.strikes.restore(game_id, @decision.seen)}>"Restore"</button>
       }

@@ -38,7 +38,7 @@ view TaskLink(task: Task) {
     <div>
       <strong>{request(task)}</strong>
       <small class="muted">
-        "{wording.matchup(@fixture.teams)} · {locale.moment_date(@fixture.starts, :month_and_day)}"
+        "{locale.moment_date(@fixture.starts, :month_and_day)} · {wording.matchup(@fixture.teams)}"
       </small>
     </div>
     <span class="wide-only"><StageBadge game={task.game}/></span>
