@@ -21,7 +21,15 @@ export mutation add(_: Staff, edit db: State, edit tx: Tx, game: NewGame) -> Tex
 
 // If any of them is refused, none is added.
 export mutation add_all(_: Staff, edit db: State, edit tx: Tx, season: List<NewGame>) {
-  for game in season { insert(edit db, tx.new_id(), game) }
+  spec earlier = db.games
+  for game in season {
+    // The games that were already scheduled are left alone.
+    invariant every id: Text {
+      earlier.row(id) is none or db.games.row(id) == earlier.row(id)
+    }
+
+    insert(edit db, tx.new_id(), game)
+  }
 }
 
 fn insert(edit db: State, id: Str, game: NewGame) {

@@ -1,0 +1,52 @@
+// The rules about concessions, rulings, notes and strikes.
+part of state
+
+fn settlements_are_in_bounds(before: State, after: State) -> Bool {
+  after.settlements.all_changes(before.settlements, (key, _, now) => {
+    settlement = now else return true
+    is_within_books(before, key, settlement.runs)
+  })
+}
+
+fn settling_is_fair(before: State, after: State, tx: saved_state.Tx) -> Bool {
+  after.settlements.all_changes(before.settlements, (key, _, now) => {
+    settlement = now else return true
+    settlement.user_id == tx.user_id and match settlement.how {
+      :conceded(side) => may_concede(before, tx.user_id, key, side, settlement.runs)
+      :ruled(_) => roles.is_commissioner(tx.role) and is_neutral(before, tx.user_id, key.0)
+    }
+  })
+}
+
+fn notes_are_kept(before: State, after: State, tx: saved_state.Tx) -> Bool {
+  after.notes.all_changes(before.notes, (_, was, now) => was is none and now?.user_id == tx.user_id)
+}
+
+fn striking_is_fair(before: State, after: State, tx: saved_state.Tx) -> Bool {
+  after.strikes.all_changes(before.strikes, (id, _, _) => {
+    roles.is_commissioner(tx.role) and is_neutral(before, tx.user_id, id)
+  })
+}
+
+fn is_within_books(db: State, key: (Text, Int), runs: Runs) -> Bool {
+  books = db.opened.get(key.0) else return false
+  (a, b) = (books.away.line.get(key.1) else 0, books.home.line.get(key.1) else 0)
+  a != b and min(a, b) <= runs <= max(a, b)
+}
+
+fn may_concede(db: State, user_id: Str, key: (Text, Int), side: Side, runs: Runs) -> Bool {
+  books = db.opened.get(key.0) else return false
+  other_book = books.of(side.other())
+  scores_for(db, user_id, key.0, side)
+    and other_book.scorer_id != user_id
+    and runs == (other_book.line.get(key.1) else 0)
+}
+
+fn is_neutral(db: State, user_id: Str, game_id: Str) -> Bool {
+  if db.sealed.get(game_id)?.line.owner == user_id { return false }
+  if db.opened.get(game_id) is some(books) {
+    if books.away.scorer_id == user_id or books.home.scorer_id == user_id { return false }
+  }
+
+  not scores_for(db, user_id, game_id, :away) and not scores_for(db, user_id, game_id, :home)
+}
