@@ -2,7 +2,7 @@
 import avatar { Avatar }
 import fields
 import extra/data_table
-import ../../share/line_score { Runs, half_number, total }
+import ../../share/line_score { Line, Runs, half_number }
 import ../../share/scoring { Half }
 import ../../share/sides { Both, Side }
 import ../../src/teams { NamedTeam }
@@ -22,25 +22,19 @@ fn columns_for(half_count: Size) -> List<data_table.Column> {
   columns
 }
 
-// `half` draws a half-inning, given its number, and `runs` draws a team's total.
-view Scoreboard(
-  playing: Both<NamedTeam>,
-  half_count: Size,
-  label: Str,
-  half: view(Int),
-  runs: view(Side),
-) {
+view Scoreboard(halves: [Half], playing: Both<NamedTeam>, label: Str) {
+  live score = scoring.score(halves)
   live rows = Side.all.map(side => TeamRow { side, team: playing.of(side).name })
-  live columns = columns_for(half_count)
+  live columns = columns_for(halves.size)
   live table = data_table.table(@rows, row => row.side.name, @columns)
 
   <div class="fence dark">
     <data_table.Table table={@table} label={label} cards={false} class="scoreboard pin-first">
       view cell(row, field) {
         if field.to_int() is some(inning) {
-          half(half_number(inning, row.side))
+          <HalfCell found={halves.get(half_number(inning, row.side))} playing={playing}/>
         } else if field == "runs" {
-          <strong class="total">runs(row.side)</strong>
+          <strong class="total">{wording.range_text(@score.runs.of(row.side))}</strong>
         } else {
           <strong class="wide-only">{row.team}</strong>
           <Avatar class="narrow-only" name={row.team} title={row.team}/>
@@ -50,28 +44,16 @@ view Scoreboard(
   </div>
 }
 
-// One book, as it was handed in.
-pub view BookBoard(line: [Runs], playing: Both<NamedTeam>, label: Str) {
-  <Scoreboard playing={playing} half_count={line.size} label={label}>
-    view half(number) { {written(line.get(number))} }
-    view runs(side) { "{total(line, side)}" }
-  </Scoreboard>
+// One book, as it was handed in. Laid against itself, it has nothing in dispute.
+pub view BookBoard(line: Line, playing: Both<NamedTeam>, label: Str) {
+  live halves = scoring.lay_together(Both { away: line, home: line }, _ => none)
+
+  <Scoreboard halves={@halves} playing={playing} label={label}/>
 }
 
 // The two books laid together. Where they differ, it shows both numbers.
 pub view JointBoard(halves: [Half], playing: Both<NamedTeam>) {
-  live score = scoring.score(halves)
-
-  <Scoreboard playing={playing} half_count={halves.size} label="Both books">
-    view half(number) {
-      if halves.get(number) is some(found) {
-        <JointCell half={found} playing={playing}/>
-      } else {
-        "X"
-      }
-    }
-    view runs(side) { {wording.range_text(@score.runs.of(side))} }
-  </Scoreboard>
+  <Scoreboard halves={halves} playing={playing} label="Both books"/>
   <small class="row muted">
     if halves.any(half => half.is_open()) {
       "Boxed innings show"
@@ -87,7 +69,11 @@ pub view JointBoard(halves: [Half], playing: Both<NamedTeam>) {
   </small>
 }
 
-view JointCell(half: Half, playing: Both<NamedTeam>) {
+view HalfCell(found: Half?, playing: Both<NamedTeam>) {
+  if found is none { "{written(none)}" }
+
+  half = found else return
+
   if half.is_open() {
     <span class="differs" role="img" aria-label={wording.both_numbers(half, playing)}>
       for side in Side.all {
