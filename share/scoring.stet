@@ -17,6 +17,13 @@ pub fn half_of(lines: Both<Line>, number: HalfNumber) -> Half {
 }
 
 pub fn lay_together(lines: Both<Line>, settled: fn(HalfNumber) -> Runs?) -> List<Half> {
+  claim result.size == max(lines.away.size, lines.home.size)
+  claim every i in 0..result.size {
+    result[i].number == i
+      and result[i].books.away == lines.away.get(i)
+      and result[i].books.home == lines.home.get(i)
+  }
+
   count = max(lines.away.size, lines.home.size)
   List.filled_by(count, number => Half { ..half_of(lines, number), settled: settled(number) })
 }
@@ -66,6 +73,10 @@ fn highest_for(half: Half, side: Side) -> Int {
 pub data Score { runs: Both<Range>, open_count: Int }
 
 pub fn score(halves: [Half]) -> Score {
+  claim (result.open_count == 0) == every half in halves {
+    half.settled is not none or (half.books.away else 0) == (half.books.home else 0)
+  }
+
   Score {
     runs: Both { away: range_of(halves, :away), home: range_of(halves, :home) },
     open_count: halves.count(half => half.is_open()),
@@ -75,6 +86,9 @@ pub fn score(halves: [Half]) -> Score {
 pub fn Score.is_final(self) -> Bool { @open_count == 0 }
 
 pub fn Score.winner(self) -> Side? {
+  claim (result == :away) == (@runs.away.lowest > @runs.home.highest)
+  claim (result == :home) == (@runs.home.lowest > @runs.away.highest)
+
   if @runs.away.lowest > @runs.home.highest { return :away }
   if @runs.home.lowest > @runs.away.highest { return :home }
   none

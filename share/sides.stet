@@ -1,9 +1,10 @@
 // The two sides of a game. The away team bats in the top of each inning.
 pub type Side = away | home
 
-pub table Side.other(self) -> Side {
-  :away => :home
-  :home => :away
+pub fn Side.other(self) -> Side {
+  claim result != self
+
+  if self is :away { :home } else { :away }
 }
 
 // Something that each side has one of.
