@@ -1,5 +1,6 @@
 import calls { Edit, Seen }
 import server/access_test { Customer }
+import server/request_search
 import server/scenarios { TestClient, anonymous }
 import server/two_worlds
 import ./account { joined, signed_in }
@@ -28,7 +29,25 @@ test "each route keeps users apart" with scenarios {
   ])
 }
 
-// The test above lets a `:shared` route send anything. This one plays a scene twice, changing only
+// The search can't find a way to make these save anything. Scenes test them.
+const unreached: [Str] = [
+  "POST /_calls/people/withdraw",
+  "POST /_calls/reset/set_password",
+  "POST /_calls/schedule/add_all",
+  "POST /_calls/schedule/move",
+  "POST /_calls/schedule/remove",
+  "POST /_calls/teams/remove",
+  "POST /_calls/teams/rename",
+]
+
+// This sends thousands of made-up calls, and fails if one panics or runs into a rule that it should
+// have checked for itself.
+test "no call breaks a rule" (seed: request_search.Seed) with scenarios {
+  set_time_limit(5m)
+  request_search.run(play, seed, set_up_users, except: unreached)
+}
+
+// The first test lets a `:shared` route send anything. This one plays a scene twice, changing only
 // a secret, and fails if any route then sends an outsider something different.
 test "only commissioners can tell what a member's email address is" with scenarios {
   set_time_limit(5m)
