@@ -29,6 +29,7 @@ test "a scorer hands in their book and corrects it, while the other sees only th
     expect board(ann) == ["Otters 3 0 2 5", "Herons 10 4 X 14"]
 
     expect becomes_true(3s, () => bo.has_text(css(".envelope"), "Sealed by ann"))
+    expect bo.texts(css(".envelope.sealed strong")) == ["Otters book"]
     expect board(bo).is_empty() and bo.value(box(0)) == ""
 
     ann.click("Correct it")

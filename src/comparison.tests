@@ -21,6 +21,8 @@ test "just the half-innings that differ are highlighted, with each book's number
     expect board(tab) == ["Otters 4 3 2 0 0 5 or 6", "Herons 1 0 3 5 X 1 4 to 7"]
     expect read_all(tab, ".differs .away-book") == ["4", "3", "X"]
     expect read_all(tab, ".differs .home-book") == ["3", "5", "1"]
+    expect read_all(tab, ".badge.away-book") == ["Otters book"]
+    expect read_all(tab, ".badge.home-book") == ["Herons book"]
     expect tab.is_visible("Too close to call")
 
     tab.click("Otters book")
@@ -38,6 +40,7 @@ test "a win that can't be changed is announced, and the bars show why" {
     expect tab.is_visible(
       "Herons scored at least 6, and Otters at most 4. The win is in the standings, and the runs wait on 2 half-innings."
     )
+    expect read_all(tab, ".bars .team") == ["Otters", "Herons"]
     expect read_all(tab, ".bars .runs") == ["2 to 4", "6 to 10"]
     widths = ["2) .certain", "2) .disputed", "5) .certain", "5) .disputed"].map(part => {
       tab.attribute(css(".bar:nth-child({part}"), "style")

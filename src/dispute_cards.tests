@@ -14,6 +14,8 @@ test "a concession decides the game, and a ruling then makes it final" {
     address = "/games/{league.game}"
     (bo, office) = (league.bo.open_tab(address), league.office.open_tab(address))
     expect read_all(bo, ".dispute h3") == ["top of the 1st", "bottom of the 2nd"]
+    expect read_all(bo, ".dispute hgroup p") == ["Otters batting", "Herons batting"]
+    expect read_all(bo, ".dispute:first-child dt") == ["Otters book", "Herons book"]
     expect read_all(bo, ".dispute dd") == ["6", "2", "0", "1"]
     expect read_all(bo, ".dispute:has(.badge) h3") == ["top of the 1st"]
 

@@ -61,6 +61,36 @@ test "a season has a round each week, at the same local time when the clocks cha
   })
 }
 
+test "a league of twenty can schedule its whole season, home and away" with test_tabs {
+  set_time_limit(2m)
+  play(() => {
+    office = commissioner()
+    for number in 1..=20 { _ = office.send(Server.teams.add("Team {number}")) }
+    tab = office.open_tab("/games")
+    tab.click("Schedule a season")
+    tab.type("Opening day", "2027-03-06")
+    tab.click("Play twice, home and away")
+    expect tab.is_visible("That's 380 games over 38 weeks.")
+    tab.click("Add games")
+    expect tab.count(css(".game-card")) == 380
+  })
+}
+
+test "the first screen has the latest games from the newest, and the next from the soonest"
+    with test_tabs {
+  play(() => {
+    league = new_league()
+    for day in ["03-20", "02-14", "03-06"] {
+      _ = league.schedule(league.otters, league.herons, "{day}T18:00")
+    }
+
+    days = league.ann.open_tab("/")
+      .texts(css(".game-card small"))
+      .map(text => Text(text.cut_text(" · ").0))
+    expect days == ["Feb 28", "Feb 14", "Mar 6", "Mar 20"]
+  })
+}
+
 test "the schedule is in order of time, and can be narrowed" with test_tabs {
   play(() => {
     league = new_league()
@@ -74,6 +104,8 @@ test "the schedule is in order of time, and can be narrowed" with test_tabs {
     expect not tab.is_visible("Add a game")
     tab.type("Team", "Voles")
     expect tab.texts(names) == ["Herons", "Voles", "Voles", "Otters"]
+    tab.click("Played")
+    expect tab.texts(names) == ["Herons", "Voles"]
     tab.click("Upcoming")
     expect tab.texts(names) == ["Voles", "Otters"]
     tab.type("Team", "Herons")
