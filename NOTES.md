@@ -55,7 +55,8 @@ The league:
 - A struck game takes no books, concessions, rulings or notes. A commissioner can restore it, unless one of its teams now has another game at the same time.
 - A game's scorers, and a commissioner who could rule on it, can leave notes on a half-inning until it's settled. Every member sees them, and they can't be edited or removed.
 - A commissioner is told that a book is missing 24 hours after its game started. The app sends no reminders by mail.
+- A scorer may concede even if the other book's number is the better one for their team. If both concede at once, the first to arrive stands.
 - A half-inning that a book doesn't have, such as an unplayed bottom of the 7th, counts as 0 runs. So a blank and a 0 agree.
-- A book has 1 to 30 innings, and a half-inning has 0 to 99 runs.
+- A book has 1 to 30 innings, and a half-inning has 0 to 99 runs. The form refuses a blank box that comes before the last number.
 - A game that ends level is a tie, which counts as half a win.
 - Teams rank by their share of wins, then by wins less losses, and then by run difference. A team with no result yet ranks as if at .500. Games behind are counted from the team with the most wins less losses.
