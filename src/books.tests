@@ -122,8 +122,8 @@ test "a game that has a book can't be moved or removed" {
 
 test "two books that are handed in at once both count" {
   play(() => {
+    league = new_league()
     simulate(only: [], () => {
-      league = new_league()
       senders = [copy league.ann, copy league.bo]
       sent = [forced(league.game, :away, [1, 2]), forced(league.game, :home, [3, 4])]
       replies = tasks.map_index(2, i => senders[i].post_call(sent[i]))

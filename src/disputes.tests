@@ -139,8 +139,8 @@ test "a scorer who changes teams can't concede to their own old book" {
 
 test "when three people settle a half-inning at once, just one of them does" {
   play(() => {
+    league = disputed_league()
     simulate(only: [], () => {
-      league = disputed_league()
       senders = [copy league.ann, copy league.bo, copy league.office]
       sent = [
         Server.disputes.concede(league.game, 0, 2),
