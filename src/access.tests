@@ -3,11 +3,13 @@ import server/access_test { Customer }
 import server/request_search
 import server/scenarios { TestClient, anonymous }
 import server/two_worlds
+import ../share/line_score { Line }
+import ../share/sides { Both, Side }
 import ./account { joined, signed_in }
 import ./league { League, details, hand_in, new_game, new_league }
 import ./main { play }
 import ./people { invited }
-import ./books
+import ./books { Turn }
 import ./schedule { Slot }
 import ./teams
 import ./scorers
@@ -62,50 +64,71 @@ test "only commissioners can tell what a member's email address is" with scenari
   })
 }
 
-// Handing in the second book is meant to open the first, so the scene has only hand-ins that are
-// refused.
-test "nobody else can tell what's in a sealed book" with scenarios {
+// The two sealed books differ in their length, their totals and their winner.
+const long_book: Line = [7, 0, 1, 0, 2, 3, 0, 0, 4, 0, 0, 1, 0, 0]
+const short_book: Line = [0, 12, 0]
+
+// The second book is meant to open the first, so `two_worlds` mustn't make one up. The scene has
+// the hand-ins that are refused, and books.tests checks that no first book gets a second refused.
+const opens_books: [Str] = ["POST /_calls/books/hand_in"]
+
+test "nobody else can tell what's in the away team's sealed book" with scenarios {
   set_time_limit(5m)
-  two_worlds.run(
-    play,
-    worlds => {
-      (league, fan) = (new_league(), joined("fan"))
-      turn = details(league.ann, league.game).turn else panic("she may enter it")
-      _ = worlds.secretly_either(
-        owner: league.ann,
-        outsiders: [copy league.bo, copy league.office, copy fan, anonymous()],
-        () => league.ann.post_call(Server.books.hand_in(Seen.of(turn), [7, 0, 1, 0, 2, 3])),
-        () => league.ann.post_call(Server.books.hand_in(Seen.of(turn), [0, 12, 0])),
-      )
+  two_worlds.run(play, worlds => try_to_learn_book(edit worlds, :away), except: opens_books)
+}
 
-      for outsider in [copy league.bo, copy league.office, copy fan] {
-        _ = outsider.post_call(Server.books.hand_in(Seen.of(turn), [0, 12, 0]))
-      }
+test "nobody else can tell what's in the home team's sealed book" with scenarios {
+  set_time_limit(5m)
+  two_worlds.run(play, worlds => try_to_learn_book(edit worlds, :home), except: opens_books)
+}
 
-      try_calls_on(league, league.game, fan)
-      try_calls_on(league, league.schedule(league.herons, league.otters, "03-08T18:00"), fan)
-      disputed = league.schedule(league.otters, league.herons, "02-21T18:00")
-      hand_in(league.ann, disputed, [1, 1, 1, 1])
-      hand_in(league.bo, disputed, [0, 0, 0, 0])
-      try_calls_on(league, disputed, fan)
-    },
-    except: ["POST /_calls/books/hand_in"],
+fn try_to_learn_book(edit worlds: two_worlds.Worlds, side: Side) {
+  (league, fan, (teammate, teammate_id)) = (new_league(), joined("fan"), invited("cy"))
+  scorers = Both { away: copy league.ann, home: copy league.bo }
+  (owner, rival) = (scorers.of(side), scorers.of(side.other()))
+  team_id = if side is :away { league.otters } else { league.herons }
+  league.office.send(Server.scorers.assign(team_id, teammate_id))
+  outsiders = [copy rival, copy teammate, copy fan, anonymous(), copy league.office]
+
+  turn = details(owner, league.game).turn else panic("they may enter it")
+  _ = worlds.secretly_either(
+    owner: owner,
+    outsiders: outsiders,
+    () => owner.post_call(Server.books.hand_in(Seen.of(turn), long_book)),
+    () => owner.post_call(Server.books.hand_in(Seen.of(turn), short_book)),
   )
+
+  // Each guess is exactly right in one of the two worlds.
+  correction = Turn { ..turn, replaces: details(fan, league.game).sealed?.handed_in }
+  for outsider in outsiders {
+    for forged in [copy turn, copy correction, Turn { ..correction, side: side.other() }] {
+      for guess in [long_book, short_book] {
+        expect outsider.post_call(Server.books.hand_in(Seen.of(forged), guess)).status() != 200
+      }
+    }
+  }
+
+  try_calls_on(league, league.game, outsiders)
+  try_calls_on(league, league.schedule(league.herons, league.otters, "03-08T18:00"), outsiders)
+  disputed = league.schedule(league.otters, league.herons, "02-21T18:00")
+  hand_in(league.ann, disputed, [1, 1, 1, 1])
+  hand_in(league.bo, disputed, [0, 0, 0, 0])
+  try_calls_on(league, disputed, outsiders)
 }
 
 // `two_worlds` can't make up these calls by itself. It's given them for the sealed game, and for
 // games where they work. Their numbers are right for just one of the two sealed books.
-fn try_calls_on(league: League, id: Str, fan: TestClient) {
-  summary = details(fan, id).summary
+fn try_calls_on(league: League, id: Str, outsiders: [TestClient]) {
+  summary = details(league.office, id).summary
   fixture = summary.fixture
   slot = Slot { starts: fixture.starts, field: fixture.field }
-  for outsider in [copy league.bo, copy fan, anonymous(), copy league.office] {
+  for outsider in outsiders {
     _ = outsider.post_call(Server.notes.add(id, 0, "I saw it."))
     _ = outsider.post_call(Server.disputes.concede(id, 2, 1))
     _ = outsider.post_call(Server.disputes.rule(id, 1, 0, ""))
     _ = outsider.post_call(Server.schedule.move(id, Edit.of(slot, slot)))
     _ = outsider.post_call(Server.strikes.strike(Seen.of(summary), "Why not."))
-    struck_at = details(fan, id).struck?.at else Moment.epoch()
+    struck_at = details(league.office, id).struck?.at else Moment.epoch()
     _ = outsider.post_call(Server.strikes.restore(id, Seen.of(struck_at)))
     _ = outsider.post_call(Server.schedule.remove(Seen.of(fixture)))
   }

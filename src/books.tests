@@ -1,5 +1,6 @@
 import tasks
 import server/scenarios { TestClient, kill, start, wait }
+import ../share/line_score { Runs }
 import ./account { joined }
 import ./league { details, hand_in, new_league }
 import ./main { play }
@@ -37,6 +38,36 @@ test "a book is sealed from everyone else until the other is in, even through a 
     hand_in(league.ann, league.game, [3, 4])
     expect opened_lines(fan, league.game) == ([3, 4], [1, 2])
   })
+}
+
+// Hands in two books, and expects the second to be taken and both to be saved as they were sent.
+fn expect_both_are_taken(first_side: Side, away_book: Line, home_book: Line) {
+  play(() => {
+    league = new_league()
+    if first_side is :away {
+      league.hand_in_both(away_book, home_book)
+    } else {
+      hand_in(league.bo, league.game, home_book)
+      hand_in(league.ann, league.game, away_book)
+    }
+
+    expect opened_lines(league.office, league.game) == (away_book, home_book)
+  })
+}
+
+// A refusal that depended on the sealed book would give some of it away.
+test "the second book is taken, whatever is in the first" (
+  first_side: Side,
+  away_book: Line,
+  home_book: Line,
+) {
+  expect_both_are_taken(first_side, away_book, home_book)
+}
+
+test "the second book is taken, even if the two are as unlike as books can be" {
+  (least, most) = (Line([0, 0]), Line(List.filled(60, Runs(99))))
+  (away_book, home_book) = if each(true, false) { (least, most) } else { (most, least) }
+  expect_both_are_taken(each(Side.away, Side.home), away_book, home_book)
 }
 
 test "a scorer corrects their book until the other is in, but not from an older screen" {
