@@ -2,7 +2,7 @@
 // test the user themselves.
 import calls
 import server/backend { Staff, User }
-import server/private_rows
+import server/private_rows { Private }
 import ../share/line_score { Line }
 import ../share/sides { Side }
 import ./roles
@@ -124,7 +124,15 @@ pub fn note_writer(db: State, user: User, game_id: Str) -> Side? {
 }
 
 // ## Sealed books
-// main.stet claims that no other function can look inside one.
+// main.stet claims that only these functions can seal one or look inside it, and says who may open
+// it.
+
+// A line is only ever sealed in the caller's own name, so it can't be equal to someone else's.
+pub fn seal(user: User, line: Line) -> Private<Line> {
+  claim result.owner == user.id
+
+  Private(user.id, line)
+}
 
 // Returns none unless the user entered this book.
 pub fn own_line(user: User, sealed: SealedBook) -> Line? {
@@ -133,8 +141,8 @@ pub fn own_line(user: User, sealed: SealedBook) -> Line? {
   sealed.line.read(private_rows.read_as(user.id))
 }
 
-// Saves the sealed book beside the second, where everyone can read them. It returns nothing, so a
-// query can't use it to peek, and the rules say who may save this.
+// Saves the sealed book beside the second, where everyone can read them. The rules say who may save
+// this.
 pub fn open_books(edit db: State, game_id: Str, second: Book) {
   sealed = db.sealed.get(game_id) else panic("there's no first book")
   scorer_id = sealed.line.owner

@@ -1,7 +1,6 @@
 // Handing in a book. The first of a game's two is sealed, and the second opens them both.
 import calls { Seen }
 import server/backend { Tx, User }
-import server/private_rows { Private }
 import ../share/line_score { Line }
 import ../share/sides { Side }
 import ./access
@@ -28,6 +27,6 @@ export mutation hand_in(user: User, edit db: State, edit tx: Tx, seen: Seen<Turn
   if db.sealed.get(id)?.side == side.other() {
     access.open_books(edit db, id, Book { scorer_id: user.id, handed_in: tx.now, line })
   } else {
-    db.sealed.put(id, SealedBook { side, handed_in: tx.now, line: Private(user.id, line) })
+    db.sealed.put(id, SealedBook { side, handed_in: tx.now, line: access.seal(user, line) })
   }
 }

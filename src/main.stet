@@ -13,12 +13,23 @@ import server/http
 import server/private_rows
 import server/saved_state
 import ./access
+import ./books
 import ./people
 import ./routes
 import ./state { database }
 
 // A sealed book is read only for the scorer who entered it, or to open it along with the second.
 claim never uses private_rows.read_as except [access.own_line, access.open_books]
+claim never uses private_rows.Private.read_for_index
+
+// Opening the books in a copy of the data would be a way to peek, so only a hand-in may open them,
+// and nothing but its own route may call that.
+claim never uses access.open_books except [books.hand_in]
+claim never uses books.hand_in except [books.add_routes]
+
+// `==` can test a guess at a sealed book, but the guess has to be sealed in its scorer's name
+// first.
+claim never uses private_rows.Private.new except [access.seal, state.State.rules]
 
 fn main() {
   system.private_file_modes()  // so that this machine's other users can't read what it saves
