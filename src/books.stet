@@ -15,7 +15,7 @@ pub fn turn(db: State, game_id: Str, side: Side) -> Turn {
   Turn { game_id, side, replaces: if sealed?.side == side { sealed?.handed_in } else { none } }
 }
 
-// Nothing here depends on what's in the other book, so no refusal can give that away.
+// No refusal may depend on what's in the other book, and secrecy.stet proves that none does.
 export mutation hand_in(user: User, edit db: State, edit tx: Tx, seen: Seen<Turn>, line: Line) {
   id = seen.value.game_id
   side = access.book_to_enter(db, user, id, tx.now)

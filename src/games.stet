@@ -33,22 +33,28 @@ pub fn halves(db: State, id: Str) -> List<Half>? {
   scoring.lay_together(books.lines(), number => db.settlements.get((id, number))?.runs)
 }
 
-fn stage(db: State, id: Str, game: Game, now: Moment) -> Stage {
+fn stage(db: State, id: Str, starts: Moment, now: Moment) -> Stage {
   if db.strikes.has(id) { return :struck }
   if halves(db, id) is some(compared) { return :compared(scoring.score(compared)) }
   if db.sealed.get(id) is some(sealed) { return :one_book(sealed.side) }
-  if now < game.starts { :upcoming } else { :no_books }
+  if now < starts { :upcoming } else { :no_books }
 }
 
 pub fn summary(db: State, id: Str, game: Game, now: Moment) -> Summary {
-  Summary { fixture: fixture(db, id, game), stage: stage(db, id, game, now) }
+  Summary { fixture: fixture(db, id, game), stage: stage(db, id, game.starts, now) }
 }
 
-// Returns every game, from the earliest to the latest.
+// Returns every game, from the earliest to the latest. The stages are added by a `map` that can't
+// fail, since the proofs in secrecy.stet can't follow a sealed book through any other loop.
 pub fn in_order(db: State, now: Moment) -> List<Summary> {
-  var summaries = List<Summary>()
-  for row in db.games.all() { summaries.push(summary(db, row.key(), row.value(), now)) }
-  summaries.sorted_by(game => game.fixture.starts)
+  fixtures_in_order(db)
+    .map(fixture => Summary { fixture, stage: stage(db, fixture.id, fixture.starts, now) })
+}
+
+fn fixtures_in_order(db: State) -> List<Fixture> {
+  var fixtures = List<Fixture>()
+  for row in db.games.all() { fixtures.push(fixture(db, row.key(), row.value())) }
+  fixtures.sorted_by(game => game.starts)
 }
 
 export query list(_: User, db: State, now: Now) -> List<Summary> { in_order(db, now) }

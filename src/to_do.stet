@@ -14,8 +14,9 @@ pub data Task { game: Summary, need: Need }
 
 // Gives the most urgent first, and then the oldest.
 export query list(user: User, db: State, now: Now) -> List<Task> {
-  tasks = games.in_order(db, now)
-    .filter_map(game => Task { game, need: try need_of(db, user, game, now) })
+  // The proofs in secrecy.stet can follow a sealed book through `map`, but not `filter_map`.
+  needs = games.in_order(db, now).map(game => (game, need_of(db, user, game, now)))
+  tasks = needs.filter_map(((game, need)) => Task { game, need: try need })
   tasks.sorted_by(task => urgency(task.need))
 }
 
