@@ -78,11 +78,29 @@ pub State is saved_state.Stored {
     )
     proved require kept_notes
 
+    kept_writers = tx.keeps_rule(
+      "a game's scorer or a neutral commissioner leaves a note, on a half-inning that's open",
+      noting_is_fair(before, after, tx),
+    )
+    proved require kept_writers
+
     kept_strikes = tx.keeps_rule(
       "only a neutral commissioner strikes or restores a game",
       striking_is_fair(before, after, tx),
     )
     proved require kept_strikes
+
+    kept_strikers = tx.keeps_rule(
+      "a strike is in its maker's name, is of a game that has a book, and isn't edited",
+      strikes_are_kept(before, after, tx),
+    )
+    proved require kept_strikers
+
+    kept_struck_games = tx.keeps_rule(
+      "a struck game takes no book, concession, ruling or note",
+      struck_games_are_left_alone(before, after),
+    )
+    proved require kept_struck_games
   }
 
   fn invariants(before: State, after: State, edit checks: saved_state.Checks) {

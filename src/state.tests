@@ -197,3 +197,62 @@ test "a note is in its writer's name, and never changes" {
 
   expect not is_allowed("ann", league, db => db.notes.remove(("game", "1")))
 }
+
+fn may_note(who: Str, before: State, number: HalfNumber, side: Side?) -> Bool {
+  note = Note { number, text: "Safe", side, user_id: who, at: Moment.epoch() }
+  is_allowed(who, before, db => db.notes.put(("game", "1"), note))
+}
+
+test "a scorer leaves a note for their own team, and a neutral commissioner for neither" {
+  who = each("ann", "bo", "fan", "office")
+  expect may_note(who, with_both_books(), 0, :away) == (who == "ann")
+  expect may_note(who, with_both_books(), 0, :home) == (who == "bo")
+  expect may_note(who, with_both_books(), 0, none) == (who == "office")
+
+  var traded = with_both_books()
+  for id in ["ann", "office"] { traded.scorers.put(id, "herons") }
+  expect not may_note("ann", traded, 0, :home)
+  expect not may_note("office", traded, 0, none)
+}
+
+test "a note is only on a half-inning that's open" {
+  expect not may_note("ann", with_both_books(), HalfNumber(each(1, 2)), :away)
+  expect not may_note("office", with_anns_book(), 0, none)
+
+  var settled = with_both_books()
+  ruling = Settlement { runs: 3, how: :ruled(""), user_id: "office", at: Moment.epoch() }
+  settled.settlements.insert(("game", 0), ruling)
+  expect not may_note("ann", settled, 0, :away)
+}
+
+fn strike_by(user_id: Str) -> Strike { Strike { reason: "Rain", user_id, at: Moment.epoch() } }
+
+fn struck(take league: State) -> State {
+  league.strikes.insert("game", strike_by("an earlier commissioner"))
+  league
+}
+
+test "a strike is in its maker's name, is of a game that has a book, and isn't edited" {
+  played = if each(true, false) { with_anns_book() } else { with_both_books() }
+  expect is_allowed("office", played, db => db.strikes.put("game", strike_by("office")))
+  expect not is_allowed("office", played, db => db.strikes.put("game", strike_by("bo")))
+  expect not is_allowed(
+    "office",
+    sample_league(),
+    db => db.strikes.put("game", strike_by("office")),
+  )
+  expect not is_allowed("office", struck(played), db => db.strikes.put("game", strike_by("office")))
+}
+
+test "a struck game takes no book, concession, ruling or note" {
+  is_struck = each(false, true)
+  one_book = if is_struck { struck(with_anns_book()) } else { with_anns_book() }
+  both_books = if is_struck { struck(with_both_books()) } else { with_both_books() }
+  (corrected, anns, bos) =
+    (sealed_by("ann", :away, [0, 0]), book_by("ann", [5, 1]), book_by("bo", [2, 1]))
+  expect is_allowed("ann", one_book, db => db.sealed.put("game", corrected)) != is_struck
+  expect is_allowed("bo", one_book, db => open(edit db, anns, bos)) != is_struck
+  expect may_settle("ann", both_books, 0, 2, :conceded(:away)) != is_struck
+  expect may_settle("office", both_books, 0, 3, :ruled("")) != is_struck
+  expect may_note("ann", both_books, 0, :away) != is_struck
+}

@@ -4,6 +4,7 @@ import ./books
 import ./disputes { disputed_league }
 import ./league { League, details, hand_in, new_league }
 import ./main { play }
+import ./notes
 import ./people
 import ./standings { table_in }
 
@@ -40,7 +41,7 @@ test "a struck game leaves the standings until it's restored" with test_tabs {
   })
 }
 
-test "nothing is settled in a struck game" {
+test "nothing is settled or noted in a struck game" {
   play(() => {
     league = disputed_league()
     league.office.send(striking(league))
@@ -50,6 +51,10 @@ test "nothing is settled in a struck game" {
       and e.message == "This game has been struck from the standings."
     expect league.office.send(Server.disputes.rule(league.game, 0, 2, "")) fails e
       and e.message == "This game has been struck from the standings."
+    for writer in [copy league.ann, copy league.office] {
+      expect writer.send(Server.notes.add(league.game, 0, "I saw it.")) fails e
+        and e.message == "This game has been struck from the standings."
+    }
   })
 }
 

@@ -22,10 +22,45 @@ fn notes_are_kept(before: State, after: State, tx: saved_state.Tx) -> Bool {
   after.notes.all_changes(before.notes, (_, was, now) => was is none and now?.user_id == tx.user_id)
 }
 
+fn noting_is_fair(before: State, after: State, tx: saved_state.Tx) -> Bool {
+  after.notes.all_changes(before.notes, (key, _, now) => {
+    note = now else return true
+    is_open(before, (key.0, note.number)) and match note.side {
+      some(side) => speaks_for(before, tx.user_id, key.0, side)
+      none => roles.is_commissioner(tx.role) and is_neutral(before, tx.user_id, key.0)
+    }
+  })
+}
+
 fn striking_is_fair(before: State, after: State, tx: saved_state.Tx) -> Bool {
   after.strikes.all_changes(before.strikes, (id, _, _) => {
     roles.is_commissioner(tx.role) and is_neutral(before, tx.user_id, id)
   })
+}
+
+fn strikes_are_kept(before: State, after: State, tx: saved_state.Tx) -> Bool {
+  after.strikes.all_changes(before.strikes, (id, was, now) => {
+    strike = now else return true
+    was is none
+      and strike.user_id == tx.user_id
+      and (before.sealed.has(id) or before.opened.has(id))
+  })
+}
+
+fn struck_games_are_left_alone(before: State, after: State) -> Bool {
+  after.sealed.all_changes(before.sealed, (id, _, _) => not before.strikes.has(id))
+    and after.opened.all_changes(before.opened, (id, _, _) => not before.strikes.has(id))
+    and after.settlements.all_changes(
+      before.settlements,
+      (key, _, _) => not before.strikes.has(key.0),
+    )
+    and after.notes.all_changes(before.notes, (key, _, _) => not before.strikes.has(key.0))
+}
+
+fn is_open(db: State, key: (Text, Int)) -> Bool {
+  books = db.opened.get(key.0) else return false
+  (books.away.line.get(key.1) else 0) != (books.home.line.get(key.1) else 0)
+    and not db.settlements.has(key)
 }
 
 fn is_within_books(db: State, key: (Text, Int), runs: Runs) -> Bool {
@@ -36,10 +71,13 @@ fn is_within_books(db: State, key: (Text, Int), runs: Runs) -> Bool {
 
 fn may_concede(db: State, user_id: Str, key: (Text, Int), side: Side, runs: Runs) -> Bool {
   books = db.opened.get(key.0) else return false
-  other_book = books.of(side.other())
-  scores_for(db, user_id, key.0, side)
-    and other_book.scorer_id != user_id
-    and runs == (other_book.line.get(key.1) else 0)
+  speaks_for(db, user_id, key.0, side) and runs == (books.of(side.other()).line.get(key.1) else 0)
+}
+
+// Someone who entered the other team's book can't speak for this one, even after changing teams.
+fn speaks_for(db: State, user_id: Str, game_id: Str, side: Side) -> Bool {
+  books = db.opened.get(game_id) else return false
+  scores_for(db, user_id, game_id, side) and books.of(side.other()).scorer_id != user_id
 }
 
 fn is_neutral(db: State, user_id: Str, game_id: Str) -> Bool {
