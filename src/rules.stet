@@ -24,7 +24,11 @@ pub State is saved_state.Stored {
       strikes: _,
     } = after
 
-    tx.guard_rule("only a commissioner sets someone else's name", names_are_kept(before, after, tx))
+    kept_names = tx.keeps_rule(
+      "only a commissioner sets someone else's name",
+      names_are_kept(before, after, tx),
+    )
+    proved require kept_names
 
     kept_league =
       tx.keeps_rule("only a commissioner changes the league", league_is_kept(before, after, tx))
@@ -43,7 +47,7 @@ pub State is saved_state.Stored {
     proved require kept_first_books
 
     kept_second_books = tx.keeps_rule(
-      "the other team's scorer opens the books, and the first is as it was handed in",
+      "the other team's scorer opens the books after the start, with the first as it was handed in",
       opening_is_fair(before, after, tx),
     )
     proved require kept_second_books
@@ -110,13 +114,15 @@ pub State is saved_state.Stored {
       game => game.team_ids,
       ids => teams.has(ids.away) and teams.has(ids.home),
     )
-    checks.guard_rule("a game's teams are in the league", teams_exist)
+    kept_teams_exist = checks.keeps_rule("a game's teams are in the league", teams_exist)
+    proved require kept_teams_exist
 
     no_games_left = teams.all_changes(
       before.teams,
       (id, _, _) => teams.has(id) or games.count_by(it => it.team, id) == 0,
     )
-    checks.guard_rule("a team that has games isn't removed", no_games_left)
+    kept_no_games_left = checks.keeps_rule("a team that has games isn't removed", no_games_left)
+    proved require kept_no_games_left
   }
 }
 

@@ -121,6 +121,10 @@ test "the other team's scorer opens the books, and the first is as it was handed
   var traded = with_anns_book()
   traded.scorers.put("ann", "herons")
   expect not is_allowed("ann", traded, db => open(edit db, anns, anns))
+
+  var tomorrow = with_anns_book()
+  _ = tomorrow.games.update("game", game => { game.starts = Moment.epoch() + 24h })
+  expect not is_allowed("bo", tomorrow, db => open(edit db, anns, bos))
 }
 
 test "once both books are in, neither changes" {

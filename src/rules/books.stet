@@ -12,7 +12,7 @@ fn sealing_is_fair(before: State, after: State, tx: saved_state.Tx) -> Bool {
 fn opening_is_fair(before: State, after: State, tx: saved_state.Tx) -> Bool {
   after.opened.all_changes(before.opened, (id, _, now) => {
     books = now else return true
-    may_open(before, tx.user_id, id, books) and not after.sealed.has(id)
+    may_open(before, tx.user_id, tx.now, id, books) and not after.sealed.has(id)
   })
 }
 
@@ -23,16 +23,20 @@ fn may_seal(db: State, user_id: Str, now: Moment, game_id: Str, book: SealedBook
 
   book.line.owner == user_id
     and scores_for(db, user_id, game_id, book.side)
-    and db.games.get(game_id) is some(game)
-    and game.starts <= now
+    and has_started(db, game_id, now)
     and not db.opened.has(game_id)
 }
 
-fn may_open(db: State, user_id: Str, game_id: Str, books: OpenedBooks) -> Bool {
+fn may_open(db: State, user_id: Str, now: Moment, game_id: Str, books: OpenedBooks) -> Bool {
   sealed = db.sealed.get(game_id) else return false
   (first, second) = (books.of(sealed.side), books.of(sealed.side.other()))
   Private(first.scorer_id, first.line) == sealed.line
     and second.scorer_id == user_id
     and first.scorer_id != user_id
     and scores_for(db, user_id, game_id, sealed.side.other())
+    and has_started(db, game_id, now)
+}
+
+fn has_started(db: State, game_id: Str, now: Moment) -> Bool {
+  db.games.get(game_id) is some(game) and game.starts <= now
 }
