@@ -16,13 +16,16 @@ pub data Record {
 pub fn Record.add(edit self, score: Score, side: Side) {
   spec ours = if side is :away { score.runs.away } else { score.runs.home }
   spec theirs = if side is :away { score.runs.home } else { score.runs.away }
-  claim @wins == old @wins + (if ours.lowest > theirs.highest { 1 } else { 0 })
-  claim @losses == old @losses + (if theirs.lowest > ours.highest { 1 } else { 0 })
-  claim if score.open_count == 0 {
-    @runs_for == old @runs_for + ours.lowest and @runs_against == old @runs_against + theirs.lowest
-  } else {
-    @runs_for == old @runs_for and @runs_against == old @runs_against and @ties == old @ties
-  }
+  spec is_won = ours.lowest > theirs.highest
+  spec is_lost = theirs.lowest > ours.highest
+  spec is_open = score.open_count != 0
+  claim @wins == old @wins + one_if(is_won)
+  claim @losses == old @losses + one_if(is_lost)
+  claim @ties == old @ties + one_if(not is_won and not is_lost and not is_open)
+  claim @undecided == old @undecided + one_if(not is_won and not is_lost and is_open)
+  claim @runs_waiting == old @runs_waiting + one_if((is_won or is_lost) and is_open)
+  claim @runs_for == old @runs_for + (if is_open { 0 } else { ours.lowest })
+  claim @runs_against == old @runs_against + (if is_open { 0 } else { theirs.lowest })
 
   match score.winner() {
     some(winner) => if winner == side { @wins += 1 } else { @losses += 1 }
@@ -36,6 +39,8 @@ pub fn Record.add(edit self, score: Score, side: Side) {
     @runs_waiting += 1
   }
 }
+
+spec fn one_if(is_true: Bool) -> Int { if is_true { 1 } else { 0 } }
 
 // The share of its games that the team has won, where a tie is half a win. It's none until one
 // counts.

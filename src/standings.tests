@@ -1,5 +1,6 @@
 import test_tabs { BrowserTab }
 import server/scenarios { becomes_true }
+import ../share/line_score { Line }
 import ./account { commissioner }
 import ./disputes { disputed_league }
 import ./league { hand_in, new_league, read_all }
@@ -55,6 +56,31 @@ test "a season adds up, with a tie as half a win and a sealed game left out"
       "1 Herons 2 0 1 .833 – 16 7 +9",
       "2 Voles 0 0 1 .500 1 4 4 0",
       "3 Otters 0 2 0 .000 2 3 12 −9",
+    ]
+  })
+}
+
+test "a team's ties, undecided games and games awaiting runs each add up"
+    with scenarios, test_tabs {
+  play(() => {
+    league = new_league()
+    ties: List<(Line, Line)> = [([4, 4], [4, 4]), ([1, 1], [1, 1])]
+    undecided: List<(Line, Line)> = [([3, 2], [1, 2]), ([2, 2], [2, 3]), ([3, 2], [2, 2])]
+    awaiting: List<(Line, Line)> = [
+      ([9, 2], [8, 2]),
+      ([1, 5], [1, 6]),
+      ([7, 0], [7, 1]),
+      ([5, 1], [2, 1]),
+    ]
+    for i, (anns, bos) in ties + undecided + awaiting {
+      game = league.schedule(league.otters, league.herons, "02-{10 + i}T18:00")
+      hand_in(league.ann, game, anns)
+      hand_in(league.bo, game, bos)
+    }
+
+    expect table_in(league.ann.open_tab("/")) == [
+      "1 Otters 3 1 2 .667 – 5 5 0 3 undecided 4 awaiting runs",
+      "2 Herons 1 3 2 .333 2 5 5 0 3 undecided 4 awaiting runs",
     ]
   })
 }
