@@ -22,6 +22,7 @@ pub fn lay_together(lines: Both<Line>, settled: fn(HalfNumber) -> Runs?) -> List
     result[i].number == i
       and result[i].books.away == lines.away.get(i)
       and result[i].books.home == lines.home.get(i)
+      and result[i].settled == settled(HalfNumber(i))
   }
 
   count = max(lines.away.size, lines.home.size)

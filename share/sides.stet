@@ -11,5 +11,7 @@ pub fn Side.other(self) -> Side {
 pub data Both<T> { away: T, home: T }
 
 pub fn Both.of<T>(self, side: Side) -> read T {
+  claim if side is :away { identical(result, @away) } else { identical(result, @home) }
+
   if side is :away { @away } else { @home }
 }

@@ -29,13 +29,37 @@ pub fn fixture(db: State, id: Str, game: Game) -> Fixture {
 
 // Returns a game's half-innings, or none until both books are in.
 pub fn halves(db: State, id: Str) -> List<Half>? {
+  claim (result is none) == (db.opened.row(id) is none)
+  claim if result is some(found) and db.opened.row(id) is some(saved) {
+    found.size == max(saved.away.line.size, saved.home.line.size) and every i in 0..found.size {
+      found[i].number == i
+        and found[i].books.away == saved.away.line.get(i)
+        and found[i].books.home == saved.home.line.get(i)
+        and found[i].settled == db.settlements.row((id, i))?.runs
+    }
+  }
+
   books = try db.opened.get(id)
   scoring.lay_together(books.lines(), number => db.settlements.get((id, number))?.runs)
 }
 
+// Returns what's known of a game's result, or none until both books are in.
+pub fn score(db: State, id: Str) -> Score? {
+  claim result == halves(db, id).map(found => scoring.score(found))
+
+  scoring.score(try halves(db, id))
+}
+
 fn stage(db: State, id: Str, starts: Moment, now: Moment) -> Stage {
+  claim (result is :struck) == (db.strikes.row(id) is not none)
+  claim if db.strikes.row(id) is none and score(db, id) is some(known) {
+    result == :compared(known)
+  }
+
+  claim if result is :compared(shown) { score(db, id) == shown }
+
   if db.strikes.has(id) { return :struck }
-  if halves(db, id) is some(compared) { return :compared(scoring.score(compared)) }
+  if score(db, id) is some(known) { return :compared(known) }
   if db.sealed.get(id) is some(sealed) { return :one_book(sealed.side) }
   if now < starts { :upcoming } else { :no_books }
 }

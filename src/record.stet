@@ -40,7 +40,9 @@ pub fn Record.add(edit self, score: Score, side: Side) {
   }
 }
 
-spec fn one_if(is_true: Bool) -> Int { if is_true { 1 } else { 0 } }
+spec fn one_if(is_true: Bool) -> Int {
+  if is_true { 1 } else { 0 }
+}
 
 // The share of its games that the team has won, where a tie is half a win. It's none until one
 // counts.

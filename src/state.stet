@@ -56,6 +56,8 @@ pub data Book { scorer_id: Text, handed_in: Moment, line: Line }
 pub data OpenedBooks { away: Book, home: Book }
 
 pub fn OpenedBooks.of(self, side: Side) -> read Book {
+  claim if side is :away { result == @away } else { result == @home }
+
   if side is :away { @away } else { @home }
 }
 
