@@ -12,20 +12,47 @@ pub data Record {
   undecided: Int = 0,     // Games that are too close to call.
 }
 
+// For claims that are about each number in a record.
+pub type Column = wins | losses | ties | runs_for | runs_against | runs_waiting | undecided
+
+pub spec fn Record.at(self, column: Column) -> Int {
+  match column {
+    :wins => @wins
+    :losses => @losses
+    :ties => @ties
+    :runs_for => @runs_for
+    :runs_against => @runs_against
+    :runs_waiting => @runs_waiting
+    :undecided => @undecided
+  }
+}
+
+// What one game should add to a column, for the team that was `side`.
+pub spec fn worth(score: Score, side: Side, column: Column) -> Int {
+  ours = if side is :away { score.runs.away } else { score.runs.home }
+  theirs = if side is :away { score.runs.home } else { score.runs.away }
+  (is_won, is_lost) = (ours.lowest > theirs.highest, theirs.lowest > ours.highest)
+  is_open = score.open_count != 0
+  match column {
+    :wins => one_if(is_won)
+    :losses => one_if(is_lost)
+    :ties => one_if(not is_won and not is_lost and not is_open)
+    :runs_for => if is_open { 0 } else { ours.lowest }
+    :runs_against => if is_open { 0 } else { theirs.lowest }
+    :runs_waiting => one_if((is_won or is_lost) and is_open)
+    :undecided => one_if(not is_won and not is_lost and is_open)
+  }
+}
+
+spec fn one_if(is_true: Bool) -> Int {
+  if is_true { 1 } else { 0 }
+}
+
 // Adds a game in which the team was `side`.
 pub fn Record.add(edit self, score: Score, side: Side) {
-  spec ours = if side is :away { score.runs.away } else { score.runs.home }
-  spec theirs = if side is :away { score.runs.home } else { score.runs.away }
-  spec is_won = ours.lowest > theirs.highest
-  spec is_lost = theirs.lowest > ours.highest
-  spec is_open = score.open_count != 0
-  claim @wins == old @wins + one_if(is_won)
-  claim @losses == old @losses + one_if(is_lost)
-  claim @ties == old @ties + one_if(not is_won and not is_lost and not is_open)
-  claim @undecided == old @undecided + one_if(not is_won and not is_lost and is_open)
-  claim @runs_waiting == old @runs_waiting + one_if((is_won or is_lost) and is_open)
-  claim @runs_for == old @runs_for + (if is_open { 0 } else { ours.lowest })
-  claim @runs_against == old @runs_against + (if is_open { 0 } else { theirs.lowest })
+  claim every column: Column {
+    @at(column) == (old self).at(column) + worth(score, side, column)
+  }
 
   match score.winner() {
     some(winner) => if winner == side { @wins += 1 } else { @losses += 1 }
@@ -38,10 +65,6 @@ pub fn Record.add(edit self, score: Score, side: Side) {
   } else if score.winner() is not none {
     @runs_waiting += 1
   }
-}
-
-spec fn one_if(is_true: Bool) -> Int {
-  if is_true { 1 } else { 0 }
 }
 
 // The share of its games that the team has won, where a tie is half a win. It's none until one

@@ -1,11 +1,10 @@
 // The standings. They're worked out from the books each time, so they can't fall out of step.
 import fields
 import server/backend { User }
-import ../share/scoring
 import ../share/sides { Side }
 import ./games
-import ./record { Record }
-import ./state { State }
+import ./record { Column, Record }
+import ./state { Game, State }
 import ./teams { NamedTeam }
 
 // Teams that can't be told apart share a place.
@@ -20,22 +19,65 @@ pub data Standing {
 pub Standing is fields.Fields
 
 export query list(_: User, db: State) -> List<Standing> {
-  rank(teams.by_name(db).map(team => (copy team, record_of(db, team.id))))
+  // Each team has one row, and its record is the sum of its games.
+  claim succeeds and result.size == db.teams.size()
+  claim succeeds and every (id, _) in db.teams.entries() {
+    any standing in result { standing.team.id == id }
+  }
+
+  claim succeeds and every standing in result { adds_up(db, standing.team.id, standing.record) }
+
+  records = teams.by_name(db).map(team => (copy team, record_of(db, team.id)))
+  prove every (team, total) in records { adds_up(db, team.id, total) }
+  rank(records)
 }
 
 fn record_of(db: State, team_id: Str) -> Record {
+  spec all = db.games.contents()
+  claim adds_up(db, team_id, result)
+
   var total = Record {}
+  spec var left = all  // The games that haven't been added, including those of other teams.
   for row in db.games.all_with_key(it => it.team, team_id) {
-    if db.strikes.has(row.key()) { continue }
-    halves = games.halves(db, row.key()) else continue
-    side = if row.value().team_ids.away == team_id { Side.away } else { Side.home }
-    total.add(scoring.score(halves), side)
+    invariant every key: Text { left.get(key) is none or left.get(key) == db.games.row(key) }
+    invariant every key: Text {
+      _rest.rows_left().has(key) == (left.get(key) is some(it) and plays_in(it, team_id))
+    }
+
+    invariant every column: Column {
+      total.at(column) + worth_of(db, team_id, left, column) == worth_of(db, team_id, all, column)
+    }
+
+    (id, game) = (row.key(), row.value())
+    prove left.get(id) == game
+    prove every column: Column {
+      worth_of(db, team_id, left.without(id), column)
+        == worth_of(db, team_id, left, column) - game_worth(db, team_id, id, game, column)
+    }
+
+    spec left = left.without(id)
+    if db.strikes.has(id) { continue }
+    score = games.score(db, id) else continue
+    side = if game.team_ids.away == team_id { Side.away } else { Side.home }
+    total.add(score, side)
   }
 
+  prove every column: Column { worth_of(db, team_id, left, column) == 0 }
   total
 }
 
 fn rank(records: [(NamedTeam, Record)]) -> List<Standing> {
+  claim result.size == records.size
+  claim every standing in result {
+    any (team, total) in records { standing.team == team and standing.record == total }
+  }
+
+  claim every (team, _) in records {
+    any standing in result { standing.team == team }
+  }
+
+  claim every i in 1..result.size { result[i - 1].place <= result[i].place }
+
   best_net_wins = records.map(((_, total)) => total.net_wins()).max() else 0
   standings = records.map(((team, total)) => Standing {
     place: 1 + records.count(((_, other)) => other.merit() > total.merit()),
@@ -46,4 +88,29 @@ fn rank(records: [(NamedTeam, Record)]) -> List<Standing> {
   })
 
   standings.sorted_by(standing => standing.place)
+}
+
+// ## What a record should be
+
+// Each column is the sum of what the league's games are worth to that team.
+spec fn adds_up(db: State, team_id: Str, total: Record) -> Bool {
+  every column: Column {
+    total.at(column) == worth_of(db, team_id, db.games.contents(), column)
+  }
+}
+
+spec fn worth_of(db: State, team_id: Str, rows: SpecMap<Text, Game>, column: Column) -> Int {
+  rows.entry_list().sum(row => game_worth(db, team_id, row.key, row.value, column))
+}
+
+// A game is worth nothing if it's struck, lacks a book, or is between two other teams.
+spec fn game_worth(db: State, team_id: Str, id: Str, game: Game, column: Column) -> Int {
+  if db.strikes.row(id) is not none { return 0 }
+  score = games.score(db, id) else return 0
+  if game.team_ids.away == team_id { return record.worth(score, :away, column) }
+  if game.team_ids.home == team_id { record.worth(score, :home, column) } else { 0 }
+}
+
+spec fn plays_in(game: Game, team_id: Str) -> Bool {
+  game.team_ids.away == team_id or game.team_ids.home == team_id
 }

@@ -17,7 +17,10 @@ pub fn scored_by(db: State, user_id: Str) -> NamedTeam? {
 }
 
 pub fn by_name(db: State) -> List<NamedTeam> {
-  teams = db.teams.all().map(row => NamedTeam { id: row.key(), name: row.value().name })
+  claim result.size == db.teams.size()
+  claim every (id, team) in db.teams.entries() { result.has(NamedTeam { id, name: team.name }) }
+
+  teams = db.teams.all().to_list().map(((id, team)) => NamedTeam { id, name: team.name })
   teams.sorted_by(team => unicode.name_key(team.name))
 }
 
