@@ -57,6 +57,26 @@ pub proof fn a_win_is_never_lost(halves: [Half], at: Int, runs: Runs, side: Side
   ranges_are_in_order(settled, :home)
 }
 
+// Whether `later` is `earlier` after any number of concessions and rulings.
+pub spec fn is_settled_further(earlier: [Half], later: [Half]) -> Bool {
+  later.size == earlier.size and every i in 0..earlier.size {
+    later[i].number == earlier[i].number
+      and later[i].books == earlier[i].books
+      and (later[i].settled == earlier[i].settled
+        or later[i].settled is some(runs) and can_end_with(earlier[i], runs))
+  }
+}
+
+pub proof fn a_win_outlasts_all_settling(earlier: [Half], later: [Half], side: Side) {
+  require is_settled_further(earlier, later) and score(earlier).winner() == side
+  claim score(later).winner() == side
+
+  ranges_only_narrow(earlier, later, :away)
+  ranges_only_narrow(earlier, later, :home)
+  ranges_are_in_order(later, :away)
+  ranges_are_in_order(later, :home)
+}
+
 // A final score is the only one that the game can end with.
 pub proof fn a_final_score_is_exact(halves: [Half], ending: [Int], side: Side) {
   require is_ending(halves, ending) and score(halves).is_final()
@@ -71,6 +91,14 @@ proof fn ranges_are_in_order(halves: [Half], side: Side) {
   claim range_of(halves, side).lowest <= range_of(halves, side).highest
 
   sum_le(halves, half => lowest_for(half, side), half => highest_for(half, side))
+}
+
+proof fn ranges_only_narrow(earlier: [Half], later: [Half], side: Side) {
+  require is_settled_further(earlier, later)
+  claim range_of(earlier, side).lowest <= range_of(later, side).lowest
+  claim range_of(later, side).highest <= range_of(earlier, side).highest
+
+  if earlier.size > 0 { ranges_only_narrow(earlier[1..], later[1..], side) }
 }
 
 proof fn totals_are_in_range(halves: [Half], ending: [Int], side: Side) {

@@ -105,6 +105,11 @@ pub State is saved_state.Stored {
       struck_games_are_left_alone(before, after),
     )
     proved require kept_struck_games
+
+    // No change takes a win away. This follows from the rules above, so it needn't run.
+    if not tx.skips_proof {
+      proved require keeps_wins(before, after)
+    }
   }
 
   fn invariants(before: State, after: State, edit checks: saved_state.Checks) {

@@ -1,13 +1,15 @@
 // What the server saves. Rows are held in memory, and each change is synced to a log on disk before
 // the reply is sent. rules.stet has the rules that every change has to follow.
-part rules, rules/league, rules/books, rules/disputes
+part rules, rules/league, rules/books, rules/disputes, rules/wins
 
 import server/members
 import server/private_rows { Private }
 import server/saved_state
 import server/store
 import ../share/line_score { HalfNumber, Line, Runs }
+import ../share/scoring
 import ../share/sides { Both, Side }
+import ./games
 import ./roles { Role }
 
 // A form shows the message that follows each `where`.
