@@ -17,6 +17,14 @@ pub fn turn(db: State, game_id: Str, side: Side) -> Turn {
 
 // No refusal may depend on what's in the other book, and secrecy.stet proves that none does.
 export mutation hand_in(user: User, edit db: State, edit tx: Tx, seen: Seen<Turn>, line: Line) {
+  spec sent = seen.value
+  spec is_current = sent == turn(old db, sent.game_id, sent.side)
+  claim if is_current and (old db).allows_book(user.id, tx.now, sent.game_id, sent.side) {
+    succeeds
+  }
+
+  claim if succeeds { saves_only(old db, db, user, sent, line) }
+
   id = seen.value.game_id
   side = access.book_to_enter(db, user, id, tx.now)
   seen.check_unchanged(
@@ -29,4 +37,18 @@ export mutation hand_in(user: User, edit db: State, edit tx: Tx, seen: Seen<Turn
   } else {
     db.sealed.put(id, SealedBook { side, handed_in: tx.now, line: access.seal(user, line) })
   }
+}
+
+// The line is saved as it was sent, for that side of that game, and no other game is touched.
+spec fn saves_only(before: State, after: State, user: User, sent: Turn, line: Line) -> Bool {
+  id = sent.game_id
+  is_saved = match after.sealed.row(id) {
+    some(book) => book.side == sent.side and access.own_line(user, book) == line
+    none => after.opened.row(id)?.of(sent.side).line == line
+  }
+
+  is_saved
+    and after.sealed.differs_only_at(before.sealed, id)
+    and after.opened.differs_only_at(before.opened, id)
+    and identical(after, State { ..before, sealed: after.sealed, opened: after.opened })
 }

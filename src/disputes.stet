@@ -4,6 +4,7 @@ import calls
 import server/backend { Staff, Tx, User }
 import ../share/line_score { HalfNumber, Runs, half_name }
 import ../share/scoring { Half }
+import ../share/sides { Side }
 import ./access
 import ./state { Settlement, State }
 
@@ -19,6 +20,13 @@ export mutation concede(
   number: HalfNumber,
   runs: Runs,
 ) {
+  spec key = (game_id, Int(number))
+  claim every side: Side {
+    if (old db).allows_concession(user.id, key, side, runs) { succeeds }
+  }
+
+  claim if succeeds { saves_only(old db, db, key, runs) }
+
   side = access.scorer_side(db, user, game_id)
   half = open_half(db, game_id, number)
   if runs != half.runs_in(side.other()) {
@@ -38,6 +46,10 @@ export mutation rule(
   runs: Runs,
   reason: Reason,
 ) {
+  spec key = (game_id, Int(number))
+  claim if (old db).allows_ruling(tx.user_id, key, runs) { succeeds }
+  claim if succeeds { saves_only(old db, db, key, runs) }
+
   access.check_is_neutral(db, tx.user_id, game_id)
   access.check_is_not_struck(db, game_id)
   half = open_half(db, game_id, number)
@@ -50,6 +62,12 @@ export mutation rule(
 
   settlement = Settlement { runs, how: :ruled(reason), user_id: tx.user_id, at: tx.now }
   db.settlements.insert((game_id, number), settlement)
+}
+
+spec fn saves_only(before: State, after: State, key: (Text, Int), runs: Runs) -> Bool {
+  after.settlements.row(key)?.runs == runs
+    and after.settlements.differs_only_at(before.settlements, key)
+    and identical(after, State { ..before, settlements: after.settlements })
 }
 
 // Returns a half-inning that's still in dispute, or else says why it isn't.
