@@ -1,0 +1,188 @@
+// Plays generated seasons on the real server and on a plain model, and compares the standings after
+// each step. The model is written from NOTES.md, and calls none of the scoring code.
+import calls { Seen }
+import server/scenarios { TestClient, kill, start }
+import ../share/line_score { HalfNumber, Line, Runs }
+import ../share/sides { Both, Side }
+import ./disputes
+import ./league { League, details, hand_in, new_league }
+import ./main { play }
+import ./people { invited }
+import ./record { Record }
+import ./scorers
+import ./standings
+import ./strikes
+import ./teams
+
+// With so few numbers, books often agree, games often end level, and steps often meet.
+type FewRuns = Int where 0 <= it <= 2
+type ShortLine = List<FewRuns> where 2 <= it.size <= 4
+type FewHalves = Int where 0 <= it < 4
+type TeamNumber = Int where 0 <= it < 3
+
+type Step = concede(Side, FewHalves) | rule(FewHalves, FewRuns) | strike | restore | crash
+type Steps = List<Step> where it.size <= 6
+
+// The home team is the next after the away team.
+data Plan { away: TeamNumber, books: Both<ShortLine>, steps: Steps }
+type Plans = List<Plan> where 2 <= it.size <= 5
+
+// ## The model
+
+// `possible` has the fewest and the most runs that each half-inning can still end with.
+data ModelGame {
+  teams: Both<Int>,
+  books: Both<ShortLine>,
+  possible: List<(Int, Int)>,
+  is_struck: Bool = false,
+}
+
+fn model_of(plan: Plan) -> ModelGame {
+  possible = List.filled_by(4, half => {
+    (a, b) = (plan.books.away.get(half) else 0, plan.books.home.get(half) else 0)
+    (Int(min(a, b)), Int(max(a, b)))
+  })
+
+  ModelGame {
+    teams: Both { away: plan.away, home: (plan.away + 1) % 3 },
+    books: plan.books,
+    possible,
+  }
+}
+
+fn ModelGame.conceded_runs(self, side: Side, half: Int) -> Int {
+  (if side is :away { @books.home.get(half) } else { @books.away.get(half) }) else 0
+}
+
+// Returns whether the step should be accepted.
+fn ModelGame.apply(edit self, step: Step) -> Bool {
+  match step {
+    :concede(side, half) => @settle(half, @conceded_runs(side, half))
+    :rule(half, runs) => @settle(half, runs)
+    :strike => not replace(edit @is_struck, true)
+    :restore => {
+      @is_struck = false
+      true
+    }
+    :crash => true
+  }
+}
+
+fn ModelGame.settle(edit self, half: Int, runs: Int) -> Bool {
+  (fewest, most) = @possible[half]
+  if @is_struck or fewest == most or runs < fewest or runs > most { return false }
+  @possible[half] = (runs, runs)
+  true
+}
+
+// The lowest and highest totals of the team that bats in half-inning `first`.
+fn ModelGame.totals(self, first: Int) -> (Int, Int) {
+  (@possible[first].0 + @possible[first + 2].0, @possible[first].1 + @possible[first + 2].1)
+}
+
+fn expected_record(season: [ModelGame], team: Int) -> Record {
+  var total = Record {}
+  for game in season {
+    if game.is_struck or (game.teams.away != team and game.teams.home != team) { continue }
+    first = if game.teams.away == team { 0 } else { 1 }
+    ((our_low, our_high), (their_low, their_high)) = (game.totals(first), game.totals(1 - first))
+    if our_low > their_high { total.wins += 1 }
+    if their_low > our_high { total.losses += 1 }
+    if our_low == our_high and their_low == their_high {
+      total.runs_for += our_low
+      total.runs_against += their_low
+      if our_low == their_low { total.ties += 1 }
+    } else if our_low > their_high or their_low > our_high {
+      total.runs_waiting += 1
+    } else {
+      total.undecided += 1
+    }
+  }
+
+  total
+}
+
+// This compares shares as fractions, where the server uses floats.
+fn is_ahead(ours: Record, theirs: Record) -> Bool {
+  ((our_points, our_most), (their_points, their_most)) = (share(ours), share(theirs))
+  (our_points * their_most, ours.wins - ours.losses, ours.runs_for - ours.runs_against)
+    > (their_points * our_most, theirs.wins - theirs.losses, theirs.runs_for - theirs.runs_against)
+}
+
+fn share(total: Record) -> (Int, Int) {
+  played = total.wins + total.losses + total.ties
+  if played == 0 { (1, 2) } else { (2 * total.wins + total.ties, 2 * played) }
+}
+
+// ## The server
+
+// Returns whether the step was accepted.
+fn send(office: TestClient, sides: Both<TestClient>, id: Str, game: ModelGame, step: Step) -> Bool {
+  reply = match step {
+    :concede(side, half) => {
+      runs = Runs(game.conceded_runs(side, half))
+      sides.of(side).post_call(Server.disputes.concede(id, HalfNumber(half), runs))
+    }
+    :rule(half, runs) =>
+      office.post_call(Server.disputes.rule(id, HalfNumber(half), Runs(runs), ""))
+    :strike =>
+      office.post_call(Server.strikes.strike(Seen.of(details(office, id).summary), "Rain."))
+    :restore => {
+      struck_at = details(office, id).struck?.at else Moment.epoch()
+      office.post_call(Server.strikes.restore(id, Seen.of(struck_at)))
+    }
+    :crash => {
+      kill()
+      start([])
+      return true
+    }
+  }
+
+  expect reply.status() is 200 | 400
+  reply.status() == 200
+}
+
+fn expect_standings(league: League, team_ids: [Text], season: [ModelGame]) {
+  expected = List.filled_by(3, team => expected_record(season, team))
+  best = expected.map(total => total.wins - total.losses).max() else 0
+  shown = league.ann.send(Server.standings.list())
+  expect shown.size == 3
+  for row in shown {
+    total = expected[team_ids.find(row.team.id) else panic("not one of the teams")]
+    expect row.record == total
+    expect row.place == 1 + expected.count(other => is_ahead(other, total))
+    expect row.games_behind * 2.0 == F64(best - total.wins + total.losses)
+  }
+}
+
+test "the standings agree with a plain model of the season" (plans: Plans) with scenarios {
+  set_time_limit(2m)
+  play(() => {
+    (league, (cy, cy_id)) = (new_league(), invited("cy"))
+    team_ids = [
+      copy league.otters,
+      copy league.herons,
+      league.office.send(Server.teams.add("Voles")),
+    ]
+    league.office.send(Server.scorers.assign(team_ids[2], cy_id))
+    clients = [copy league.ann, copy league.bo, cy]
+
+    var season = List<ModelGame>()
+    for i, plan in plans {
+      season.push(model_of(plan))
+      Both { away, home } = copy season[i].teams
+      id = league.schedule(team_ids[away], team_ids[home], "02-{10 + i}T18:00")
+      hand_in(clients[away], id, Line(plan.books.away.map(runs => Runs(runs))))
+      expect_standings(league, team_ids, season[..i])
+      hand_in(clients[home], id, Line(plan.books.home.map(runs => Runs(runs))))
+      expect_standings(league, team_ids, season)
+
+      sides = Both { away: copy clients[away], home: copy clients[home] }
+      for step in plan.steps {
+        was_accepted = send(league.office, sides, id, season[i], step)
+        expect was_accepted == season[i].apply(step)
+        expect_standings(league, team_ids, season)
+      }
+    }
+  })
+}
