@@ -82,6 +82,8 @@ test "a game keeps its teams, and stays put once it has a book" {
 
   played = if each(true, false) { with_anns_book() } else { with_both_books() }
   expect not is_allowed("office", played, db => db.games.put("game", later))
+  elsewhere = Game { ..game_between("otters", "herons"), field: "Elsewhere" }
+  expect not is_allowed("office", played, db => db.games.put("game", elsewhere))
   expect not is_allowed("office", played, db => db.games.remove("game"))
 }
 
@@ -113,6 +115,7 @@ test "the other team's scorer opens the books, and the first is as it was handed
   (anns, bos) = (book_by("ann", [5, 1]), book_by("bo", [2, 1]))
   expect is_allowed("bo", with_anns_book(), db => open(edit db, anns, bos))
   expect not is_allowed("bo", with_anns_book(), db => open(edit db, book_by("ann", [2, 1]), bos))
+  expect not is_allowed("bo", with_anns_book(), db => open(edit db, anns, book_by("cy", [2, 1])))
   expect not is_allowed("bo", sample_league(), db => open(edit db, anns, bos))
   expect not is_allowed("office", with_anns_book(), db => open(edit db, anns, book_by("office", [
     2, 1,
@@ -186,6 +189,12 @@ test "only a neutral commissioner strikes or restores a game" {
   expect is_allowed(who, league, db => db.strikes.put("game", strike)) == may
   league.strikes.put("game", strike)
   expect is_allowed(who, league, db => db.strikes.remove("game")) == may
+}
+
+test "a commissioner who entered a game's sealed book can't strike it, even with no team" {
+  var league = sample_league()
+  league.sealed.insert("game", sealed_by("office", :away, [5, 1]))
+  expect not is_allowed("office", league, db => db.strikes.put("game", strike_by("office")))
 }
 
 test "a note is in its writer's name, and never changes" {
