@@ -113,7 +113,7 @@ pub State is saved_state.Stored {
   }
 
   fn invariants(before: State, after: State, edit checks: saved_state.Checks) {
-    State { teams, games, .. } = after
+    State { teams, scorers, games, .. } = after
     teams_exist = games.all_new_values(
       before.games,
       game => game.team_ids,
@@ -128,6 +128,16 @@ pub State is saved_state.Stored {
     )
     kept_no_games_left = checks.keeps_rule("a team that has games isn't removed", no_games_left)
     proved require kept_no_games_left
+
+    scorers_have_teams = scorers.all_new_values(before.scorers, id => id, id => teams.has(id))
+    kept_scorers = checks.keeps_rule("a scorer's team is in the league", scorers_have_teams)
+    proved require kept_scorers
+
+    no_scorers_left = teams.all_changes(
+      before.teams,
+      (id, _, _) => teams.has(id) or scorers.count_by(it => it.team, id) == 0,
+    )
+    checks.guard_rule("a team that's removed leaves no scorers", no_scorers_left)
   }
 }
 

@@ -47,6 +47,7 @@ test "someone can be invited as a team's scorer" with test_tabs {
     tab.click("Options for ann@example.com")
     tab.click("Withdraw invitation")
     expect roster_names(office) == ["Otters: "]
+    expect office.send(Server.scorers.rosters())[0].scorers.is_empty()
   })
 }
 
@@ -70,7 +71,7 @@ test "a scorer is let go when their account is disabled, or their team is remove
   play(() => {
     (office, (_, ann), (bo, bo_id)) = (commissioner(), invited("ann"), invited("bo"))
     id = office.send(Server.teams.add("Otters"))
-    for person in [copy ann, bo_id] { office.send(Server.scorers.assign(id, person)) }
+    for person in [copy ann, copy bo_id] { office.send(Server.scorers.assign(id, person)) }
     office.send(Server.people.set_disabled(ann, true))
     expect roster_names(office) == ["Otters: bo"]
     expect office.send(Server.scorers.assign(id, ann)) fails e
@@ -78,6 +79,7 @@ test "a scorer is let go when their account is disabled, or their team is remove
 
     office.send(Server.teams.remove(Seen.of(NamedTeam { id, name: "Otters" })))
     expect bo.send(Server.account.me()).team is none
+    expect office.send(Server.scorers.assign(id, bo_id)) fails e and e.kind is :not_found
   })
 }
 

@@ -45,6 +45,17 @@ test "a game's teams are in the league, and stay there" {
   expect not is_allowed("office", league, db => db.teams.remove(each("otters", "herons")))
 }
 
+test "a scorer's team is in the league, and leaves with its scorers" {
+  var league = sample_league()
+  expect not is_allowed("office", league, db => db.scorers.put("cy", "rats"))
+  league.scorers.insert("cy", "voles")
+  expect not is_allowed("office", league, db => db.teams.remove("voles"))
+  expect is_allowed("office", league, db => {
+    db.scorers.remove("cy")
+    db.teams.remove("voles")
+  })
+}
+
 fn sealed_by(scorer_id: Str, side: Side, line: Line) -> SealedBook {
   SealedBook { side, handed_in: Moment.epoch(), line: Private(scorer_id, line) }
 }
