@@ -12,3 +12,7 @@ expect [0, 1, 2, 5, 7, 20, 22, 25, 40].map(half_name) == [
 
 expect half_number(1, :away) == 0 and half_number(7, :home) == 13
 expect total([1, 20, 3, 40, 5], :away) == 9 and total([1, 20, 3, 40, 5], :home) == 60
+
+test "the last half-inning is the bottom of the 30th" {
+  expect HalfNumber.of(59) is not none and HalfNumber.of(60) is none
+}

@@ -44,6 +44,11 @@ test "settling one half-inning can decide a game that still has another open" {
   expect halves.map(half => could_decide(halves, half)) == [true, false, false, true]
 }
 
+test "no half-inning could decide a game that's already won" {
+  halves = together([6, 2], [5, 2])
+  expect halves[0].is_open() and not could_decide(halves, halves[0])
+}
+
 type FewRuns = Int where 0 <= it <= 3
 type ShortLine = List<FewRuns> where 2 <= it.size <= 6
 

@@ -130,6 +130,17 @@ test "a team can't play itself, or two games at once, or leave while it has game
   })
 }
 
+test "a game can't be moved onto another of its team's games" {
+  play(() => {
+    league = new_league()
+    rematch = league.schedule(league.herons, league.otters, "03-08T18:00")
+    slot = Slot { starts: moment("03-08T18:00"), field: "Mill Park" }
+    clash = Edit.of(slot, Slot { ..slot, starts: moment("02-28T18:00") })
+    expect league.office.send(Server.schedule.move(rematch, clash)) fails e
+      and e.message == "There's already a game for Herons at that time."
+  })
+}
+
 test "a scorer can't change the schedule" {
   play(() => {
     league = new_league()

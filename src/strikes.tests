@@ -70,6 +70,16 @@ test "a struck game takes no second book, and its first stays sealed" {
   })
 }
 
+test "a game is struck once, and shows who struck it" {
+  play(() => {
+    (league, (cy, _)) = (disputed_league(), people.invited("cy", :commissioner))
+    cy.send(striking(league))
+    expect league.office.send(striking(league)) fails e
+      and e.message == "This game has been struck from the standings."
+    expect details(league.ann, league.game).struck?.name == "cy"
+  })
+}
+
 test "a struck game can be scheduled again, but then can't be restored as well" {
   play(() => {
     league = disputed_league()

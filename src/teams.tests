@@ -41,6 +41,16 @@ test "two teams can't share a name, however it's typed" {
   })
 }
 
+test "a screen that's behind can't remove a team that has been renamed" {
+  play(() => {
+    office = commissioner()
+    id = office.send(Server.teams.add("Otters"))
+    _ = office.send(Server.teams.rename(id, Edit.of("Otters", "Voles")))
+    expect office.send(Server.teams.remove(Seen.of(NamedTeam { id, name: "Otters" }))) fails e
+      and e.code == "changed_elsewhere"
+  })
+}
+
 test "a member sees the teams, but can't change them" {
   play(() => {
     id = commissioner().send(Server.teams.add("Otters"))
