@@ -42,8 +42,6 @@ pub proof fn no_win_waits_needlessly(halves: [Half], side: Side) {
   claim not wins_in(halves, worst_for(halves, side), side)
 
   worst_ending_meets_the_ranges(halves, side)
-  totals_are_in_range(halves, worst_for(halves, side), :away)
-  totals_are_in_range(halves, worst_for(halves, side), :home)
 }
 
 // No concession or ruling takes away a win that has been counted.
@@ -51,10 +49,6 @@ pub proof fn a_win_is_never_lost(halves: [Half], at: Int, runs: Runs, side: Side
   require 0 <= at < halves.size and halves[at].can_settle_at(runs)
   require score(halves).winner() == side
   claim score(halves.with_item_at(at, Half { ..halves[at], settled: runs })).winner() == side
-
-  settled = halves.with_item_at(at, Half { ..halves[at], settled: runs })
-  ranges_are_in_order(settled, :away)
-  ranges_are_in_order(settled, :home)
 }
 
 // Whether `later` is `earlier` after any number of concessions and rulings.
@@ -73,8 +67,6 @@ pub proof fn a_win_outlasts_all_settling(earlier: [Half], later: [Half], side: S
 
   ranges_only_narrow(earlier, later, :away)
   ranges_only_narrow(earlier, later, :home)
-  ranges_are_in_order(later, :away)
-  ranges_are_in_order(later, :home)
 }
 
 // A final score is the only one that the game can end with.
@@ -84,13 +76,6 @@ pub proof fn a_final_score_is_exact(halves: [Half], ending: [Int], side: Side) {
   claim score(halves).runs.of(side).highest == total_in(halves, ending, side)
 
   totals_are_in_range(halves, ending, side)
-  sum_same(halves, half => lowest_for(half, side), half => highest_for(half, side))
-}
-
-proof fn ranges_are_in_order(halves: [Half], side: Side) {
-  claim range_of(halves, side).lowest <= range_of(halves, side).highest
-
-  sum_le(halves, half => lowest_for(half, side), half => highest_for(half, side))
 }
 
 proof fn ranges_only_narrow(earlier: [Half], later: [Half], side: Side) {

@@ -27,9 +27,7 @@ export query list(_: User, db: State) -> List<Standing> {
 
   claim succeeds and every standing in result { adds_up(db, standing.team.id, standing.record) }
 
-  records = teams.by_name(db).map(team => (copy team, record_of(db, team.id)))
-  prove every (team, total) in records { adds_up(db, team.id, total) }
-  rank(records)
+  rank(teams.by_name(db).map(team => (copy team, record_of(db, team.id))))
 }
 
 fn record_of(db: State, team_id: Str) -> Record {

@@ -26,6 +26,7 @@ proof fn settling_keeps_win(before: State, after: State, game_id: Str) {
   if games.halves(before, game_id) is some(earlier)
       and games.halves(after, game_id) is some(later)
       and scoring.score(earlier).winner() is some(side) {
+    // games.halves claims that each saved settlement is in its own half-inning.
     prove scoring.is_settled_further(earlier, later)
     scoring.a_win_outlasts_all_settling(earlier, later, side)
   }
