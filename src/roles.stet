@@ -11,6 +11,9 @@ pub table Role.rank(self) -> Int {
 
 pub fn is_commissioner(rank: Int) -> Bool { rank >= Role.commissioner.rank() }
 
+// The rules and the routes both ask is_commissioner, so a slip in it would get past their proofs.
+claim every role: Role { is_commissioner(role.rank()) == (role is :commissioner) }
+
 pub fn with_rank(rank: Int) -> Role {
   if is_commissioner(rank) { :commissioner } else { :member }
 }
