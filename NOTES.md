@@ -52,7 +52,7 @@ The league:
 - A person scores for at most one team. A team may have several scorers. The first to hand in a game's book speaks for them all, and any of them can concede.
 - Disabling an account takes that person off their team. The books that they entered stay.
 - A team can't have two games that start at the same moment, and can't be removed while it has games. No two teams share a name.
-- A struck game takes no books, concessions, rulings or notes. A commissioner can restore it, unless one of its teams now has another game at the same time.
+- Only a game that has a book can be struck. A struck game takes no books, concessions, rulings or notes. A commissioner can restore it, unless one of its teams now has another game at the same time.
 - A game's scorers, and a commissioner who could rule on it, can leave notes on a half-inning until it's settled. Every member sees them, and they can't be edited or removed.
 - A commissioner is told that a book is missing 24 hours after its game started. The app sends no reminders by mail.
 - A scorer may concede even if the other book's number is the better one for their team. If both concede at once, the first to arrive stands.

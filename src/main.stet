@@ -16,7 +16,7 @@ import ./access
 import ./books
 import ./people
 import ./routes
-import ./secrecy
+import ./secrecy  // so that its claims are proved
 import ./state { database }
 
 // A sealed book is read only for the scorer who entered it, or to open it along with the second.
