@@ -101,3 +101,22 @@ test "a correction that arrives after the other book is refused, and the scorer 
     )
   })
 }
+
+test "a form that was left open doesn't undo a correction from the scorer's other device" {
+  play(() => {
+    league = new_league()
+    hand_in(league.ann, league.game, [1, 2])
+    tab = league.ann.open_tab("/games/{league.game}")
+    tab.click("Correct it")
+    hand_in(league.ann, league.game, [7, 2])
+    wait(1m)
+
+    tab.type(box(1), "3")
+    tab.click("Hand in book")
+    tab.click("Hand it in")
+    expect tab.has_text(css("form"), "Please check it and try again.")
+    tab.click("Hand in book")
+    tab.click("Hand it in")
+    expect board(tab) == ["Otters 7 7", "Herons 3 3"]
+  })
+}
