@@ -1,7 +1,7 @@
 // Scenes in which a scorer copies their book into the page.
 import test_tabs { BrowserTab, css }
 import server/scenarios { becomes_true, wait }
-import ../share/line_score { half_name }
+import ../share/line_score { Line, Runs, half_name }
 import ./league { board, details, hand_in, new_league }
 import ./main { play }
 
@@ -14,6 +14,15 @@ fn box(half: Int) -> Text {
 // `typed` has what goes in each box, with commas between.
 fn fill_in(tab: BrowserTab, typed: Str) {
   for half, text in typed.split(',').list() { tab.type(box(half), text) }
+}
+
+fn values_in(tab: BrowserTab) -> List<Text> {
+  List.filled_by(tab.count(css(".innings input")), half => tab.value(box(half)))
+}
+
+fn press_hand_in(tab: BrowserTab) {
+  tab.click("Hand in book")
+  tab.click("Hand it in")
 }
 
 test "a scorer hands in their book and corrects it, while the other sees only that it's in" {
@@ -112,11 +121,50 @@ test "a form that was left open doesn't undo a correction from the scorer's othe
     wait(1m)
 
     tab.type(box(1), "3")
-    tab.click("Hand in book")
-    tab.click("Hand it in")
+    press_hand_in(tab)
     expect tab.has_text(css("form"), "Please check it and try again.")
-    tab.click("Hand in book")
-    tab.click("Hand it in")
+    press_hand_in(tab)
     expect board(tab) == ["Otters 7 7", "Herons 3 3"]
+  })
+}
+
+// A scorer mends a box in the form that's open here, or else corrects the book on another device.
+type Mend = here(UsualHalf) | elsewhere(UsualHalf) | extra_inning_elsewhere
+type Mends = List<Mend> where it.size <= 6
+type UsualHalf = Int where 0 <= it < 14
+
+test "a correction changes only the boxes that were typed in, whatever was saved meanwhile" (
+  mends: Mends,
+) {
+  set_time_limit(2m)
+  play(() => {
+    league = new_league()
+    var saved = List.filled(14, Runs(0)), typed = Map<Int, Runs>()
+    hand_in(league.ann, league.game, Line(saved))
+    tab = league.ann.open_tab("/games/{league.game}")
+    tab.click("Correct it")
+    for i, mend in mends {
+      runs = Runs(i + 1)  // Each step writes a number of its own.
+      match mend {
+        :here(half) => {
+          tab.type(box(half), "{runs}")
+          typed[half] = runs
+          continue
+        }
+        :elsewhere(half) => saved[half] = runs
+        :extra_inning_elsewhere => saved.extend([runs, runs])
+      }
+
+      hand_in(league.ann, league.game, Line(saved))
+      wait(5s)
+    }
+
+    expected = List.filled_by(saved.size, half => typed.get(half) else saved[half])
+    expect values_in(tab) == expected.map(runs => "{runs}")
+
+    // The first press is stopped just if the book has changed under the form.
+    press_hand_in(tab)
+    if mends.any(mend => mend is not :here(_)) { press_hand_in(tab) }
+    expect details(league.ann, league.game).sealed?.line == Line(expected)
   })
 }
