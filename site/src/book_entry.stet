@@ -1,16 +1,27 @@
 // Turns what a scorer has typed into a line score. There's a box for each half-inning, in the order
 // that they're played.
-import ../../share/line_score { Line, Runs, half_name }
+import ../../share/line_score { Line, Runs, half_name, max_innings }
 
-pub const usual_innings = 7
+const usual_innings = 7
 
 // `half` is the box that needs mending.
 pub data Mistake { half: Int, message: Text }
 
-// Returns the boxes for a line, with blank ones to fill out the usual innings.
-pub fn boxes_for(line: [Runs]) -> List<Text> {
-  innings = max(usual_innings, line.size.ceil_div(2))
-  List.filled_by(2 * innings, half => line.get(half).map(runs => "{runs}") else "")
+// The key lets a form take in a change to one box, and keep what has been typed in the others.
+pub data EntryBox { key half: Int, text: Text }
+
+// Returns a box for every half-inning that a book can have. Those after the line's end are blank.
+pub fn boxes_for(line: [Runs]) -> List<EntryBox> {
+  List.filled_by(2 * max_innings, half => EntryBox {
+    half,
+    text: line.get(half).map(runs => "{runs}") else "",
+  })
+}
+
+// How many innings a form has to show, so that nothing in its boxes is hidden.
+pub fn innings_needed(boxes: [Text]) -> Int {
+  last_used = boxes.find_last_where(box => not box.is_empty()) else 0
+  max(usual_innings, last_used / 2 + 1)
 }
 
 // Scorers write an X for a half-inning that wasn't needed.

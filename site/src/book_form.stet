@@ -1,18 +1,30 @@
 // Where a scorer copies in their paper book.
 import calls
+import editing { Draft }
 import icons { Icon }
 import widgets/dialog
 import ../../share/line_score { Line, Runs, half_name, half_number, max_innings, total }
 import ../../share/sides { Both, Side }
 import ../../src/books { Turn }
 import ../../src/teams { NamedTeam }
-import ./book_entry
+import ./book_entry { EntryBox }
 
 // `saved` is the book that's being corrected, or else is empty. `is_last` says that the other book
 // is in.
 pub view BookForm(turn: Turn, playing: Both<NamedTeam>, saved: [Runs], is_last: Bool, on.close) {
-  var boxes = book_entry.boxes_for(saved)
+  // A draft follows the saved book, so a correction from another device comes into the boxes.
+  var draft = Draft.of(book_entry.boxes_for(saved))
+  live boxes = texts_in(@draft)
+  live needed = book_entry.innings_needed(@boxes)
+  var innings = @needed
   live decision = calls.deciding_on(turn)
+
+  // An inning that has been shown stays, even if its boxes are cleared.
+  task show_needed_innings {
+    restart on @needed
+
+    @innings = max(@innings, @needed)
+  }
 
   fn hand_in() {
     line = book_entry.read_line(@boxes) catch mistake {
@@ -30,18 +42,18 @@ pub view BookForm(turn: Turn, playing: Both<NamedTeam>, saved: [Runs], is_last: 
     }
   }
 
-  <form class="card book-form" key={turn.game_id} on.submit={await hand_in()}>
+  <form class="card book-form" edits={edit @draft} key={turn.game_id} on.submit={await hand_in()}>
     <hgroup>
       <h2>"Your book for {playing.of(turn.side).name}"</h2>
       <p>"Copy the runs for both teams from your paper book. Leave blank what wasn't played."</p>
     </hgroup>
-    <InningBoxes boxes={edit @boxes} playing={playing}/>
+    <InningBoxes draft={edit @draft} innings={@innings} playing={playing}/>
     <footer>
       <button
         type="button"
         class="ghost extra-inning"
-        disabled={@boxes.size >= 2 * max_innings}
-        on.click={@boxes.grow_by(2, "")}
+        disabled={@innings >= max_innings}
+        on.click={@innings += 1}
       >
         <Icon name={icons.plus}/>"Extra inning"
       </button>
@@ -53,6 +65,8 @@ pub view BookForm(turn: Turn, playing: Both<NamedTeam>, saved: [Runs], is_last: 
   </form>
 }
 
+fn texts_in(draft: Draft<List<EntryBox>>) -> List<Text> { draft.map(box => Text(box.text.text())) }
+
 fn score_of(line: Line, playing: Both<NamedTeam>) -> Text {
   "{playing.away.name} {total(line, :away)}, {playing.home.name} {total(line, :home)}"
 }
@@ -63,15 +77,15 @@ table what_follows(is_last: Bool) -> Str {
 }
 
 // The innings run across the page, as in a scorebook, or down it on a phone.
-view InningBoxes(edit boxes: List<Text>, playing: Both<NamedTeam>) {
-  live so_far = book_entry.runs_so_far(@boxes)
+view InningBoxes(edit draft: Draft<List<EntryBox>>, innings: Int, playing: Both<NamedTeam>) {
+  live so_far = book_entry.runs_so_far(texts_in(@draft))
 
   <div class="innings">
     <span class="heading">"Inning"</span>
     for side in Side.all {
       <span class="team">{playing.of(side).name}<small class="muted">{side.name}</small></span>
     }
-    for inning in 1..=@boxes.size / 2 {
+    for inning in 1..=innings {
       <span class="heading">"{inning}"</span>
       for side in Side.all {
         half = half_number(inning, side)
@@ -81,7 +95,7 @@ view InningBoxes(edit boxes: List<Text>, playing: Both<NamedTeam>) {
             aria-label="{playing.of(side).name}, {half_name(half)}"
             inputmode="numeric"
             autocomplete="off"
-            value={edit @boxes[half]}
+            value={edit @draft[half].text}
           />
         </div>
       }
