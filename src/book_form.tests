@@ -168,3 +168,14 @@ test "a correction changes only the boxes that were typed in, whatever was saved
     expect details(league.ann, league.game).sealed?.line == Line(expected)
   })
 }
+
+test "a book that has gone to an extra inning is still in its boxes after a reload" {
+  play(() => {
+    league = new_league()
+    tab = league.ann.open_tab("/games/{league.game}")
+    tab.click("Extra inning")
+    fill_in(tab, "1,1,0,0,0,0,0,0,0,0,0,0,0,0,0,2")
+    tab.reload()
+    expect values_in(tab).join(",") == "1,1,0,0,0,0,0,0,0,0,0,0,0,0,0,2"
+  })
+}
