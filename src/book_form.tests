@@ -179,3 +179,57 @@ test "a book that has gone to an extra inning is still in its boxes after a relo
     expect values_in(tab).join(",") == "1,1,0,0,0,0,0,0,0,0,0,0,0,0,0,2"
   })
 }
+
+// What can happen between opening the form and handing the book in.
+type Event = mend(UsualHalf) | extra_inning | check_again | reload | go_back | reopen
+type Events = List<Event> where it.size <= 6
+
+test "what has been typed stays in its boxes until it's handed in" (
+  is_correction: Bool,
+  events: Events,
+) {
+  set_time_limit(2m)
+  play(() => {
+    league = new_league()
+    if is_correction { hand_in(league.ann, league.game, [9, 9]) }
+    var tab = league.ann.open_tab("/games/{league.game}")
+    if is_correction { tab.click("Correct it") }
+    var typed = List.filled(14, Runs(0))
+    fill_in(tab, typed.map(runs => "{runs}").join(","))
+
+    for i, event in events {
+      runs = Runs(i + 1)
+      match event {
+        :mend(half) => {
+          tab.type(box(half), "{runs}")
+          typed[half] = runs
+        }
+        :extra_inning => {
+          tab.click("Extra inning")
+          for _ in 0..2 {
+            tab.type(box(typed.size), "{runs}")
+            typed.push(runs)
+          }
+        }
+        :check_again => {
+          tab.click("Hand in book")
+          tab.click("Check again")
+        }
+        :reload => tab.reload()
+        :go_back => {
+          tab.click("Standings")
+          tab.back()
+        }
+        :reopen => {
+          tab.close()
+          tab = league.ann.open_tab("/games/{league.game}")
+        }
+      }
+
+      expect values_in(tab) == typed.map(count => "{count}")
+    }
+
+    press_hand_in(tab)
+    expect details(league.ann, league.game).sealed?.line == Line(typed)
+  })
+}
