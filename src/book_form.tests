@@ -1,7 +1,8 @@
 // Scenes in which a scorer copies their book into the page.
-import test_tabs { BrowserTab, css }
+import test_tabs { BrowserTab, css, open_tab }
 import server/scenarios { becomes_true, wait }
 import ../share/line_score { Line, Runs, half_name }
+import ./account { sign_in_by_form }
 import ./league { board, details, hand_in, new_league }
 import ./main { play }
 
@@ -231,5 +232,62 @@ test "what has been typed stays in its boxes until it's handed in" (
 
     press_hand_in(tab)
     expect details(league.ann, league.game).sealed?.line == Line(typed)
+  })
+}
+
+test "typing that has been handed in or canceled doesn't come back" {
+  play(() => {
+    league = new_league()
+    tab = league.ann.open_tab("/games/{league.game}")
+    fill_in(tab, "1,2")
+    tab.click("Hand in book")
+    tab.set_network(each(:ok, :lost_reply(1)))
+    tab.click("Hand it in")
+    wait(45s)
+    tab.click("Correct it")
+    tab.type(box(0), "3")
+    press_hand_in(tab)
+    tab.click("Correct it")
+    tab.type(box(1), "4")
+    tab.click("Cancel")
+    hand_in(league.ann, league.game, [5, 6])
+
+    tab.reload()
+    expect board(tab) == ["Otters 5 5", "Herons 6 6"]
+    expect not tab.has_text(css("body"), "You typed this earlier")
+    tab.click("Correct it")
+    expect values_in(tab)[..3] == ["5", "6", ""]
+  })
+}
+
+test "typing that was abandoned doesn't come back over a later version of the book" {
+  play(() => {
+    (league, is_correction) = (new_league(), each(false, true))
+    if is_correction { hand_in(league.ann, league.game, [1, 2]) }
+    phone = league.ann.open_tab("/games/{league.game}")
+    if is_correction { phone.click("Correct it") }
+    phone.type(box(0), "7")
+    phone.close()
+    hand_in(league.ann, league.game, [5, 6])
+
+    tab = league.ann.open_tab("/games/{league.game}")
+    expect tab.is_visible("You typed this earlier, and it hasn't been saved.")
+    tab.click("Correct it")
+    expect values_in(tab)[..3] == ["5", "6", ""]
+  })
+}
+
+test "a half-typed book is gone from the device once its scorer signs out" {
+  play(() => {
+    league = new_league()
+    tab = open_tab("/games/{league.game}")
+    sign_in_by_form(tab, "ann", "a-password")
+    fill_in(tab, "11,22")
+    tab.click("Account menu")
+    tab.click("Sign out")
+
+    sign_in_by_form(tab, each("bo", "ann"), "a-password")
+    tab.visit("/games/{league.game}")
+    expect values_in(tab).all(value => value.is_empty()) and not tab.has_text(css("body"), "22")
   })
 }

@@ -1,5 +1,6 @@
 // Where a scorer copies in their paper book.
 import calls
+import drafts
 import editing { Draft }
 import icons { Icon }
 import widgets/dialog
@@ -9,11 +10,15 @@ import ../../src/books { Turn }
 import ../../src/teams { NamedTeam }
 import ./book_entry { EntryBox }
 
+// Typing is kept for one version of a book, so an abandoned try can't come back over a later one.
+pub fn draft_name(turn: Turn) -> Text { "book {turn.replaces?.ms() else 0}" }
+
 // `saved` is the book that's being corrected, or else is empty. `is_last` says that the other book
 // is in.
 pub view BookForm(turn: Turn, playing: Both<NamedTeam>, saved: [Runs], is_last: Bool, on.close) {
   // A draft follows the saved book, so a correction from another device comes into the boxes.
   var draft = Draft.of(book_entry.boxes_for(saved))
+  var kept_as = draft_name(turn)
   live boxes = texts_in(@draft)
   live needed = book_entry.innings_needed(@boxes)
   var innings = @needed
@@ -26,28 +31,39 @@ pub view BookForm(turn: Turn, playing: Both<NamedTeam>, saved: [Runs], is_last: 
     @innings = max(@innings, @needed)
   }
 
-  fn hand_in() {
-    line = book_entry.read_line(@boxes) catch mistake {
-      fail calls.invalid(mistake.message, field: "half-{mistake.half}")
+  // Returns false if the scorer wants to check again.
+  fn hand_in(typed: List<EntryBox>) -> Bool {
+    line = book_entry.read_line(typed.map(box => copy box.text)) catch mistake {
+      fail calls.invalid(mistake.message, field: "typed[{mistake.half}].text")
     }
 
-    if await dialog.confirm(
+    is_sure = await dialog.confirm(
       score_of(line, playing),
       what_follows(is_last),
       "Hand it in",
       "Check again",
-    ) {
-      await Server.books.hand_in(@decision.seen, line)
-      await on.close()
-    }
+    )
+    if is_sure { await Server.books.hand_in(@decision.seen, line) }
+    is_sure
   }
 
-  <form class="card book-form" edits={edit @draft} key={turn.game_id} on.submit={await hand_in()}>
+  <form
+    class="card book-form"
+    edits={edit @draft}
+    key={turn.game_id}
+    on.submit={
+      if await hand_in(form) {
+        form.reset()
+        await on.close()
+      }
+    }
+  >
     <hgroup>
       <h2>"Your book for {playing.of(turn.side).name}"</h2>
       <p>"Copy the runs for both teams from your paper book. Leave blank what wasn't played."</p>
     </hgroup>
     <InningBoxes draft={edit @draft} innings={@innings} playing={playing}/>
+    <drafts.Autosave name={@kept_as}/>
     <footer>
       <button
         type="button"
@@ -58,7 +74,7 @@ pub view BookForm(turn: Turn, playing: Both<NamedTeam>, saved: [Runs], is_last: 
         <Icon name={icons.plus}/>"Extra inning"
       </button>
       if not saved.is_empty() {
-        <button type="button" on.click={on.close()}>"Cancel"</button>
+        <button type="button" on.click={form.reset(); on.close()}>"Cancel"</button>
       }
       <button class="primary">"Hand in book"</button>
     </footer>
@@ -91,7 +107,6 @@ view InningBoxes(edit draft: Draft<List<EntryBox>>, innings: Int, playing: Both<
         half = half_number(inning, side)
         <div>
           <input
-            name="half-{half}"
             aria-label="{playing.of(side).name}, {half_name(half)}"
             inputmode="numeric"
             autocomplete="off"

@@ -1,4 +1,5 @@
 // A game that doesn't have both its books yet.
+import drafts
 import icons { Icon }
 import widgets/relative_time { RelativeTime }
 import ../../share/sides { Side }
@@ -9,7 +10,8 @@ import ./scoreboard { BookBoard }
 pub view WaitingForBooks(game: Details) {
   live playing = game.summary.fixture.teams
   live own_line = game.sealed?.line
-  var is_correcting = false
+  var is_correcting = game.turn is some(begun) and begun.replaces is not none
+    and drafts.exists(book_form.draft_name(begun))
 
   if game.summary.stage is :upcoming {
     <p class="empty">"Each team's scorer can hand in their book once the game has started."</p>
