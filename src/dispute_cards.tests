@@ -3,7 +3,7 @@ import test_tabs { css }
 import server/scenarios { becomes_true, wait }
 import ./account { joined }
 import ./disputes { disputed_league }
-import ./league { board, read_all }
+import ./league { board, details, new_league, read_all }
 import ./main { play }
 
 with scenarios, test_tabs
@@ -84,5 +84,25 @@ test "a concession whose reply is lost isn't refused when it's sent again" {
     tab.click("Concede")
     wait(45s)
     expect tab.is_visible("Settled at 2 runs") and not tab.has_text(css("body"), "already been")
+  })
+}
+
+test "a scorer who was told that the game would stay too close to call doesn't concede it" {
+  play(() => {
+    league = new_league()
+    league.hand_in_both([5, 4, 3, 0], [2, 4, 0, 0])
+    tab = league.ann.open_tab("/games/{league.game}")
+    tab.click("Concede the top of the 2nd")
+    league.office.send(Server.disputes.rule(league.game, 0, 3, ""))
+    wait(10s)
+    expect tab.has_text(css("dialog"), "The game will still be too close to call.")
+    tab.click("Concede")
+
+    expect details(league.ann, league.game).opened?.settled.size == 1
+    expect tab.has_text(css("body"), "Another half-inning has been settled")
+    tab.click("Concede the top of the 2nd")
+    expect tab.has_text(css("dialog"), "That makes it final: Herons win, 4–3.")
+    tab.click("Concede")
+    expect tab.is_visible("2 of 2 settled")
   })
 }
