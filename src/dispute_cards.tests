@@ -1,6 +1,7 @@
 // Scenes in which a dispute is settled through the page.
-import test_tabs { css }
+import test_tabs { BrowserTab, css }
 import server/scenarios { becomes_true, wait }
+import ../share/line_score { Runs }
 import ./account { joined }
 import ./disputes { disputed_league }
 import ./league { board, details, new_league, read_all }
@@ -104,5 +105,66 @@ test "a scorer who was told that the game would stay too close to call doesn't c
     expect tab.has_text(css("dialog"), "That makes it final: Herons win, 4–3.")
     tab.click("Concede")
     expect tab.is_visible("2 of 2 settled")
+  })
+}
+
+// With so few runs, one half-inning often decides a game.
+type FewRuns = Int where 0 <= it <= 2
+
+// Asks to settle the top of the 1st at `runs`, and returns what the page says that will do.
+fn propose(tab: BrowserTab, is_ruling: Bool, runs: Int) -> Text {
+  if not is_ruling {
+    tab.click("Concede the top of the 1st")
+  } else if not tab.is_visible("Make ruling") {
+    tab.click("Rule on the top of the 1st")
+    tab.type("Runs scored", "{runs}, as in the Herons book")
+  }
+
+  read_all(tab, "dialog").join(" ")
+}
+
+// Whether what a dialog said of the result is borne out by the game's headline.
+fn is_borne_out(forecast: Str, headline: Str) -> Bool {
+  if forecast.contains("too close to call") { return headline == "Too close to call" }
+  if forecast.contains("A tie") { return headline.starts_with("A tie") }
+  ["Otters", "Herons"].any(team => {
+    headline.starts_with("{team} win")
+      and (forecast.contains("{team} win") or forecast.contains("gives {team} the win"))
+  })
+}
+
+test "a concession or a ruling does what its dialog said, whatever is settled meanwhile" (
+  is_ruling: Bool,
+  conceded: FewRuns,
+  herons_runs: FewRuns,
+  ruled_meanwhile: FewRuns,
+  last_gap: FewRuns,
+) {
+  set_time_limit(2m)
+  play(() => {
+    league = new_league()
+    league.hand_in_both(
+      [3, Runs(herons_runs), 0, 2, 0],
+      [Runs(conceded), Runs(herons_runs), 2, 2, Runs(last_gap)],
+    )
+    tab = (if is_ruling { copy league.office } else { copy league.ann }).open_tab(
+      "/games/{league.game}"
+    )
+    accept = if is_ruling { "Make ruling" } else { "Concede" }
+
+    first_forecast = propose(tab, is_ruling, conceded)
+    tab.set_network(:late_request(2s))
+    tab.click(accept)
+    league.office.send(Server.disputes.rule(league.game, 2, Runs(ruled_meanwhile), ""))
+    wait(10s)
+    tab.set_network(:ok)
+
+    // If it was stopped, they look again, and then it goes through.
+    was_stopped = tab.count(css(".outcome")) == 1
+    forecast = if was_stopped { propose(tab, is_ruling, conceded) } else { copy first_forecast }
+    if was_stopped { tab.click(accept) }
+    headline = read_all(tab, ".verdict h2").join(" ")
+    expect tab.count(css(".outcome")) == 2 and is_borne_out(forecast, headline)
+    expect was_stopped == not is_borne_out(first_forecast, headline)
   })
 }
