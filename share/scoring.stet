@@ -95,6 +95,9 @@ pub fn Score.winner(self) -> Side? {
   none
 }
 
+// The game has no result in the standings yet, not even a tie.
+pub fn Score.is_too_close(self) -> Bool { not @is_final() and @winner() is none }
+
 // The score as it would be if one half-inning were settled.
 pub fn score_if_settled(halves: [Half], number: HalfNumber, runs: Runs) -> Score {
   score(halves.map(half => if half.number == number {

@@ -1,11 +1,15 @@
 // Settling a half-inning on which the books differ. The books never change and a settlement is
-// never replaced, so the only thing that a screen can be behind on is whether it's still open.
+// never replaced, so a screen can only be behind on what has been settled since it was drawn.
+//
+// `must_stay_close` says that the person was told that the game would still be too close to call.
+// That's the one forecast of the result that settling another half-inning can make false.
 import calls
 import server/backend { Staff, Tx, User }
 import ../share/line_score { HalfNumber, Runs, half_name }
-import ../share/scoring { Half }
+import ../share/scoring { Half, Score }
 import ../share/sides { Side }
 import ./access
+import ./games
 import ./state { Settlement, State }
 
 pub type Reason = state.Reason
@@ -19,13 +23,16 @@ export mutation concede(
   game_id: Text,
   number: HalfNumber,
   runs: Runs,
+  must_stay_close: Bool = false,
 ) {
   spec key = (game_id, Int(number))
+  spec is_as_told = not must_stay_close or leaves_it_close(old db, key, runs)
   claim every side: Side {
-    if (old db).allows_concession(user.id, key, side, runs) { succeeds }
+    if is_as_told and (old db).allows_concession(user.id, key, side, runs) { succeeds }
   }
 
   claim if succeeds { saves_only(old db, db, key, runs) }
+  claim if succeeds and must_stay_close { has_no_result(games.score(db, game_id)) }
 
   side = access.scorer_side(db, user, game_id)
   half = open_half(db, game_id, number)
@@ -33,6 +40,7 @@ export mutation concede(
     fail calls.invalid("You can only concede to the number in the other team's book.")
   }
 
+  if must_stay_close { check_stays_close(db, game_id, number, runs) }
   settlement = Settlement { runs, how: :conceded(side), user_id: user.id, at: tx.now }
   db.settlements.insert((game_id, number), settlement)
 }
@@ -45,10 +53,13 @@ export mutation rule(
   number: HalfNumber,
   runs: Runs,
   reason: Reason,
+  must_stay_close: Bool = false,
 ) {
   spec key = (game_id, Int(number))
-  claim if (old db).allows_ruling(tx.user_id, key, runs) { succeeds }
+  spec is_as_told = not must_stay_close or leaves_it_close(old db, key, runs)
+  claim if is_as_told and (old db).allows_ruling(tx.user_id, key, runs) { succeeds }
   claim if succeeds { saves_only(old db, db, key, runs) }
+  claim if succeeds and must_stay_close { has_no_result(games.score(db, game_id)) }
 
   access.check_is_neutral(db, tx.user_id, game_id)
   access.check_is_not_struck(db, game_id)
@@ -60,8 +71,28 @@ export mutation rule(
     )
   }
 
+  if must_stay_close { check_stays_close(db, game_id, number, runs) }
   settlement = Settlement { runs, how: :ruled(reason), user_id: tx.user_id, at: tx.now }
   db.settlements.insert((game_id, number), settlement)
+}
+
+fn check_stays_close(db: State, game_id: Str, number: HalfNumber, runs: Runs) {
+  halves = games.halves(db, game_id) else panic("both books are in")
+  if not scoring.score_if_settled(halves, number, runs).is_too_close() {
+    fail calls.invalid(
+      "Another half-inning has been settled, so the game would now have a result. Check it, and try again."
+    )
+  }
+}
+
+spec fn has_no_result(score: Score?) -> Bool {
+  score is some(known) and known.open_count != 0 and known.winner() is none
+}
+
+spec fn leaves_it_close(db: State, key: (Text, Int), runs: Runs) -> Bool {
+  halves = games.halves(db, key.0) else return false
+  half = halves.get(key.1) else return false
+  has_no_result(scoring.score(halves.with_item_at(key.1, Half { ..half, settled: runs })))
 }
 
 spec fn saves_only(before: State, after: State, key: (Text, Int), runs: Runs) -> Bool {

@@ -131,11 +131,12 @@ pub fn conceding_tells_nothing(
   id: Text,
   number: HalfNumber,
   runs: Runs,
+  must_stay_close: Bool,
 ) -> ProofOnly<Bool> fails nothing {
   claim result
 
   writes_alike(db, tx, swap, (edit world, edit its_tx) => {
-    disputes.concede(user, edit world, edit its_tx, id, number, runs)
+    disputes.concede(user, edit world, edit its_tx, id, number, runs, must_stay_close)
   })
 }
 
@@ -148,11 +149,12 @@ pub fn ruling_tells_nothing(
   number: HalfNumber,
   runs: Runs,
   reason: Reason,
+  must_stay_close: Bool,
 ) -> ProofOnly<Bool> fails nothing {
   claim result
 
   writes_alike(db, tx, swap, (edit world, edit its_tx) => {
-    disputes.rule(staff, edit world, edit its_tx, id, number, runs, reason)
+    disputes.rule(staff, edit world, edit its_tx, id, number, runs, reason, must_stay_close)
   })
 }
 

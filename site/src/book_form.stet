@@ -74,7 +74,15 @@ pub view BookForm(turn: Turn, playing: Both<NamedTeam>, saved: [Runs], is_last: 
         <Icon name={icons.plus}/>"Extra inning"
       </button>
       if not saved.is_empty() {
-        <button type="button" on.click={form.reset(); on.close()}>"Cancel"</button>
+        <button
+          type="button"
+          on.click={
+            form.reset()
+            on.close()
+          }
+        >
+          "Cancel"
+        </button>
       }
       <button class="primary">"Hand in book"</button>
     </footer>

@@ -100,9 +100,10 @@ view ConcedeButton(
 
   fn concede() {
     effect = wording.effect_of_settling(halves, half.number, runs, playing)
+    stays_close = scoring.score_if_settled(halves, half.number, runs).is_too_close()
     question = "Concede the {@name} at {wording.runs(runs)}?"
     if await dialog.confirm(question, "{effect} This can't be undone.", accept: "Concede") {
-      await Server.disputes.concede(game_id, half.number, runs)
+      await Server.disputes.concede(game_id, half.number, runs, must_stay_close: stays_close)
     }
   }
 

@@ -3,7 +3,7 @@ import widgets/dialog
 import ../../share/line_score { Runs, half_name }
 import ../../share/scoring { Half }
 import ../../share/sides { Both, Side }
-import ../../src/disputes
+import ../../src/disputes { Reason }
 import ../../src/teams { NamedTeam }
 import ./layout { DialogButtons }
 import ./wording
@@ -17,10 +17,15 @@ pub view RulingDialog(
 ) {
   var chosen = ""
 
+  fn rule(runs: Runs, reason: Reason) {
+    stays_close = scoring.score_if_settled(halves, half.number, runs).is_too_close()
+    await Server.disputes.rule(game_id, half.number, runs, reason, must_stay_close: stays_close)
+  }
+
   <dialog.Dialog aria-label="Ruling" on.close={on.close()}>
     <form
       on.submit={
-        await Server.disputes.rule(game_id, half.number, form)
+        await rule(form)
         on.close()
       }
     >

@@ -10,7 +10,8 @@ import ./scoreboard { BookBoard }
 pub view WaitingForBooks(game: Details) {
   live playing = game.summary.fixture.teams
   live own_line = game.sealed?.line
-  var is_correcting = game.turn is some(begun) and begun.replaces is not none
+  var is_correcting = game.turn is some(begun)
+    and begun.replaces is not none
     and drafts.exists(book_form.draft_name(begun))
 
   if game.summary.stage is :upcoming {
