@@ -17,6 +17,7 @@ pub fn draft_name(turn: Turn) -> Text { "book {turn.replaces?.ms() else 0}" }
 // is in.
 pub view BookForm(turn: Turn, playing: Both<NamedTeam>, saved: [Runs], is_last: Bool, on.close) {
   // A draft follows the saved book, so a correction from another device comes into the boxes.
+  // allow(unchecked-edit): `decision` stops a save that is behind, where an Edit would.
   var draft = Draft.of(book_entry.boxes_for(saved))
   var kept_as = draft_name(turn)
   live boxes = texts_in(@draft)
