@@ -74,6 +74,13 @@ test "only a half-inning that's in dispute can be settled, and only once" {
   })
 }
 
+test "a ruling on a game that isn't on the schedule says so" {
+  play(() => {
+    expect new_league().office.send(Server.disputes.rule("gone", 0, 1, "")) fails e
+      and e.message == "That game isn't on the schedule."
+  })
+}
+
 test "trying to concede is no way to guess at a sealed book" {
   play(() => {
     league = new_league()

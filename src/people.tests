@@ -1,5 +1,5 @@
 import test_tabs { open_tab }
-import server/scenarios { TestClient, anonymous, checkpoint }
+import server/scenarios { TestClient, anonymous, checkpoint, stored_rows }
 import ./account { mailed_code, signed_in }
 import ./main { play }
 import ./people
@@ -38,6 +38,16 @@ test "a commissioner invites another, demotes them, and disables them" with scen
     office.click("Options for ann@example.com")
     office.click("Disable account")
     expect ann.send(Server.people.list()) fails e and e.kind is :signed_out
+  })
+}
+
+test "a withdrawn invitation leaves no name behind" with scenarios {
+  play(() => {
+    office = signed_in("admin")
+    office.send(Server.people.invite("Ann", "ann@example.com", :member))
+    expect stored_rows("names").size == 2
+    office.send(Server.people.withdraw(id_of(office, "ann")))
+    expect stored_rows("names").map(row => copy row.key) == [id_of(office, "admin")]
   })
 }
 

@@ -32,11 +32,16 @@ fn need_of(db: State, user: User, game: Summary, now: Moment) -> Need? {
         return :own_book
       }
 
-      is_late = now >= game.fixture.starts + time_to_hand_in
-      if is_late and access.oversees_books(user) { :late_books } else { none }
+      if is_late(game.fixture.starts, now) and access.oversees_books(user) {
+        :late_books
+      } else {
+        none
+      }
     }
   }
 }
+
+fn is_late(starts: Moment, now: Moment) -> Bool { now >= starts + time_to_hand_in }
 
 fn urgency(need: Need) -> Int {
   match need {
