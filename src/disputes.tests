@@ -162,3 +162,21 @@ test "when three people settle a half-inning at once, just one of them does" {
     })
   })
 }
+
+test "of two settlements at once that each promise no result, but together give one, one stops" {
+  play(() => {
+    league = new_league()
+    league.hand_in_both([5, 4, 3, 0], [2, 4, 0, 0])
+    simulate(only: [], () => {
+      senders = [copy league.ann, copy league.office]
+      sent = [
+        Server.disputes.concede(league.game, 2, 0, must_stay_close: true),
+        Server.disputes.rule(league.game, 0, 3, "", must_stay_close: true),
+      ]
+
+      replies = tasks.map_index(2, i => senders[i].post_call(sent[i]))
+      expect replies.count(reply => reply.contains("would now have a result")) == 1
+      expect score_in(league).open_count == 1 and score_in(league).winner() is none
+    })
+  })
+}
