@@ -10,6 +10,10 @@ The brief leaves these open. Each says what the app does today.
 4. **What if a team never hands in its book?** The game waits, and doesn't count. The commissioner sees whose book is missing, and can name another scorer. There are no forfeits.
 5. **Can a concession or a ruling be taken back?** No. If a game has gone wrong, the commissioner strikes all of it from the standings, with a reason that everyone sees, and can schedule it again.
 6. **Is there more than one season?** No. A server holds one league's one season.
+7. **May a commissioner also play?** Yes, and they're trusted. One who scores for a team can step off it, rule on a book that a teammate entered, and step back on. They can move to the rival team and enter its book before its scorer does, or remove their own team's game while it has no book. Refusing all that would take a second commissioner for every change that touches their team.
+8. **May a scorer concede to a number that's better for their own team?** Yes. So if the Herons' scorer types 11 for the Otters' 1, the Otters can take the 11 at once, and only a strike undoes it. The alternative is that only the team that gains nothing may concede.
+9. **May a struck game be restored after it has been played again?** Yes, unless the new game starts at the very same time, and both then count. The app doesn't know which game replaces which. It would if a commissioner had to name the replacement.
+10. **Is there a limit on notes?** No. A game's scorer can leave thousands, which nobody can remove, and everyone who opens that game loads them all.
 
 ## Rules that must always hold
 
@@ -55,7 +59,10 @@ The league:
 - Only a game that has a book can be struck. A struck game takes no books, concessions, rulings or notes. A commissioner can restore it, unless one of its teams now has another game at the same time.
 - A game's scorers, and a commissioner who could rule on it, can leave notes on a half-inning until it's settled. Every member sees them, and they can't be edited or removed.
 - A commissioner is told that a book is missing 24 hours after its game started. The app sends no reminders by mail.
-- A scorer may concede even if the other book's number is the better one for their team. If both concede at once, the first to arrive stands.
+- If both scorers concede a half-inning at once, the first to arrive stands.
+- Someone who was told that a concession or a ruling would leave the game too close to call is stopped, and asked to look again, if it would by then give the game a result.
+- A half-typed book stays on the device until it's handed in, canceled or discarded, or its scorer signs out. If the book has been handed in or corrected elsewhere meanwhile, that typing is only listed, to copy.
+- An open correction takes in one that its scorer makes on another device. The boxes that they've typed in keep their numbers, and their first press is stopped so that they can check.
 - A half-inning that a book doesn't have, such as an unplayed bottom of the 7th, counts as 0 runs. So a blank and a 0 agree.
 - A book has 1 to 30 innings, and a half-inning has 0 to 99 runs. The form refuses a blank box that comes before the last number.
 - A game that ends level is a tie, which counts as half a win.

@@ -33,7 +33,7 @@ export mutation restore(_: Staff, edit db: State, edit tx: Tx, id: Text, struck_
   current = db.strikes.get(id) else return
   struck_at.check_unchanged(current.at)
 
-  // If the game has been scheduled again, it would otherwise count twice.
+  // This only catches a game that has been scheduled again for the same time.
   schedule.check_teams_are_free(db, id, access.game(db, id))
   db.strikes.remove(id)
 }

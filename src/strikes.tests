@@ -80,7 +80,7 @@ test "a game is struck once, and shows who struck it" {
   })
 }
 
-test "a struck game can be scheduled again, but then can't be restored as well" {
+test "a struck game can be scheduled again for the same time, but then can't be restored as well" {
   play(() => {
     league = disputed_league()
     league.office.send(striking(league))
