@@ -4,12 +4,7 @@
 
 The brief leaves these open. Each says what the app does today.
 
-1. **Is a dispute over a whole inning, or half of one?** Half. The top and the bottom of an inning are settled separately. Only then does "the same team wins however they're settled" mean the same as "its lowest total exceeds the other's highest".
-2. **May the commissioner rule a number that's in neither book?** Only one that lies between them. Anything else could overturn a win that's already in the standings.
-3. **May the commissioner read a book before the other is in?** No. In a small league they may well play for a team.
 4. **What if a team never hands in its book?** The game waits, and doesn't count. The commissioner sees whose book is missing, and can name another scorer. There are no forfeits.
-5. **Can a concession or a ruling be taken back?** No. If a game has gone wrong, the commissioner strikes all of it from the standings, with a reason that everyone sees, and can schedule it again.
-6. **Is there more than one season?** No. A server holds one league's one season.
 7. **May a commissioner also play?** Yes, and they're trusted. One who scores for a team can step off it, rule on a book that a teammate entered, and step back on. They can move to the rival team and enter its book before its scorer does, or remove their own team's game while it has no book. Refusing all that would take a second commissioner for every change that touches their team.
 8. **May a scorer concede to a number that's better for their own team?** Yes. So if the Herons' scorer types 11 for the Otters' 1, the Otters can take the 11 at once, and only a strike undoes it. The alternative is that only the team that gains nothing may concede.
 9. **May a struck game be restored after it has been played again?** Yes, unless the new game starts at the very same time, and both then count. The app doesn't know which game replaces which. It would if a commissioner had to name the replacement.
@@ -26,7 +21,7 @@ Who may do what:
 
 The books:
 
-1. Until both books are in, nobody sees a book but the person who entered it.
+1. Until both books are in, nobody sees a book but the person who entered it, not even a commissioner.
 2. Only a team's own scorer can enter its book, and only the person who entered it can correct it.
 3. One person never enters both books of a game, even if they change teams.
 4. Once both books are in, neither one ever changes.
@@ -34,16 +29,16 @@ The books:
 
 Disputes:
 
-6. Only an inning on which the books differ can be settled, and it's settled once.
+6. The top and the bottom of an inning are settled separately. Only a half-inning on which the books differ can be settled, and it's settled once. No concession or ruling is taken back.
 7. A scorer concedes only for their own team, and only to the number in the other book.
-8. Only a commissioner rules, and only within the two books' numbers.
+8. Only a commissioner rules, and only at one of the two books' numbers or one between them.
 9. A commissioner never rules on or strikes a game if they score for one of its teams, or entered one of its books.
 
 The standings:
 
 10. A disputed game counts as won only when one team's lowest possible total exceeds the other's highest, and then it counts at once.
 11. No concession or ruling takes away a win that has been counted.
-12. None of a game's runs count until every inning is agreed or settled.
+12. None of a game's runs count until every half-inning is agreed or settled.
 
 The league:
 
@@ -52,10 +47,12 @@ The league:
 
 ## Other rules
 
+- A server holds one league's one season.
 - Anyone can join, and follow the league as a member.
 - A person scores for at most one team. A team may have several scorers. The first to hand in a game's book speaks for them all, and any of them can concede.
 - Disabling an account takes that person off their team. The books that they entered stay.
 - A team can't have two games that start at the same moment, and can't be removed while it has games. No two teams share a name.
+- If a game has gone wrong, a commissioner strikes all of it from the standings, with a reason that everyone sees, and can schedule it again.
 - Only a game that has a book can be struck. A struck game takes no books, concessions, rulings or notes. A commissioner can restore it, unless one of its teams now has another game at the same time.
 - A game's scorers, and a commissioner who could rule on it, can leave notes on a half-inning until it's settled. Every member sees them, and they can't be edited or removed.
 - A commissioner is told that a book is missing 24 hours after its game started. The app sends no reminders by mail.
