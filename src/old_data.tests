@@ -1,0 +1,42 @@
+// old_data/ is a disk that an earlier build saved to, with rows that no route may save today. In
+// its first game, the Otters conceded at the Herons' 11 where their own book has 1. In its second,
+// the books are 6, 3 and 2, 4, and Ann has left 31 notes on the top of the 1st.
+import test_tabs { css }
+import server/scenarios { TestClient, anonymous, checkpoint, kill, start }
+import ./account { mailed_code, signed_in }
+import ./disputes
+import ./games
+import ./league { read_all }
+import ./main { play }
+import ./notes
+import ./reset
+import ./standings { table_in }
+
+const old_files = embed "old_data/"
+
+// A scene can't check a password that the real server hashed.
+fn with_new_password(name: Str) -> TestClient {
+  since = checkpoint()
+  anonymous().send(Server.reset.send_link("{name}@example.com"))
+  anonymous().send(Server.reset.set_password(mailed_code(name, since), "a-password"))
+  signed_in(name)
+}
+
+test "an earlier build's concession and notes stay, and the league takes new changes"
+    with scenarios, test_tabs {
+  play(files: old_files, () => {
+    (ann, bo) = (with_new_password("ann"), with_new_password("bo"))
+    noted = copy ann.send(Server.games.list())[1].fixture.id
+    bo.send(Server.notes.add(noted, 1, "She was safe."))
+    ann.send(Server.disputes.concede(noted, 1, 4))
+    kill()
+    start([])
+
+    tab = ann.open_tab("/")
+    expect table_in(tab)
+      == ["1 Otters 1 0 0 1.000 – 11 5 +6 1 undecided", "2 Herons 0 1 0 .000 1 5 11 −6 1 undecided"]
+    tab.visit("/games/{noted}")
+    expect read_all(tab, ".dispute:first-child .note p") == List.filled_by(31, i => "Note {i + 1}")
+    expect tab.count(css(".note")) == 32 and tab.is_visible("Settled at 4 runs")
+  })
+}
