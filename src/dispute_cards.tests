@@ -39,6 +39,60 @@ test "a concession decides the game, and a ruling then makes it final" {
   })
 }
 
+test "a scorer can't win by conceding to the other book's typo" {
+  play(() => {
+    league = new_league()
+    league.hand_in_both([1, 3, 0, 2], [11, 3, 0, 2])
+    (scorer, worse, better, offer, rival, ending) = each(
+      (copy league.ann, 1, 11, "1 run", "Herons", "Herons win, 5–1"),
+      (copy league.bo, 11, 1, "11 runs", "Otters", "Otters win, 11–5"),
+    )
+
+    expect scorer.send(Server.disputes.concede(league.game, 0, Runs(better))) fails e
+      and e.message == "You can only concede at {worse}, the number that's worse for your team."
+    tab = scorer.open_tab("/games/{league.game}")
+    expect tab.is_visible("Too close to call") and tab.is_visible("Concede at {offer}")
+    expect read_all(tab, ".giving-up") == [
+      "If you concede, you give up the {better} in the {rival} book, which is better for your team.",
+    ]
+
+    tab.click("Concede the top of the 1st")
+    expect tab.is_visible("Concede the top of the 1st at {offer}?")
+    expect tab.has_text(css("dialog"), "That makes it final: {ending}.")
+    tab.click("Concede")
+    expect tab.is_visible(ending) and tab.count(css(".giving-up")) == 0
+  })
+}
+
+test "in the bottom of an inning, the away team concedes at the higher number" {
+  play(() => {
+    league = new_league()
+    league.hand_in_both([4, 5], [4, 2])
+    (scorer, better, ending) =
+      each((copy league.ann, 2, "Herons win, 5–4"), (copy league.bo, 5, "Otters win, 4–2"))
+    expect scorer.send(Server.disputes.concede(league.game, 1, Runs(better))) fails e
+      and e.kind is :invalid
+    tab = scorer.open_tab("/games/{league.game}")
+    tab.click("Concede the bottom of the 1st")
+    tab.click("Concede")
+    expect tab.is_visible(ending)
+  })
+}
+
+test "where each book favors its own team, a scorer concedes to the other book" {
+  play(() => {
+    league = new_league()
+    league.hand_in_both([6, 3], [2, 3])
+    (scorer, ending) =
+      each((copy league.ann, "Herons win, 3–2"), (copy league.bo, "Otters win, 6–3"))
+    tab = scorer.open_tab("/games/{league.game}")
+    expect tab.count(css(".giving-up")) == 0
+    tab.click("Concede the top of the 1st")
+    tab.click("Concede")
+    expect tab.is_visible(ending)
+  })
+}
+
 test "a ruling offers each number from one book's to the other's" {
   play(() => {
     league = disputed_league()
