@@ -70,6 +70,12 @@ pub State is saved_state.Stored {
     )
     proved require kept_settlers
 
+    kept_concessions = tx.keeps_rule(
+      "a concession doesn't raise its team's lowest total, or lower the rival's highest",
+      conceding_gains_nothing(before, after),
+    )
+    proved require kept_concessions
+
     kept_settlements = tx.keeps_rule(
       "a half-inning is settled once",
       settlements.all_old_rows(before.settlements, _ => false),

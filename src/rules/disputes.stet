@@ -18,6 +18,16 @@ fn settling_is_fair(before: State, after: State, tx: saved_state.Tx) -> Bool {
   })
 }
 
+fn conceding_gains_nothing(before: State, after: State) -> Bool {
+  after.settlements.all_changes(before.settlements, (key, _, now) => {
+    some(:conceded(side)) = now?.how else return true
+    earlier = games.score(before, key.0) else return false
+    later = games.score(after, key.0) else return false
+    later.runs.of(side).lowest <= earlier.runs.of(side).lowest
+      and later.runs.of(side.other()).highest >= earlier.runs.of(side.other()).highest
+  })
+}
+
 fn notes_are_kept(before: State, after: State, tx: saved_state.Tx) -> Bool {
   after.notes.all_changes(before.notes, (_, was, now) => was is none and now?.user_id == tx.user_id)
 }
