@@ -6,7 +6,6 @@ The brief leaves these open. Each says what the app does today.
 
 4. **What if a team never hands in its book?** The game waits, and doesn't count. The commissioner sees whose book is missing, and can name another scorer. There are no forfeits.
 7. **May a commissioner also play?** Yes, and they're trusted. One who scores for a team can step off it, rule on a book that a teammate entered, and step back on. They can move to the rival team and enter its book before its scorer does, or remove their own team's game while it has no book. Refusing all that would take a second commissioner for every change that touches their team.
-8. **May a scorer concede to a number that's better for their own team?** Yes. So if the Herons' scorer types 11 for the Otters' 1, the Otters can take the 11 at once, and only a strike undoes it. The alternative is that only the team that gains nothing may concede.
 9. **May a struck game be restored after it has been played again?** Yes, unless the new game starts at the very same time, and both then count. The app doesn't know which game replaces which. It would if a commissioner had to name the replacement.
 10. **Is there a limit on notes?** No. A game's scorer can leave thousands, which nobody can remove, and everyone who opens that game loads them all.
 
@@ -30,7 +29,7 @@ The books:
 Disputes:
 
 6. The top and the bottom of an inning are settled separately. Only a half-inning on which the books differ can be settled, and it's settled once. No concession or ruling is taken back.
-7. A scorer concedes only for their own team, and only to the number in the other book.
+7. A scorer concedes only for their own team, and only at whichever of the two books' numbers is worse for it: the lower if it was batting, and the higher if it was fielding. So no concession raises that team's lowest possible total, or lowers its rival's highest.
 8. Only a commissioner rules, and only at one of the two books' numbers or one between them.
 9. A commissioner never rules on or strikes a game if they score for one of its teams, or entered one of its books.
 
@@ -56,6 +55,8 @@ The league:
 - Only a game that has a book can be struck. A struck game takes no books, concessions, rulings or notes. A commissioner can restore it, unless one of its teams now has another game at the same time.
 - A game's scorers, and a commissioner who could rule on it, can leave notes on a half-inning until it's settled. Every member sees them, and they can't be edited or removed.
 - A commissioner is told that a book is missing 24 hours after its game started. The app sends no reminders by mail.
+- If a scorer would concede at their own book's number, their card says which better number they'd give up.
+- A concession that an earlier build saved keeps its number, even if that's the better one.
 - If both scorers concede a half-inning at once, the first to arrive stands.
 - Someone who was told that a concession or a ruling would leave the game too close to call is stopped, and asked to look again, if it would by then give the game a result.
 - A half-typed book stays on the device until it's handed in, canceled or discarded, or its scorer signs out. If the book has been handed in or corrected elsewhere meanwhile, that typing is only listed, to copy.

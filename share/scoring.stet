@@ -52,6 +52,12 @@ pub fn Half.can_settle_at(self, runs: Int) -> Bool {
   @is_open() and @lowest() <= runs <= @highest()
 }
 
+// The number at which a side concedes: whichever book's is worse for it, even if that's its own.
+pub fn Half.worse_for(self, side: Side) -> Runs {
+  (a, b) = (@runs_in(:away), @runs_in(:home))
+  if batting(@number) == side { min(a, b) } else { max(a, b) }
+}
+
 // The totals that a team can still end up with.
 pub data Range { lowest: Int, highest: Int } where lowest <= highest
 

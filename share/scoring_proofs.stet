@@ -69,6 +69,20 @@ pub proof fn a_win_outlasts_all_settling(earlier: [Half], later: [Half], side: S
   ranges_only_narrow(earlier, later, :home)
 }
 
+// Settling half-innings at the number that's worse for a team leaves its worst case as it was.
+pub proof fn giving_way_gains_nothing(earlier: [Half], later: [Half], side: Side) {
+  require later.size == earlier.size and every i in 0..earlier.size {
+    later[i] == earlier[i]
+      or (earlier[i].settled is none
+        and later[i] == Half { ..earlier[i], settled: earlier[i].worse_for(side) })
+  }
+
+  claim range_of(later, side).lowest == range_of(earlier, side).lowest
+  claim range_of(later, side.other()).highest == range_of(earlier, side.other()).highest
+
+  if earlier.size > 0 { giving_way_gains_nothing(earlier[1..], later[1..], side) }
+}
+
 // A final score is the only one that the game can end with.
 pub proof fn a_final_score_is_exact(halves: [Half], ending: [Int], side: Side) {
   require is_ending(halves, ending) and score(halves).is_final()

@@ -173,11 +173,15 @@ fn set_up_games(admin: TestClient, user: TestClient, user_id: Str, name: Str) ->
   admin.send(Server.schedule.add_all(unplayed))
   struck = admin.send(Server.schedule.add(new_game(ours, theirs, "02-25T18:00")))
   for id in [sealed, copy struck] { hand_in(user, id, [1, 2]) }
-  hand_in(user, disputed, [0, 0, 0, 0])
+  hand_in(user, disputed, [2, 0, 2, 0])
   hand_in(rival, disputed, [1, 1, 1, 1])
   user.send(Server.notes.add(disputed, 0, "I saw it."))
   user.send(Server.disputes.concede(disputed, 2, 1))
   admin.send(Server.disputes.rule(disputed, 3, 1, ""))
-  admin.send(Server.strikes.strike(Seen.of(details(admin, struck).summary), "Rained out."))
+  striking = Server.strikes.strike(Seen.of(details(admin, struck).summary), "Rained out.")
+  admin.send(striking)
+  struck_at = details(admin, struck).struck?.at else panic("it was struck")
+  admin.send(Server.strikes.restore(struck, Seen.of(struck_at)))
+  admin.send(striking)
   rival
 }

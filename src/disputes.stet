@@ -36,13 +36,16 @@ export mutation concede(
 
   side = access.scorer_side(db, user, game_id)
   half = open_half(db, game_id, number)
-  if runs != half.runs_in(side.other()) {
-    fail calls.invalid("You can only concede to the number in the other team's book.")
+  worse = half.worse_for(side)
+  if runs != worse {
+    fail calls.invalid("You can only concede at {worse}, the number that's worse for your team.")
   }
 
   if must_stay_close { check_stays_close(db, game_id, number, runs) }
   settlement = Settlement { runs, how: :conceded(side), user_id: user.id, at: tx.now }
+  spec earlier = games.halves(db, game_id) else []
   db.settlements.insert((game_id, number), settlement)
+  proof scoring.giving_way_gains_nothing(earlier, games.halves(db, game_id) else [], side)
 }
 
 export mutation rule(

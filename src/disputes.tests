@@ -35,12 +35,12 @@ test "each scorer concedes to the other's number, and that outlasts a restart" {
   })
 }
 
-test "a scorer can't concede to their own number, or to any but the other book's" {
+test "a scorer can't concede at the better number, or at one that's in neither book" {
   play(() => {
     league = disputed_league()
     for runs in [6, 4, 0, 99] {
       expect league.ann.send(Server.disputes.concede(league.game, 0, Runs(runs))) fails e
-        and e.message == "You can only concede to the number in the other team's book."
+        and e.message == "You can only concede at 2, the number that's worse for your team."
     }
   })
 }

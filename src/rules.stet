@@ -65,7 +65,7 @@ pub State is saved_state.Stored {
     proved require kept_bounds
 
     kept_settlers = tx.keeps_rule(
-      "a scorer concedes to the other book, or a neutral commissioner rules",
+      "a scorer concedes at the number that's worse for their team, or a neutral commissioner rules",
       settling_is_fair(before, after, tx),
     )
     proved require kept_settlers

@@ -51,7 +51,9 @@ fn model_of(plan: Plan) -> ModelGame {
 }
 
 fn ModelGame.conceded_runs(self, side: Side, half: Int) -> Int {
-  (if side is :away { @books.home.get(half) } else { @books.away.get(half) }) else 0
+  (a, b) = (@books.away.get(half) else 0, @books.home.get(half) else 0)
+  was_batting = (side, half) is (:away, 0 | 2) | (:home, 1 | 3)
+  if was_batting { min(a, b) } else { max(a, b) }
 }
 
 // Returns whether the step should be accepted.

@@ -163,7 +163,7 @@ test "a half-inning is only settled if the books differ, and within their two nu
   expect not may_settle("office", with_anns_book(), 0, runs, :ruled(""))
 }
 
-test "a scorer concedes for their own team, to the other book" {
+test "a scorer concedes for their own team, at the number that's worse for it" {
   (who, side, runs) = (each("ann", "bo", "office"), each(Side.away, Side.home), Runs(each(2..=5)))
   is_a_concession = (who, side, runs) is ("ann", :away, 2) | ("bo", :home, 5)
   expect may_settle(who, with_both_books(), 0, runs, :conceded(side)) == is_a_concession
@@ -171,6 +171,27 @@ test "a scorer concedes for their own team, to the other book" {
   var traded = with_both_books()
   traded.scorers.put("ann", "herons")
   expect not may_settle("ann", traded, 0, 5, :conceded(:home))
+}
+
+test "a concession's number goes by who was batting, and not by whose book has it" {
+  (anns, bos) = each((2, 5), (5, 2))
+  var league = sample_league()
+  open(edit league, book_by("ann", [Runs(anns), Runs(anns)]), book_by("bo", [Runs(bos), Runs(bos)]))
+  runs = Runs(each(2..=5))
+  expect may_settle("ann", league, 0, runs, :conceded(:away)) == (runs == 2)
+  expect may_settle("ann", league, 1, runs, :conceded(:away)) == (runs == 5)
+  expect may_settle("bo", league, 0, runs, :conceded(:home)) == (runs == 5)
+  expect may_settle("bo", league, 1, runs, :conceded(:home)) == (runs == 2)
+}
+
+// This asks the rule itself, since the one about a concession's number would refuse these first.
+test "a concession doesn't raise its team's lowest total, or lower the rival's highest" {
+  (side, runs) = (each(Side.away, Side.home), Runs(each(2..=5)))
+  concession = Settlement { runs, how: :conceded(side), user_id: "", at: Moment.epoch() }
+  var after = with_both_books()
+  after.settlements.insert(("game", 0), concession)
+  gives_way = (side, runs) is (:away, 2) | (:home, 5)
+  expect conceding_gains_nothing(with_both_books(), after) == gives_way
 }
 
 test "only a neutral commissioner rules" {

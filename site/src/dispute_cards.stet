@@ -57,10 +57,17 @@ view DisputeCard(game_id: Text, half: Half, opened: Opened, playing: Both<NamedT
     if opened.settled.first_where(it => it.number == half.number) is some(settled) {
       <Outcome settled={settled} playing={playing}/>
     } else if opened.my_side is some(side) {
+      theirs = half.runs_in(side.other())
+      if half.worse_for(side) != theirs {
+        rival = playing.of(side.other()).name
+        <p class="giving-up">
+          "If you concede, you give up the {theirs} in the {rival} book, which is better for your team."
+        </p>
+      }
       <ConcedeButton
         game_id={game_id}
         half={half}
-        runs={half.runs_in(side.other())}
+        runs={half.worse_for(side)}
         halves={opened.halves}
         playing={playing}
       />

@@ -81,7 +81,9 @@ fn is_within_books(db: State, key: (Text, Int), runs: Runs) -> Bool {
 
 fn may_concede(db: State, user_id: Str, key: (Text, Int), side: Side, runs: Runs) -> Bool {
   books = db.opened.get(key.0) else return false
-  speaks_for(db, user_id, key.0, side) and runs == (books.of(side.other()).line.get(key.1) else 0)
+  (a, b) = (books.away.line.get(key.1) else 0, books.home.line.get(key.1) else 0)
+  is_batting = (key.1 % 2 == 0) == (side is :away)
+  speaks_for(db, user_id, key.0, side) and runs == (if is_batting { min(a, b) } else { max(a, b) })
 }
 
 // Someone who entered the other team's book can't speak for this one, even after changing teams.
