@@ -2,6 +2,8 @@ import calls { Seen }
 import test_tabs { css }
 import server/scenarios { TestClient }
 import ./account { commissioner }
+import ./disputes
+import ./league { new_league }
 import ./main { play }
 import ./people { invited }
 
@@ -87,5 +89,23 @@ test "a member can't make themselves a scorer" {
   play(() => {
     (otters, (ann, ann_id)) = (commissioner().send(Server.teams.add("Otters")), invited("ann"))
     expect ann.send(Server.scorers.assign(otters, ann_id)) fails e and e.kind is :forbidden
+  })
+}
+
+test "a commissioner can't step off their team to rule for it" {
+  play(() => {
+    (league, (cy, cy_id)) = (new_league(), invited("cy", :commissioner))
+    cy.send(Server.scorers.assign(league.otters, cy_id))
+    league.hand_in_both([6, 3], [2, 3])
+    expect cy.send(Server.scorers.release(league.otters, cy_id)) fails e
+      and e.message == "Your team has games, so another commissioner has to take you off it."
+    expect cy.send(Server.disputes.rule(league.game, 0, 6, "")) fails e and e.kind is :forbidden
+
+    league.office.send(Server.scorers.release(league.otters, cy_id))
+    newts = cy.send(Server.teams.add("Newts"))
+    cy.send(Server.scorers.assign(newts, cy_id))
+    expect roster_names(cy) == ["Herons: bo", "Newts: cy", "Otters: ann"]
+    cy.send(Server.scorers.release(newts, cy_id))
+    expect roster_names(cy) == ["Herons: bo", "Newts: ", "Otters: ann"]
   })
 }
