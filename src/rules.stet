@@ -34,6 +34,12 @@ pub State is saved_state.Stored {
       tx.keeps_rule("only a commissioner changes the league", league_is_kept(before, after, tx))
     proved require kept_league
 
+    kept_own_team = tx.keeps_rule(
+      "nobody takes themselves off a team that has games",
+      own_team_is_kept(before, after, tx),
+    )
+    proved require kept_own_team
+
     kept_games = tx.keeps_rule(
       "a game keeps its teams, and stays put once it has a book",
       games_stay_put(before, after),

@@ -38,6 +38,17 @@ test "only a commissioner changes the league" {
   expect is_allowed(who, league, db => db.scorers.put("ann", "herons")) == may
 }
 
+test "nobody takes themselves off a team that has games" {
+  var league = sample_league()
+  team = each("otters", "herons", "voles")
+  league.teams.insert("newts", Team { name: "Newts" })
+  league.scorers.insert("office", team)
+  expect is_allowed("office", league, db => db.scorers.remove("office")) == (team == "voles")
+  expect is_allowed("office", league, db => db.scorers.put("office", "newts")) == (team == "voles")
+  expect is_allowed("office", league, db => db.scorers.remove("ann"))
+  expect is_allowed("office", sample_league(), db => db.scorers.put("office", team))
+}
+
 test "a game's teams are in the league, and stay there" {
   league = sample_league()
   expect is_allowed("office", league, db => db.games.put("new", game_between("voles", "herons")))

@@ -13,6 +13,11 @@ fn league_is_kept(before: State, after: State, tx: saved_state.Tx) -> Bool {
   is_unchanged or roles.is_commissioner(tx.role)
 }
 
+fn own_team_is_kept(before: State, after: State, tx: saved_state.Tx) -> Bool {
+  team_id = before.scorers.get(tx.user_id) else return true
+  after.scorers.get(tx.user_id) == team_id or before.games.count_by(it => it.team, team_id) == 0
+}
+
 fn games_stay_put(before: State, after: State) -> Bool {
   after.games.all_changes(before.games, (id, was, now) => game_may_change(after, id, was, now))
 }
