@@ -5,7 +5,6 @@
 The brief leaves these open. Each says what the app does today.
 
 4. **What if a team never hands in its book?** The game waits, and doesn't count. The commissioner sees whose book is missing, and can name another scorer. There are no forfeits.
-7. **May a commissioner also play?** Yes, and they're trusted. One who scores for a team can step off it, rule on a book that a teammate entered, and step back on. They can move to the rival team and enter its book before its scorer does, or remove their own team's game while it has no book. Refusing all that would take a second commissioner for every change that touches their team.
 9. **May a struck game be restored after it has been played again?** Yes, unless the new game starts at the very same time, and both then count. The app doesn't know which game replaces which. It would if a commissioner had to name the replacement.
 10. **Is there a limit on notes?** No. A game's scorer can leave thousands, which nobody can remove, and everyone who opens that game loads them all.
 
@@ -43,12 +42,14 @@ The league:
 
 13. Only a commissioner changes the teams, the scorers or the schedule.
 14. A game is between two different teams, which never change. Once it has a book, it can't be moved or removed.
+15. Nobody takes themselves off a team that has any game on the schedule, whether upcoming, played or struck. Another commissioner has to.
 
 ## Other rules
 
 - A server holds one league's one season.
 - Anyone can join, and follow the league as a member.
 - A person scores for at most one team. A team may have several scorers. The first to hand in a game's book speaks for them all, and any of them can concede.
+- A commissioner may put themselves on a team, leave one that has no games, and move or remove their own team's game while it has no book.
 - Disabling an account takes that person off their team. The books that they entered stay.
 - A team can't have two games that start at the same moment, and can't be removed while it has games. No two teams share a name.
 - If a game has gone wrong, a commissioner strikes all of it from the standings, with a reason that everyone sees, and can schedule it again.

@@ -117,6 +117,12 @@ pub fn check_is_neutral(db: State, user_id: Str, game_id: Str) {
   }
 }
 
+// A commissioner who could step off their own team could then rule on its games.
+pub fn may_take_off_team(db: State, user_id: Str, scorer_id: Str) -> Bool {
+  team_id = db.scorers.get(scorer_id) else return true
+  scorer_id != user_id or db.games.count_by(it => it.team, team_id) == 0
+}
+
 // Returns the side that the user leaves a note for, or none if it's as a commissioner.
 pub fn note_writer(db: State, user: User, game_id: Str) -> Side? {
   check_is_not_struck(db, game_id)

@@ -83,7 +83,7 @@ Invitation is backend.Change {
 export mutation withdraw(staff: Staff, edit db: State, edit tx: Tx, id: Text) {
   members.withdraw_invitation(edit tx, id, members.as_staff(staff), database)
   db.names.remove(id)
-  db.scorers.remove(id)
+  scorers.take_off(edit db, tx, id)
 }
 
 export mutation set_role(staff: Staff, edit _db: State, edit tx: Tx, id: Text, role: Role) {
@@ -101,7 +101,7 @@ export mutation set_disabled(
 ) {
   if is_disabled {
     members.disable(edit tx, id, members.as_staff(staff), database)
-    db.scorers.remove(id)
+    scorers.take_off(edit db, tx, id)
   } else {
     members.enable(edit tx, id, members.as_staff(staff), database)
   }

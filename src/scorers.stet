@@ -6,16 +6,22 @@ import ./account
 import ./state { State }
 import ./teams { NamedTeam }
 
-pub data Scorer { key id: Text, name: Text }
+pub data Scorer { key id: Text, name: Text, may_release: Bool }
 pub data Roster { team: NamedTeam, scorers: List<Scorer> }
 
-pub fn of_team(db: State, team_id: Str) -> List<Scorer> {
+pub fn of_team(db: State, staff: Staff, team_id: Str) -> List<Scorer> {
   ids = db.scorers.all_with_key(it => it.team, team_id).keys()
-  ids.map(id => Scorer { id, name: account.name_of(db, id) }).sorted_by(scorer => scorer.name)
+  ids
+    .map(id => Scorer {
+      id,
+      name: account.name_of(db, id),
+      may_release: access.may_take_off_team(db, staff.id, id),
+    })
+    .sorted_by(scorer => scorer.name)
 }
 
-export query rosters(_: Staff, db: State) -> List<Roster> {
-  teams.by_name(db).map(team => Roster { team, scorers: of_team(db, team.id) })
+export query rosters(staff: Staff, db: State) -> List<Roster> {
+  teams.by_name(db).map(team => Roster { team, scorers: of_team(db, staff, team.id) })
 }
 
 export mutation assign(_: Staff, edit db: State, edit tx: Tx, team_id: Text, person_id: Text) {
@@ -28,7 +34,8 @@ export mutation assign(_: Staff, edit db: State, edit tx: Tx, team_id: Text, per
 // no scorer.
 pub fn add(edit db: State, team_id: Str, person_id: Str) {
   _ = access.team(db, team_id)
-  if teams.scored_by(db, person_id) is some(current) and current.id != team_id {
+  if db.scorers.get(person_id) is some(current_id) and current_id != team_id {
+    current = access.team(db, current_id)
     fail calls.invalid("{account.name_of(db, person_id)} already scores for {current.name}.")
   }
 
@@ -36,6 +43,14 @@ pub fn add(edit db: State, team_id: Str, person_id: Str) {
 }
 
 // This names the team, so that a screen that's behind can't take someone off their new one.
-export mutation release(_: Staff, edit db: State, team_id: Text, person_id: Text) {
-  if db.scorers.get(person_id) == team_id { db.scorers.remove(person_id) }
+export mutation release(_: Staff, edit db: State, edit tx: Tx, team_id: Text, person_id: Text) {
+  if db.scorers.get(person_id) == team_id { take_off(edit db, tx, person_id) }
+}
+
+pub fn take_off(edit db: State, tx: Tx, person_id: Str) {
+  if not access.may_take_off_team(db, tx.user_id, person_id) {
+    fail calls.forbidden("Your team has games, so another commissioner has to take you off it.")
+  }
+
+  db.scorers.remove(person_id)
 }

@@ -1,11 +1,13 @@
 import calls { Seen }
 import test_tabs { css }
-import server/scenarios { TestClient }
+import server/scenarios { TestClient, becomes_true, wait }
 import ./account { commissioner }
 import ./disputes
-import ./league { new_league }
+import ./league { details, new_league }
 import ./main { play }
 import ./people { invited }
+import ./schedule
+import ./strikes
 
 with scenarios
 
@@ -106,6 +108,53 @@ test "a commissioner can't step off their team to rule for it" {
     cy.send(Server.scorers.assign(newts, cy_id))
     expect roster_names(cy) == ["Herons: bo", "Newts: cy", "Otters: ann"]
     cy.send(Server.scorers.release(newts, cy_id))
+    expect roster_names(cy) == ["Herons: bo", "Newts: ", "Otters: ann"]
+  })
+}
+
+test "no route takes a commissioner off their own team, whatever has become of its game" {
+  play(() => {
+    (league, (cy, cy_id)) = (new_league(), invited("cy", :commissioner))
+    team = each(copy league.otters, copy league.herons)
+    cy.send(Server.scorers.assign(team, cy_id))
+    league.hand_in_both([6, 3], [6, 3])
+    if each(false, true) {
+      league.office.send(Server.strikes.strike(Seen.of(details(cy, league.game).summary), "Rain."))
+    }
+
+    newts = cy.send(Server.teams.add("Newts"))
+    named = cy.send(Server.account.me()).team else panic("they have a team")
+    for (call, status) in [
+      (Server.scorers.release(team, cy_id), 403),
+      (Server.scorers.assign(newts, cy_id), 400),
+      (Server.people.invite("cy", "cy@example.com", :commissioner, team_id: newts), 409),
+      (Server.people.withdraw(cy_id), 403),
+      (Server.people.set_disabled(cy_id, true), 403),
+      (Server.teams.remove(Seen.of(named)), 400),
+    ] {
+      expect cy.post_call(call).status() == status
+      expect cy.send(Server.account.me()).team?.id == team
+    }
+  })
+}
+
+test "the page tells a commissioner that it takes another to take them off" with test_tabs {
+  play(() => {
+    (league, (cy, cy_id), (_, di_id)) = (new_league(), invited("cy", :commissioner), invited("di"))
+    newts = cy.send(Server.teams.add("Newts"))
+    for id in [cy_id, di_id] { cy.send(Server.scorers.assign(newts, id)) }
+    upcoming = league.schedule(league.otters, newts, "05-01T18:00")
+    why = "Your team has games, so another commissioner has to take you off it."
+    (tab, office) = (cy.open_tab("/league"), league.office.open_tab("/league"))
+    expect tab.is_visible(why) and tab.is_disabled("Take cy off Newts")
+    expect not office.is_visible(why) and not office.is_disabled("Take cy off Newts")
+    tab.click("Take di off Newts")
+    expect roster_names(cy) == ["Herons: bo", "Newts: cy", "Otters: ann"]
+
+    league.office.send(Server.schedule.remove(Seen.of(details(cy, upcoming).summary.fixture)))
+    expect becomes_true(3s, () => not tab.is_visible(why))
+    wait(1s)
+    tab.click("Take cy off Newts")
     expect roster_names(cy) == ["Herons: bo", "Newts: ", "Otters: ann"]
   })
 }

@@ -106,6 +106,7 @@ view ScorerList(team: NamedTeam, keepers: [Scorer]) {
         <button
           class="ghost icon small end"
           aria-label="Take {scorer.name} off {team.name}"
+          disabled={not scorer.may_release}
           on.click={await Server.scorers.release(team.id, scorer.id)}
         >
           <Icon name={icons.x}/>
@@ -113,6 +114,9 @@ view ScorerList(team: NamedTeam, keepers: [Scorer]) {
       </li>
     }
   </ul>
+  if keepers.any(scorer => not scorer.may_release) {
+    <small class="muted">"Your team has games, so another commissioner has to take you off it."</small>
+  }
   <button aria-label="Add a scorer for {team.name}" on.click={@is_adding = true}>
     <Icon name={icons.plus}/>"Add a scorer"
   </button>
