@@ -1,12 +1,14 @@
 import test_tabs { css }
-import server/scenarios { wait }
+import server/scenarios { TestClient, move_clock, wait }
 import ./books
 import ./disputes { disputed_league }
-import ./league { League, details, hand_in, new_league }
+import ./league { League, details, hand_in, new_league, read_all }
 import ./main { play }
 import ./notes
 import ./people
+import ./scorers
 import ./standings { table_in }
+import ./teams
 
 with scenarios
 
@@ -116,5 +118,48 @@ test "a scorer can't strike or restore their own game, even as a commissioner" {
     expect league.bo.send(striking(league)) fails e and e.kind is :forbidden
     league.office.send(striking(league))
     expect league.bo.send(restoring(league)) fails e and e.kind is :forbidden
+  })
+}
+
+// Returns the id and the scorer of the Otters, the Herons and the Newts, who have no games yet.
+fn three_teams(league: League) -> List<(Text, TestClient)> {
+  (office, (cy, cy_id)) = (league.office, people.invited("cy"))
+  newts = office.send(Server.teams.add("Newts"))
+  office.send(Server.scorers.assign(newts, cy_id))
+  office.send(Server.schedule.remove(Seen.of(details(office, league.game).summary.fixture)))
+  [(league.otters, league.ann), (league.herons, league.bo), (newts, cy)]
+}
+
+fn strike_game(office: TestClient, id: Str) {
+  office.send(Server.strikes.strike(Seen.of(details(office, id).summary), "Rain."))
+}
+
+test "a commissioner is warned before restoring a game that may have been replayed" with test_tabs {
+  play(() => {
+    move_clock(24h * 90)
+    league = new_league()
+    sides = three_teams(league)
+    var ids = List<Text>()
+    for (away, home, day) in [(0, 1, "01"), (1, 0, "08"), (0, 1, "15"), (0, 2, "22")] {
+      id = league.schedule(sides[away].0, sides[home].0, "05-{day}T18:00")
+      for side in [away, home] { hand_in(sides[side].1, id, [5, 2]) }
+      ids.push(id)
+    }
+
+    for i in [0, 2] { strike_game(league.office, ids[i]) }
+    tab = league.office.open_tab("/games/{ids[0]}")
+    tab.click("Restore")
+    expect details(league.ann, ids[0]).summary.stage is :struck
+    expect read_all(tab, "dialog .game-card small") == ["May 8 · 6:00 PM · Mill Park"]
+    expect read_all(tab, "dialog :is(.team-name, .runs, .badge)")
+      == ["Herons", "5", "Otters", "2", "Final"]
+    expect tab.has_text(css("dialog"), "If one of them replaced this game, both will count.")
+    tab.click("Cancel")
+    expect details(league.ann, ids[0]).summary.stage is :struck
+
+    tab.click("Restore")
+    tab.click("Restore game")
+    tab.click("Standings")
+    expect table_in(tab)[..2] == ["1 Otters 2 1 0 .667 – 12 9 +3", "2 Herons 1 1 0 .500 0.5 7 7 0"]
   })
 }
