@@ -163,3 +163,63 @@ test "a commissioner is warned before restoring a game that may have been replay
     expect table_in(tab)[..2] == ["1 Otters 2 1 0 .667 – 12 9 +3", "2 Herons 1 1 0 .500 0.5 7 7 0"]
   })
 }
+
+// The numbers are positions in `three_teams`.
+table Pairing      | away: Int | home: Int {
+  otters_at_herons | 0         | 1
+  herons_at_otters | 1         | 0
+  otters_at_newts  | 0         | 2
+  newts_at_herons  | 2         | 1
+}
+
+type Progress = no_books | one_book | agreed | won | too_close | struck
+data OtherGame { pairing: Pairing, progress: Progress }
+type OtherGames = List<OtherGame> where it.size <= 5
+
+// They're out of order, and on both sides of the game that's restored.
+const other_days = [20, 12, 25, 10, 16]
+
+test "Restore lists the two teams' other games that aren't struck, as the list of games has them" (
+  others: OtherGames,
+) with test_tabs {
+  set_time_limit(2m)
+  play(() => {
+    league = new_league()
+    sides = three_teams(league)
+    restored = league.schedule(league.otters, league.herons, "02-15T18:00")
+    hand_in(league.ann, restored, [5, 2])
+    strike_game(league.office, restored)
+
+    var expected = List<(Int, Text)>()
+    for i, other in others {
+      (away, home) = (sides[other.pairing.away], sides[other.pairing.home])
+      id = league.schedule(away.0, home.0, "02-{other_days[i]}T18:00")
+      if other.progress is not :no_books { hand_in(away.1, id, [5, 2]) }
+      match other.progress {
+        :no_books | :one_book => {}
+        :agreed => hand_in(home.1, id, [5, 2])
+        :won => hand_in(home.1, id, [4, 2])
+        :too_close => hand_in(home.1, id, [1, 2])
+        :struck => strike_game(league.office, id)
+      }
+
+      if other.pairing is :otters_at_herons | :herons_at_otters and other.progress is not :struck {
+        expected.push((other_days[i], id))
+      }
+    }
+
+    tab = league.office.open_tab("/games")
+    var cards = List<Text>()
+    for (day, id) in expected.sorted() {
+      card = read_all(tab, ".game-card[href='/games/{id}']").join("")
+      cards.push(card.replace("6:00", "Feb {day} · 6:00"))
+    }
+
+    tab.visit("/games/{restored}")
+    tab.click("Restore")
+    expect details(league.ann, restored).summary.stage is :struck
+    expect read_all(tab, "dialog .game-card") == cards
+    expect tab.has_text(css("dialog"), "both will count") != cards.is_empty()
+    expect tab.has_text(css("dialog"), "There's no other game") == cards.is_empty()
+  })
+}
