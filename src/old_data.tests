@@ -2,7 +2,7 @@
 // its first game, the Otters conceded at the Herons' 11 where their own book has 1. In its second,
 // the books are 6, 3 and 2, 4, and Ann has left 31 notes on the top of the 1st.
 import test_tabs { css }
-import server/scenarios { TestClient, anonymous, checkpoint, kill, start }
+import server/scenarios { TestClient, anonymous, checkpoint, kill, start, write_file }
 import ./account { mailed_code, signed_in }
 import ./disputes
 import ./games
@@ -24,7 +24,11 @@ fn with_new_password(name: Str) -> TestClient {
 
 test "an earlier build's concession and notes stay, and the league takes new changes"
     with scenarios, test_tabs {
-  play(files: old_files, () => {
+  play(() => {
+    kill()
+    for (name, bytes) in old_files { write_file("old/{name}", bytes) }
+    start(["DATA=old/data"])
+
     (ann, bo) = (with_new_password("ann"), with_new_password("bo"))
     noted = copy ann.send(Server.games.list())[1].fixture.id
     bo.send(Server.notes.add(noted, 1, "She was safe."))
