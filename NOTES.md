@@ -5,7 +5,6 @@
 The brief leaves these open. Each says what the app does today.
 
 4. **What if a team never hands in its book?** The game waits, and doesn't count. The commissioner sees whose book is missing, and can name another scorer. There are no forfeits.
-9. **May a struck game be restored after it has been played again?** Yes, unless the new game starts at the very same time, and both then count. The app doesn't know which game replaces which. It would if a commissioner had to name the replacement.
 10. **Is there a limit on notes?** No. A game's scorer can leave thousands, which nobody can remove, and everyone who opens that game loads them all.
 
 ## Rules that must always hold
@@ -54,6 +53,7 @@ The league:
 - A team can't have two games that start at the same moment, and can't be removed while it has games. No two teams share a name.
 - If a game has gone wrong, a commissioner strikes all of it from the standings, with a reason that everyone sees, and can schedule it again.
 - Only a game that has a book can be struck. A struck game takes no books, concessions, rulings or notes. A commissioner can restore it, unless one of its teams now has another game at the same time.
+- "Restore" always asks first, and lists the two teams' other games that aren't struck, from the earliest. It can't be confirmed until that list has loaded.
 - A game's scorers, and a commissioner who could rule on it, can leave notes on a half-inning until it's settled. Every member sees them, and they can't be edited or removed.
 - A commissioner is told that a book is missing 24 hours after its game started. The app sends no reminders by mail.
 - If a scorer would concede at their own book's number, their card says which better number they'd give up.

@@ -1,5 +1,5 @@
 import test_tabs { css }
-import server/scenarios { TestClient, move_clock, wait }
+import server/scenarios { TestClient, becomes_true, move_clock, wait }
 import ./books
 import ./disputes { disputed_league }
 import ./league { League, details, hand_in, new_league, read_all }
@@ -38,6 +38,7 @@ test "a struck game leaves the standings until it's restored" with test_tabs {
     expect table_in(seen_by_ann) == ["1 Herons 0 0 0 – – 0 0 0", "1 Otters 0 0 0 – – 0 0 0"]
 
     tab.click("Restore")
+    tab.click("Restore game")
     tab.click("Standings")
     expect table_in(tab) == ["1 Otters 1 0 0 1.000 – 5 2 +3", "2 Herons 0 1 0 .000 1 2 5 −3"]
   })
@@ -161,6 +162,26 @@ test "a commissioner is warned before restoring a game that may have been replay
     tab.click("Restore game")
     tab.click("Standings")
     expect table_in(tab)[..2] == ["1 Otters 2 1 0 .667 – 12 9 +3", "2 Herons 1 1 0 .500 0.5 7 7 0"]
+  })
+}
+
+test "Restore waits for its list, keeps it up to date, and shows a refusal" with test_tabs {
+  play(() => {
+    league = disputed_league()
+    strike_game(league.office, league.game)
+    tab = league.office.open_tab("/games/{league.game}")
+    tab.set_network(:offline)
+    tab.click("Restore")
+    expect tab.is_disabled("Restore game") and not tab.has_text(css("dialog"), "no other game")
+    tab.set_network(:ok)
+    expect becomes_true(30s, () => tab.has_text(css("dialog"), "no other game"))
+
+    _ = league.schedule(league.herons, league.otters, "03-08T18:00")
+    _ = league.schedule(league.otters, league.herons, "02-28T18:00")
+    expect becomes_true(30s, () => read_all(tab, "dialog .badge") == ["No books in", "Upcoming"])
+    wait(1s)
+    tab.click("Restore game")
+    expect tab.has_text(css("dialog"), "There's already a game for Otters at that time.")
   })
 }
 

@@ -27,7 +27,7 @@ view GameScreen(id: Text) at "/games/{id}" in Shell {
     if @game.may_strike and @game.struck is none { <StrikeMenu game={@game.summary}/> }
   </header>
   if @game.struck is some(struck) {
-    <StruckNotice game_id={id} struck={struck} may_restore={@game.may_strike}/>
+    <StruckNotice fixture={@fixture} struck={struck} may_restore={@game.may_strike}/>
   }
   if @game.summary.stage is :compared(score) { <Verdict score={score} playing={@fixture.teams}/> }
   if @game.opened is some(opened) {
