@@ -1,8 +1,8 @@
 import test_tabs { css }
-import server/scenarios { becomes_true }
+import server/scenarios { TestClient, becomes_true }
 import ./account { joined }
 import ./disputes { disputed_league }
-import ./league { hand_in, new_league, read_all }
+import ./league { details, hand_in, new_league, read_all }
 import ./main { play }
 
 with scenarios
@@ -44,5 +44,33 @@ test "a note can't pass on a book that's sealed" {
     hand_in(league.ann, league.game, [1, 0])
     expect league.ann.send(Server.notes.add(league.game, 0, "I have 1.")) fails e
       and e.message == "There's no dispute until both books are in."
+  })
+}
+
+const at_the_limit = "You've reached the limit of 30 notes on this game."
+
+fn leave_notes(writer: TestClient, game_id: Str, number: HalfNumber, count: Int) {
+  for _ in 0..count { writer.send(Server.notes.add(game_id, number, "I saw it.")) }
+}
+
+test "a scorer's 31st note on a game is refused, and nothing else is" with test_tabs {
+  play(() => {
+    league = new_league()
+    league.hand_in_both([6, 3], [2, 4])
+    for number in 0..2 { leave_notes(league.ann, league.game, HalfNumber(number), 15) }
+    tab = league.ann.open_tab("/games/{league.game}")
+    half = each("top of the 1st", "bottom of the 1st")
+    tab.type("A note on the {half}", "And another thing.")
+    tab.click("Post the note on the {half}")
+    expect details(league.bo, league.game).opened?.notes.size == 30
+    expect tab.is_visible(at_the_limit)
+      and tab.value("A note on the {half}") == "And another thing."
+
+    leave_notes(league.bo, league.game, 0, 1)
+    league.ann.send(Server.disputes.concede(league.game, 0, 2))
+    other = league.schedule(league.otters, league.herons, "02-27T18:00")
+    hand_in(league.ann, other, [6, 3])
+    hand_in(league.bo, other, [2, 4])
+    leave_notes(league.ann, other, 0, 1)
   })
 }
