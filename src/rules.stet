@@ -100,6 +100,13 @@ pub State is saved_state.Stored {
     )
     proved require kept_writers
 
+    // This isn't an invariant, since an earlier build may have saved more.
+    kept_note_limit = tx.keeps_rule(
+      "no note is added for someone who has 30 on that game",
+      notes_are_within_limit(before, after),
+    )
+    proved require kept_note_limit
+
     kept_strikes = tx.keeps_rule(
       "only a neutral commissioner strikes or restores a game",
       striking_is_fair(before, after, tx),

@@ -73,6 +73,13 @@ pub data Settlement { runs: Runs, how: Resolution, user_id: Text, at: Moment }
 // A remark on a disputed half-inning. `side` is none for a commissioner's.
 pub data Note { number: HalfNumber, text: NoteText, side: Side?, user_id: Text, at: Moment }
 
+// `writer` is a game's id and a user's.
+pub data NoteIndexes { writer: store.Index<(Text, Text)> }
+
+pub NoteIndexes is store.Indexes<(Text, Text), Note> {
+  fn add_keys(edit self, key: (Text, Text), note: Note) { @writer.add((key.0, note.user_id)) }
+}
+
 pub data Strike { reason: StrikeReason, user_id: Text, at: Moment }
 
 pub type State {
@@ -90,7 +97,9 @@ pub type State {
 
   // By game id and half-inning.
   pub settlements: store.Table<(Text, Int), Settlement> = store.Table(),
-  pub notes: store.Table<(Text, Text), Note> = store.Table(),  // by game id and id
+
+  // By game id and id.
+  pub notes: store.Table<(Text, Text), Note, store.InMemory, NoteIndexes> = store.Table(),
 
   // The games that don't count, by id.
   pub strikes: store.Table<Text, Strike> = store.Table(),

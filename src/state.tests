@@ -281,6 +281,15 @@ test "a note is only on a half-inning that's open" {
   expect not may_note("ann", settled, 0, :away)
 }
 
+test "no note is added for someone who has 30 on that game" {
+  (count, game_id) = (each(29, 30, 31), each("game", "another game"))
+  note = Note { number: 1, text: "Out", side: none, user_id: "ann", at: Moment.epoch() }
+  var league = with_both_books()
+  for i in 0..count { league.notes.insert((game_id, "earlier {i}"), note) }
+  expect may_note("ann", league, 0, :away) == (count == 29 or game_id != "game")
+  expect may_note("bo", league, 0, :home)
+}
+
 fn strike_by(user_id: Str) -> Strike { Strike { reason: "Rain", user_id, at: Moment.epoch() } }
 
 fn struck(take league: State) -> State {

@@ -42,6 +42,13 @@ fn noting_is_fair(before: State, after: State, tx: saved_state.Tx) -> Bool {
   })
 }
 
+fn notes_are_within_limit(before: State, after: State) -> Bool {
+  after.notes.all_changes(before.notes, (key, _, now) => {
+    note = now else return true
+    after.notes.count_by(it => it.writer, (key.0, note.user_id)) <= 30
+  })
+}
+
 fn striking_is_fair(before: State, after: State, tx: saved_state.Tx) -> Bool {
   after.strikes.all_changes(before.strikes, (id, _, _) => {
     roles.is_commissioner(tx.role) and is_neutral(before, tx.user_id, id)
