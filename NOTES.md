@@ -2,10 +2,7 @@
 
 ## Open questions
 
-The brief leaves these open. Each says what the app does today.
-
-4. **What if a team never hands in its book?** The game waits, and doesn't count. The commissioner sees whose book is missing, and can name another scorer. There are no forfeits.
-10. **Is there a limit on notes?** No. A game's scorer can leave thousands, which nobody can remove, and everyone who opens that game loads them all.
+**What if a team never hands in its book?** The game waits, and doesn't count. The commissioner sees whose book is missing, and can name another scorer. There are no forfeits.
 
 ## Rules that must always hold
 
@@ -43,6 +40,10 @@ The league:
 14. A game is between two different teams, which never change. Once it has a book, it can't be moved or removed.
 15. Nobody takes themselves off a team that has any game on the schedule, whether upcoming, played or struck. Another commissioner has to.
 
+Notes:
+
+16. No note is added for someone who already has 30 on that game, over all its half-innings, as a scorer or a commissioner.
+
 ## Other rules
 
 - A server holds one league's one season.
@@ -55,6 +56,7 @@ The league:
 - Only a game that has a book can be struck. A struck game takes no books, concessions, rulings or notes. A commissioner can restore it, unless one of its teams now has another game at the same time.
 - "Restore" always asks first, and lists the two teams' other games that aren't struck, from the earliest. It can't be confirmed until that list has loaded.
 - A game's scorers, and a commissioner who could rule on it, can leave notes on a half-inning until it's settled. Every member sees them, and they can't be edited or removed.
+- A note that's over the limit is refused with a message that gives the limit, and stays in its box. Notes that an earlier build saved all stay, and count toward the 30.
 - A commissioner is told that a book is missing 24 hours after its game started. The app sends no reminders by mail.
 - If a scorer would concede at their own book's number, their card says which better number they'd give up.
 - A concession that an earlier build saved keeps its number, even if that's the better one.

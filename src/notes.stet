@@ -1,4 +1,5 @@
 // What the scorers remember of a disputed half-inning, and what a commissioner asks them.
+import calls
 import server/backend { Tx, User }
 import ../share/line_score { HalfNumber }
 import ../share/sides { Side }
@@ -6,6 +7,9 @@ import ./access
 import ./account
 import ./disputes
 import ./state { Note, State }
+
+// For one person on one game.
+const max_notes = 30
 
 pub type NoteText = state.NoteText
 
@@ -30,5 +34,9 @@ export mutation add(
 ) {
   side = access.note_writer(db, user, game_id)
   _ = disputes.open_half(db, game_id, number)
+  if db.notes.count_by(it => it.writer, (game_id, user.id)) >= max_notes {
+    fail calls.invalid("You've reached the limit of {max_notes} notes on this game.")
+  }
+
   db.notes.insert((game_id, tx.new_id()), Note { number, text, side, user_id: user.id, at: tx.now })
 }

@@ -1,9 +1,12 @@
+import tasks
 import test_tabs { css }
 import server/scenarios { TestClient, becomes_true }
 import ./account { joined }
 import ./disputes { disputed_league }
 import ./league { details, hand_in, new_league, read_all }
 import ./main { play }
+import ./people { invited }
+import ./scorers
 
 with scenarios
 
@@ -72,5 +75,33 @@ test "a scorer's 31st note on a game is refused, and nothing else is" with test_
     hand_in(league.ann, other, [6, 3])
     hand_in(league.bo, other, [2, 4])
     leave_notes(league.ann, other, 0, 1)
+  })
+}
+
+test "notes as a scorer and as a commissioner count together, even once they're settled" {
+  play(() => {
+    (league, (cy, cy_id)) = (disputed_league(), invited("cy", :commissioner))
+    league.office.send(Server.scorers.assign(league.otters, cy_id))
+    leave_notes(cy, league.game, 0, 20)
+    league.ann.send(Server.disputes.concede(league.game, 0, 2))
+    league.office.send(Server.scorers.release(league.otters, cy_id))
+    leave_notes(cy, league.game, 3, 10)
+    expect cy.send(Server.notes.add(league.game, 3, "One more.")) fails e
+      and e.message == at_the_limit
+    cy.send(Server.disputes.rule(league.game, 3, 1, "I asked the umpire."))
+  })
+}
+
+test "of three notes that arrive at once for the last place, one is saved" {
+  play(() => {
+    league = disputed_league()
+    leave_notes(league.ann, league.game, 0, 29)
+    simulate(only: [], () => {
+      replies =
+        tasks.map_index(3, i => league.ann.post_call(Server.notes.add(league.game, 3, "Note {i}")))
+      expect replies.count(reply => reply.status() == 200) == 1
+      expect replies.count(reply => reply.contains(at_the_limit)) == 2
+      expect details(league.bo, league.game).opened?.notes.size == 30
+    })
   })
 }

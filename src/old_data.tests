@@ -31,6 +31,8 @@ test "an earlier build's concession and notes stay, and the league takes new cha
 
     (ann, bo) = (with_new_password("ann"), with_new_password("bo"))
     noted = copy ann.send(Server.games.list())[1].fixture.id
+    expect ann.send(Server.notes.add(noted, 1, "She was out.")) fails e
+      and e.message.contains("limit of 30 notes")
     bo.send(Server.notes.add(noted, 1, "She was safe."))
     ann.send(Server.disputes.concede(noted, 1, 4))
     kill()
