@@ -53,7 +53,7 @@ test "a scorer can't win by conceding to the other book's typo" {
     tab = scorer.open_tab("/games/{league.game}")
     expect tab.is_visible("Too close to call") and tab.is_visible("Concede at {offer}")
     expect read_all(tab, ".giving-up") == [
-      "If you concede, you give up the {better} in the {rival} book, which is better for your team.",
+      "If you concede, you give up the better number for your team: the {better} in the {rival} book.",
     ]
 
     tab.click("Concede the top of the 1st")

@@ -11,5 +11,5 @@
 
 .outcome { display: flex; gap: .7rem; overflow-wrap: anywhere }
 .outcome :global(svg) { flex: none; width: 1.25rem; height: 1.25rem; margin-top: .15rem; color: var(--success) }
-.outcome p { margin: 0 }
+.outcome p, .giving-up { margin: 0 }
 .dispute > button { width: 100% }

@@ -61,7 +61,7 @@ view DisputeCard(game_id: Text, half: Half, opened: Opened, playing: Both<NamedT
       if half.worse_for(side) != theirs {
         rival = playing.of(side.other()).name
         <p class="giving-up">
-          "If you concede, you give up the {theirs} in the {rival} book, which is better for your team."
+          "If you concede, you give up the better number for your team: the {theirs} in the {rival} book."
         </p>
       }
       <ConcedeButton
