@@ -58,7 +58,7 @@ Notes:
 - A game's scorers, and a commissioner who could rule on it, can leave notes on a half-inning until it's settled. Every member sees them, and they can't be edited or removed.
 - A note that's over the limit is refused with a message that gives the limit, and stays in its box. Notes that an earlier build saved all stay, and count toward the 30.
 - A commissioner is told that a book is missing 24 hours after its game started. The app sends no reminders by mail.
-- If a scorer would concede at their own book's number, their card says which better number they'd give up.
+- If a scorer would concede at their own book's number, their card says that they'd give up the better one in the other book.
 - A concession that an earlier build saved keeps its number, even if that's the better one.
 - If both scorers concede a half-inning at once, the first to arrive stands.
 - Someone who was told that a concession or a ruling would leave the game too close to call is stopped, and asked to look again, if it would by then give the game a result.
