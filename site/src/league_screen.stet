@@ -115,7 +115,9 @@ view ScorerList(team: NamedTeam, keepers: [Scorer]) {
     }
   </ul>
   if keepers.any(scorer => not scorer.may_release) {
-    <small class="muted">"Your team has games, so another commissioner has to take you off it."</small>
+    <small class="muted">
+      "Your team has games, so another commissioner has to take you off it."
+    </small>
   }
   <button aria-label="Add a scorer for {team.name}" on.click={@is_adding = true}>
     <Icon name={icons.plus}/>"Add a scorer"

@@ -73,11 +73,15 @@ view RestoreDialog(fixture: Fixture, on.confirm, on.close) {
     <form on.submit={await on.confirm()}>
       <h2>"Restore this game?"</h2>
       if @season is some(season) {
-        others = season.filter(game => game.stage is not :struck and have_same_teams(game.fixture, fixture))
+        others = season.filter(
+          game => game.stage is not :struck and have_same_teams(game.fixture, fixture)
+        )
         if others.is_empty() {
           <p>"There's no other game between {@pair}, apart from any that are struck."</p>
         } else {
-          <p>"These games are also between {@pair}. If one of them replaced this game, both will count."</p>
+          <p>
+            "These games are also between {@pair}. If one of them replaced this game, both will count."
+          </p>
           <GameCards listed={others} with_dates={true}/>
         }
       } else {
