@@ -2,7 +2,7 @@
 
 ## Open questions
 
-**What if a team never hands in its book?** The game waits, and doesn't count. The commissioner sees whose book is missing, and can name another scorer. There are no forfeits.
+There are none.
 
 ## Rules that must always hold
 
@@ -10,8 +10,8 @@ Who may do what:
 
 - A **visitor** can only sign in or join.
 - A **member** sees the teams, the schedule, the standings, and all of any game that has both books in.
-- A **scorer** is a member who keeps one team's book. For that team's games, they hand in the book, concede innings and leave notes.
-- A **commissioner** manages the teams, the scorers, the schedule and the accounts, and rules on innings. Only commissioners see email addresses.
+- A **scorer** is a member who keeps one team's book. For that team's games, they hand in the book, concede innings, leave notes and forfeit.
+- A **commissioner** manages the teams, the scorers, the schedule and the accounts, rules on innings, and declares and lifts forfeits. Only commissioners see email addresses.
 
 The books:
 
@@ -26,7 +26,7 @@ Disputes:
 6. The top and the bottom of an inning are settled separately. Only a half-inning on which the books differ can be settled, and it's settled once. No concession or ruling is taken back.
 7. A scorer concedes only for their own team, and only at whichever of the two books' numbers is worse for it: the lower if it was batting, and the higher if it was fielding. So no concession raises that team's lowest possible total, or lowers its rival's highest.
 8. Only a commissioner rules, and only at one of the two books' numbers or one between them.
-9. A commissioner never rules on or strikes a game if they score for one of its teams, or entered one of its books.
+9. A commissioner is *neutral* in a game unless they score for one of its teams, or entered one of its books. Only a neutral one rules on it or strikes it.
 
 The standings:
 
@@ -44,12 +44,19 @@ Notes:
 
 16. No note is added for someone who already has 30 on that game, over all its half-innings, as a scorer or a commissioner.
 
+Forfeits:
+
+17. A game counts once at most: by its two books or by a forfeit, never both, even if the second book and a forfeit arrive at once.
+18. Only a team's own scorer or a neutral commissioner makes it forfeit, and only a neutral commissioner undoes that, by any route. So a forfeited game takes no book or correction, and can't be moved, removed or struck.
+19. Forfeiting and lifting never change a sealed book, or give away anything of its numbers.
+
 ## Other rules
 
 - A server holds one league's one season.
 - Anyone can join, and follow the league as a member.
 - A person scores for at most one team. A team may have several scorers. The first to hand in a game's book speaks for them all, and any of them can concede.
-- A commissioner may put themselves on a team, leave one that has no games, and move or remove their own team's game while it has no book.
+- A commissioner may put themselves on a team, leave one that has no games, and move or remove their own team's game while it has no book and isn't forfeited.
+- A commissioner who puts themselves on a team that has games is asked first, and told that it will take another to rule on those games, or to take them off.
 - Disabling an account takes that person off their team. The books that they entered stay.
 - A team can't have two games that start at the same moment, and can't be removed while it has games. No two teams share a name.
 - If a game has gone wrong, a commissioner strikes all of it from the standings, with a reason that everyone sees, and can schedule it again.
@@ -57,7 +64,16 @@ Notes:
 - "Restore" always asks first, and lists the two teams' other games that aren't struck, from the earliest. It can't be confirmed until that list has loaded.
 - A game's scorers, and a commissioner who could rule on it, can leave notes on a half-inning until it's settled. Every member sees them, and they can't be edited or removed.
 - A note that's over the limit is refused with a message that gives the limit, and stays in its box. Notes that an earlier build saved all stay, and count toward the 30.
-- A commissioner is told that a book is missing 24 hours after its game started. The app sends no reminders by mail.
+- A book is overdue from 24 hours after its game starts, unless the game is struck or forfeited. Commissioners are then told that it's missing, and a neutral one is offered a forfeit in plain view on the game's page. The app sends no reminders by mail.
+- "Games pending" shows how many of a team's own books are overdue, which changes no place.
+- A game can be forfeited before or after it starts, unless it has both books, is struck or is already forfeited. Nothing is forfeited automatically, and of two that arrive at once, the first stands.
+- A scorer forfeits for their own team only, and not if they entered the rival's book. A neutral commissioner declares a forfeit against either team or both, even one whose book is in.
+- A forfeit needs a reason, of up to 500 characters and not blank. Every member sees who forfeited, who recorded it, when and why.
+- The page asks before a forfeit, and gives the result that will count. If the game has gained a book or been moved since the question opened, the person is stopped and asked to look again. Its start time passing, a corrected book or a renamed team doesn't stop them.
+- A forfeited game is in nobody's "Waiting on you". A book that's in stays sealed, and its scorer can still read it.
+- A forfeited game is listed among the finished ones, as "Forfeit" with its score or as "Double forfeit". It keeps its place on the schedule, so it's listed by its start even if that's still to come, and neither team can have another game at that moment.
+- A neutral commissioner can lift a forfeit, whoever recorded it, after a question. The game is then just as it was, and shows no trace of the forfeit. A screen that's behind can't lift a later forfeit than the one it shows.
+- A forfeit counts at once as a 7–0 win for the other team, runs included. A double forfeit is a loss for each, with no runs, and adds to each one's forfeits.
 - If a scorer would concede at their own book's number, their card says that they'd give up the better one in the other book.
 - A concession that an earlier build saved keeps its number, even if that's the better one.
 - If both scorers concede a half-inning at once, the first to arrive stands.
@@ -67,4 +83,5 @@ Notes:
 - A half-inning that a book doesn't have, such as an unplayed bottom of the 7th, counts as 0 runs. So a blank and a 0 agree.
 - A book has 1 to 30 innings, and a half-inning has 0 to 99 runs. The form refuses a blank box that comes before the last number.
 - A game that ends level is a tie, which counts as half a win.
-- Teams rank by their share of wins, then by wins less losses, and then by run difference. A team with no result yet ranks as if at .500. Games behind are counted from the team with the most wins less losses.
+- Teams rank by their share of wins, then by wins less losses, then by fewer forfeits, and then by run difference. A team with no result yet ranks as if at .500. Games behind are counted from the team with the most wins less losses.
+- A board keeps its teams and totals in view at any length, and shows when its innings scroll.
