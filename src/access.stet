@@ -3,6 +3,7 @@
 import calls
 import server/backend { Staff, User }
 import server/private_rows { Private }
+import ../share/forfeit { Against }
 import ../share/line_score { Line }
 import ../share/sides { Side }
 import ./roles
@@ -24,11 +25,16 @@ pub fn check_is_not_struck(db: State, game_id: Str) {
   }
 }
 
+pub fn check_is_not_forfeited(db: State, game_id: Str) {
+  if db.forfeits.has(game_id) { fail calls.invalid("This game has been forfeited.") }
+}
+
 pub fn may_reschedule(db: State, user: User, game_id: Str) -> Bool {
-  roles.is_commissioner(user.role) and not db.has_book(game_id)
+  roles.is_commissioner(user.role) and not db.has_book(game_id) and not db.forfeits.has(game_id)
 }
 
 pub fn game_to_reschedule(db: State, _: Staff, id: Str) -> Game {
+  check_is_not_forfeited(db, id)
   if db.has_book(id) {
     fail calls.invalid("A book has been handed in, so this game can't be moved or removed.")
   }
@@ -71,6 +77,7 @@ pub fn my_side(db: State, user: User, game_id: Str) -> Side? {
 // Returns the side whose book the user may now enter or correct.
 pub fn book_to_enter(db: State, user: User, game_id: Str, now: Moment) -> Side {
   side = scorer_side(db, user, game_id)
+  check_is_not_forfeited(db, game_id)
   if now < game(db, game_id).starts { fail calls.invalid("This game hasn't started yet.") }
   if db.opened.has(game_id) {
     fail calls.invalid("Both books are in, so neither can change. You can still concede an inning.")
@@ -105,7 +112,7 @@ pub fn may_rule(db: State, user: User, game_id: Str) -> Bool {
 }
 
 pub fn may_strike(db: State, user: User, game_id: Str) -> Bool {
-  may_judge(db, user, game_id) and db.has_book(game_id)
+  may_judge(db, user, game_id) and db.has_book(game_id) and not db.forfeits.has(game_id)
 }
 
 pub fn check_is_neutral(db: State, user_id: Str, game_id: Str) {
@@ -127,6 +134,22 @@ pub fn may_take_off_team(db: State, user_id: Str, scorer_id: Str) -> Bool {
 pub fn note_writer(db: State, user: User, game_id: Str) -> Side? {
   check_is_not_struck(db, game_id)
   if may_judge(db, user, game_id) { none } else { scorer_side(db, user, game_id) }
+}
+
+// ## Forfeits
+
+pub fn check_may_forfeit(db: State, user: User, game_id: Str, against: Against) {
+  if not may_judge(db, user, game_id) {
+    if against != forfeit.against(scorer_side(db, user, game_id)) {
+      fail calls.forbidden("You can only forfeit for your own team.")
+    }
+  }
+
+  check_is_not_struck(db, game_id)
+  check_is_not_forfeited(db, game_id)
+  if db.opened.has(game_id) {
+    fail calls.invalid("Both books are in, so this game can't be forfeited.")
+  }
 }
 
 // ## Sealed books

@@ -14,6 +14,7 @@ import ./schedule { Slot }
 import ./teams
 import ./scorers
 import ./disputes
+import ./forfeits { forfeiting }
 import ./strikes
 import ./notes
 
@@ -160,7 +161,7 @@ fn set_up_users(name: Str) -> Customer {
 }
 
 // Makes the user a team's scorer, and gives that team a game that's disputed, one that's sealed,
-// one that's struck and two with no books. Returns the other team's scorer.
+// one that's struck, one that's forfeited and two with no books. Returns the other team's scorer.
 fn set_up_games(admin: TestClient, user: TestClient, user_id: Str, name: Str) -> TestClient {
   (rival, rival_id) = invited("rival-{name}")
   ours = admin.send(Server.teams.add("{name}s"))
@@ -183,5 +184,7 @@ fn set_up_games(admin: TestClient, user: TestClient, user_id: Str, name: Str) ->
   struck_at = details(admin, struck).struck?.at else panic("it was struck")
   admin.send(Server.strikes.restore(struck, Seen.of(struck_at)))
   admin.send(striking)
+  forfeited = admin.send(Server.schedule.add(new_game(ours, theirs, "02-24T18:00")))
+  user.send(forfeiting(user, forfeited, :away))
   rival
 }

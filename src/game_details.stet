@@ -1,11 +1,13 @@
 // All that one person sees of a game, and what they may do with it.
 import server/backend { Now, User }
+import ../share/forfeit { Against }
 import ../share/line_score { Line, Runs }
 import ../share/scoring { Half }
 import ../share/sides { Both, Side }
 import ./access
 import ./account
 import ./books { Turn }
+import ./forfeits { Situation }
 import ./games { Summary }
 import ./notes { ShownNote }
 import ./state { Book, Resolution, State }
@@ -29,22 +31,29 @@ pub data Opened {
 
 pub data Struck { reason: Text, name: Text, at: Moment }
 
+pub data Forfeited { id: Text, against: Against, reason: Text, name: Text, at: Moment }
+
 pub data Details {
   summary: Summary,
   sealed: Sealed?,
   opened: Opened?,
   struck: Struck?,
+  forfeited: Forfeited?,
+  situation: Situation,
   turn: Turn?,  // The book that this person may enter or correct.
   may_reschedule: Bool,
   may_strike: Bool,  // or restore
 }
 
 export query get(user: User, db: State, now: Now, id: Text) -> Details {
+  game = access.game(db, id)
   Details {
-    summary: games.summary(db, id, access.game(db, id), now),
+    summary: games.summary(db, id, game, now),
     sealed: sealed(db, user, id),
     opened: opened(db, user, id),
     struck: struck(db, id),
+    forfeited: forfeited(db, id),
+    situation: forfeits.situation(db, id, game),
     turn: turn(db, user, id, now),
     may_reschedule: access.may_reschedule(db, user, id),
     may_strike: access.may_strike(db, user, id),
@@ -83,6 +92,11 @@ fn settled(db: State, id: Str) -> List<Settled> {
 fn struck(db: State, id: Str) -> Struck? {
   strike = try db.strikes.get(id)
   Struck { reason: strike.reason, name: account.name_of(db, strike.user_id), at: strike.at }
+}
+
+fn forfeited(db: State, game_id: Str) -> Forfeited? {
+  state.Forfeit { id, against, reason, user_id, at } = try db.forfeits.get(game_id)
+  Forfeited { id, against, reason, name: account.name_of(db, user_id), at }
 }
 
 fn open_book(db: State, book: Book) -> OpenBook {

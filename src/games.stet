@@ -1,5 +1,6 @@
 // The games, as every member sees them.
 import server/backend { Now, User }
+import ../share/forfeit { Against }
 import ../share/scoring { Half, Score }
 import ../share/sides { Both, Side }
 import ./state { Game, State }
@@ -14,6 +15,7 @@ pub type Stage =
   | no_books
   | one_book(Side)  // This side's is in.
   | compared(Score)
+  | forfeited(Against)
   | struck
 
 pub data Summary { fixture: Fixture, stage: Stage }
@@ -60,6 +62,7 @@ fn stage(db: State, id: Str, starts: Moment, now: Moment) -> Stage {
 
   if db.strikes.has(id) { return :struck }
   if score(db, id) is some(known) { return :compared(known) }
+  if db.forfeits.get(id) is some(recorded) { return :forfeited(recorded.against) }
   if db.sealed.get(id) is some(sealed) { return :one_book(sealed.side) }
   if now < starts { :upcoming } else { :no_books }
 }

@@ -5,6 +5,7 @@ import ./account
 import ./account_mail
 import ./books
 import ./disputes
+import ./forfeits
 import ./game_details
 import ./games
 import ./notes
@@ -30,6 +31,7 @@ pub fn add(edit router: backend.Router) {
   account.add_routes(edit router)
   books.add_routes(edit router)
   disputes.add_routes(edit router)
+  forfeits.add_routes(edit router)
   game_details.add_routes(edit router)
   games.add_routes(edit router)
   notes.add_routes(edit router)

@@ -22,6 +22,7 @@ pub State is saved_state.Stored {
       settlements,
       notes: _,
       strikes: _,
+      forfeits: _,
     } = after
 
     kept_names = tx.keeps_rule(
@@ -125,6 +126,24 @@ pub State is saved_state.Stored {
     )
     proved require kept_struck_games
 
+    kept_forfeiters = tx.keeps_rule(
+      "only its own scorer or a neutral commissioner makes a team forfeit, and only the latter lifts it",
+      forfeiting_is_fair(before, after, tx),
+    )
+    proved require kept_forfeiters
+
+    kept_forfeits = tx.keeps_rule(
+      "a forfeit is in its recorder's name, is of a game on the schedule, and isn't replaced",
+      forfeits_are_kept(before, after, tx),
+    )
+    proved require kept_forfeits
+
+    kept_forfeited_games = tx.keeps_rule(
+      "a forfeited game keeps its books as they are, and isn't moved or removed",
+      forfeited_games_are_left_alone(before, after),
+    )
+    proved require kept_forfeited_games
+
     // No change takes a win away. This follows from the rules above, so it needn't run.
     if not tx.skips_proof {
       proved require keeps_wins(before, after)
@@ -132,7 +151,7 @@ pub State is saved_state.Stored {
   }
 
   fn invariants(before: State, after: State, edit checks: saved_state.Checks) {
-    State { teams, scorers, games, .. } = after
+    State { teams, scorers, games, opened, strikes, forfeits, .. } = after
     teams_exist = games.all_new_values(
       before.games,
       game => game.team_ids,
@@ -157,6 +176,20 @@ pub State is saved_state.Stored {
       (id, _, _) => teams.has(id) or scorers.count_by(it => it.team, id) == 0,
     )
     checks.guard_rule("a team that's removed leaves no scorers", no_scorers_left)
+
+    counts_once = forfeits.all_changes(
+      before.forfeits,
+      (id, _, now) => now is none or not opened.has(id),
+    ) and opened.all_changes(before.opened, (id, _, now) => now is none or not forfeits.has(id))
+    kept_count = checks.keeps_rule("no game has both two books and a forfeit", counts_once)
+    proved require kept_count
+
+    forfeits_count = forfeits.all_changes(
+      before.forfeits,
+      (id, _, now) => now is none or not strikes.has(id),
+    ) and strikes.all_changes(before.strikes, (id, _, now) => now is none or not forfeits.has(id))
+    kept_unstruck = checks.keeps_rule("no game is both struck and forfeited", forfeits_count)
+    proved require kept_unstruck
   }
 }
 

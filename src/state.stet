@@ -1,11 +1,12 @@
 // What the server saves. Rows are held in memory, and each change is synced to a log on disk before
 // the reply is sent. rules.stet has the rules that every change has to follow.
-part rules, rules/league, rules/books, rules/disputes, rules/wins, rules/allowed
+part rules, rules/league, rules/books, rules/disputes, rules/forfeits, rules/wins, rules/allowed
 
 import server/members
 import server/private_rows { Private }
 import server/saved_state
 import server/store
+import ../share/forfeit { Against }
 import ../share/line_score { HalfNumber, Line, Runs }
 import ../share/scoring
 import ../share/sides { Both, Side }
@@ -24,6 +25,9 @@ pub type FieldName = Text where it.char_count() <= 60, "Keep the field's name to
 pub type Reason = Text where it.char_count() <= 500, "Keep it to 500 characters."
 
 pub type StrikeReason = Text
+  where not it.is_blank() and it.char_count() <= 500, "Give a reason, in up to 500 characters."
+
+pub type ForfeitReason = Text
   where not it.is_blank() and it.char_count() <= 500, "Give a reason, in up to 500 characters."
 
 pub type NoteText = Text
@@ -82,6 +86,9 @@ pub NoteIndexes is store.Indexes<(Text, Text), Note> {
 
 pub data Strike { reason: StrikeReason, user_id: Text, at: Moment }
 
+// `id` tells a forfeit from a later one of the same game.
+pub data Forfeit { id: Text, against: Against, reason: ForfeitReason, user_id: Text, at: Moment }
+
 pub type State {
   // By user id. Show these to others, and not email addresses.
   pub names: store.Table<Text, UserName> = store.Table(),
@@ -103,11 +110,16 @@ pub type State {
 
   // The games that don't count, by id.
   pub strikes: store.Table<Text, Strike> = store.Table(),
+  pub forfeits: store.Table<Text, Forfeit> = store.Table(),  // by game id
 }
 
 pub State is store.Tables
 
 pub fn State.has_book(self, game_id: Str) -> Bool { @sealed.has(game_id) or @opened.has(game_id) }
+
+pub fn State.has_book_from(self, game_id: Str, side: Side) -> Bool {
+  @sealed.get(game_id)?.side == side or @opened.has(game_id)
+}
 
 pub const database = saved_state.Database<State>.new()
 

@@ -321,3 +321,76 @@ test "a struck game takes no book, concession, ruling or note" {
   expect may_settle("office", both_books, 0, 3, :ruled("")) != is_struck
   expect may_note("ann", both_books, 0, :away) != is_struck
 }
+
+fn forfeit_by(user_id: Str, against: Against) -> Forfeit {
+  Forfeit { id: "1", against, reason: "Flu", user_id, at: Moment.epoch() }
+}
+
+fn may_forfeit(who: Str, before: State, against: Against) -> Bool {
+  is_allowed(who, before, db => db.forfeits.put("game", forfeit_by(who, against)))
+}
+
+fn forfeited(take league: State) -> State {
+  league.forfeits.insert("game", forfeit_by("bo", :home))
+  league
+}
+
+test "only its own scorer or a neutral commissioner makes a team forfeit" {
+  (who, against) = (each("ann", "bo", "fan", "office"), each(Against.all))
+  league = if each(true, false) { with_anns_book() } else { sample_league() }
+  may = (who, against) is ("ann", :away) | ("bo", :home) | ("office", _)
+  expect may_forfeit(who, league, against) == may
+
+  var traded = with_anns_book(), wrote_a_book = sample_league()
+  for id in ["ann", "office"] { traded.scorers.put(id, "herons") }
+  wrote_a_book.sealed.insert("game", sealed_by("office", :away, [5, 1]))
+  expect not may_forfeit("ann", traded, against)
+  expect may_forfeit("office", traded, against) == (against is :home)
+  expect not may_forfeit("office", wrote_a_book, against)
+}
+
+test "only a neutral commissioner lifts a forfeit" {
+  (who, is_playing) = (each("bo", "fan", "office"), each(false, true))
+  var league = forfeited(sample_league())
+  if is_playing { league.scorers.put(who, "herons") }
+  expect is_allowed(who, league, db => db.forfeits.remove("game"))
+    == (who == "office" and not is_playing)
+}
+
+test "a forfeit is in its recorder's name, is of a game on the schedule, and isn't replaced" {
+  league = sample_league()
+  expect not is_allowed("office", league, db => db.forfeits.put("game", forfeit_by("bo", :home)))
+  expect not is_allowed("office", league, db => db.forfeits.put("no", forfeit_by("office", :home)))
+  expect not may_forfeit("office", forfeited(league), :away)
+}
+
+test "a game that has both books, or is struck, isn't forfeited" {
+  expect not may_forfeit("office", with_both_books(), :home)
+  expect not may_forfeit("office", struck(with_anns_book()), :home)
+}
+
+test "a forfeited game takes no book, and isn't moved, removed or struck" {
+  is_forfeited = each(false, true)
+  no_book = if is_forfeited { forfeited(sample_league()) } else { sample_league() }
+  one_book = if is_forfeited { forfeited(with_anns_book()) } else { with_anns_book() }
+  (book, anns, bos) =
+    (sealed_by("ann", :away, [0, 0]), book_by("ann", [5, 1]), book_by("bo", [2, 1]))
+  moved = Game { ..game_between("otters", "herons"), field: "Elsewhere" }
+  allowed = [
+    is_allowed("ann", no_book, db => db.sealed.put("game", book)),
+    is_allowed("ann", one_book, db => db.sealed.put("game", book)),
+    is_allowed("bo", one_book, db => open(edit db, anns, bos)),
+    is_allowed("office", no_book, db => db.games.put("game", moved)),
+    is_allowed("office", no_book, db => db.games.remove("game")),
+    is_allowed("office", one_book, db => db.strikes.put("game", strike_by("office"))),
+  ]
+
+  expect allowed.all(it => it != is_forfeited)
+}
+
+test "the change that forfeits a game leaves its sealed book alone" {
+  expect not is_allowed("ann", with_anns_book(), db => {
+    db.sealed.put("game", sealed_by("ann", :away, [0, 0]))
+    db.forfeits.put("game", forfeit_by("ann", :away))
+  })
+}

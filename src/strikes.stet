@@ -20,6 +20,7 @@ export mutation strike(
   access.check_is_neutral(db, tx.user_id, id)
   seen.check_unchanged(games.summary(db, id, access.game(db, id), tx.now))
   access.check_is_not_struck(db, id)
+  access.check_is_not_forfeited(db, id)
   if not db.has_book(id) {
     fail calls.invalid("This game has no books, so remove it instead.")
   }

@@ -23,7 +23,7 @@ export query list(user: User, db: State, now: Now) -> List<Task> {
 fn need_of(db: State, user: User, game: Summary, now: Moment) -> Need? {
   id = game.fixture.id
   match game.stage {
-    :upcoming | :struck => none
+    :upcoming | :struck | :forfeited(_) => none
     :compared(score) if score.is_final() => none
     :compared(score) if access.my_side(db, user, id) is not none => :agreement(score)
     :compared(score) => if access.may_rule(db, user, id) { :ruling(score) } else { none }

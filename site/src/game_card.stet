@@ -2,7 +2,7 @@
 import avatar { Avatar }
 import locale
 import ../../share/sides { Side }
-import ../../src/games { Summary }
+import ../../src/games { Stage, Summary }
 import ./wording
 
 pub view GameCards(listed: [Summary], with_dates: Bool = false) {
@@ -15,17 +15,14 @@ pub view GameCards(listed: [Summary], with_dates: Bool = false) {
 
 view GameCard(game: Summary, with_date: Bool) {
   live starts = game.fixture.starts
-  live score = if game.stage is :compared(known) { some(known) } else { none }
 
   <a class="card game-card" href="/games/{game.fixture.id}">
     for side in Side.all {
       name = game.fixture.teams.of(side).name
-      <div class="team" class.winner={@score?.winner() == side}>
+      <div class="team" class.winner={winner(game.stage) == side}>
         <Avatar name={name} aria-hidden="true"/>
         <span class="team-name">{name}</span>
-        if @score is some(known) {
-          <span class="runs">{wording.range_text(known.runs.of(side))}</span>
-        }
+        if runs_text(game.stage, side) is some(runs) { <span class="runs">{runs}</span> }
       </div>
     }
     <div class="particulars">
@@ -39,10 +36,28 @@ view GameCard(game: Summary, with_date: Bool) {
   </a>
 }
 
+fn winner(stage: Stage) -> Side? {
+  match stage {
+    :compared(score) => score.winner()
+    :forfeited(against) => against.winner()
+    else => none
+  }
+}
+
+fn runs_text(stage: Stage, side: Side) -> Text? {
+  match stage {
+    :compared(score) => wording.range_text(score.runs.of(side))
+    :forfeited(against) if against is not :both => "{against.runs(side)}"
+    else => none
+  }
+}
+
 pub view StageBadge(game: Summary) {
   match game.stage {
     :upcoming => <span class="badge">"Upcoming"</span>
     :struck => <span class="badge danger">"Struck"</span>
+    :forfeited(:both) => <span class="badge hue-4">"Double forfeit"</span>
+    :forfeited(_) => <span class="badge hue-4">"Forfeit"</span>
     :no_books => <span class="badge">"No books in"</span>
     :one_book(_) => <span class="badge">"One book in"</span>
     :compared(score) if score.is_final() => <span class="badge success">"Final"</span>

@@ -3,7 +3,7 @@
 part of state
 
 pub spec fn State.allows_book(self, user_id: Str, now: Moment, game_id: Str, side: Side) -> Bool {
-  if @strikes.has(game_id) or @opened.has(game_id) { return false }
+  if @strikes.has(game_id) or @forfeits.has(game_id) or @opened.has(game_id) { return false }
   if @sealed.row(game_id) is some(first) {
     // It's a correction by the same person, or else the other side's book from someone else.
     if (first.side == side) != (first.line.owner == user_id) { return false }

@@ -1,0 +1,196 @@
+import tasks
+import test_tabs
+import server/scenarios { TestClient, kill, start, wait }
+import ./account { joined }
+import ./books
+import ./league { League, details, hand_in, moment, new_league, read_all }
+import ./main { play }
+import ./people { invited }
+import ./schedule { Slot }
+import ./scorers
+import ./strikes
+import ./teams
+import ./to_do
+
+with scenarios
+
+// The forfeit that this person would send from a screen that's drawn now.
+pub fn forfeiting(
+  sender: TestClient,
+  game_id: Str,
+  against: Against,
+  reason: ForfeitReason = "Only six players.",
+) -> calls.ExportCall<()> {
+  Server.forfeits.declare(Seen.of(details(sender, game_id).situation), against, reason)
+}
+
+// The hand-in that this scorer would send from a screen that's drawn now.
+fn handing_in(scorer: TestClient, game_id: Str) -> calls.ExportCall<()> {
+  turn = details(scorer, game_id).turn else panic("they may not enter a book")
+  Server.books.hand_in(Seen.of(turn), [9, 2])
+}
+
+fn moving(league: League, id: Str, to: Slot) -> calls.ExportCall<Slot> {
+  fixture = details(league.office, id).summary.fixture
+  Server.schedule.move(id, calls.Edit.of(Slot { starts: fixture.starts, field: fixture.field }, to))
+}
+
+fn removing(league: League, id: Str) -> calls.ExportCall<()> {
+  Server.schedule.remove(Seen.of(details(league.office, id).summary.fixture))
+}
+
+fn striking(league: League) -> calls.ExportCall<()> {
+  Server.strikes.strike(Seen.of(details(league.office, league.game).summary), "Rain.")
+}
+
+fn forfeiter(league: League) -> Against? { details(league.ann, league.game).forfeited?.against }
+
+const is_forfeited = "This game has been forfeited."
+
+test "a forfeited game waits on nobody, takes no book or strike, and keeps its book sealed" {
+  play(() => {
+    (league, fan) = (new_league(), joined("fan"))
+    League { office, ann, bo, game, .. } = league
+    hand_in(ann, game, [9, 2])
+    wait(9h)
+    (second_book, correction) = (handing_in(bo, game), handing_in(ann, game))
+    office.send(forfeiting(office, game, :home))
+
+    expect bo.send(second_book) fails e and e.message == is_forfeited
+    expect ann.send(correction) fails e and e.message == is_forfeited
+    expect office.send(striking(league)) fails e and e.message == is_forfeited
+    for i, person in [copy ann, copy bo, copy office, fan] {
+      shown = details(person, game)
+      expect person.send(Server.to_do.list()).is_empty()
+      expect shown.turn is none and not shown.may_strike and shown.opened is none
+      expect if i == 0 { shown.sealed?.line == [9, 2] } else { shown.sealed?.line is none }
+    }
+  })
+}
+
+test "a scorer forfeits a week ahead, and the game is finished, even after a restart"
+    with test_tabs {
+  play(() => {
+    league = new_league()
+    League { office, ann, bo, .. } = league
+    game = league.schedule(league.otters, league.herons, "03-08T09:00")
+    ann.send(forfeiting(ann, game, :away))
+    if each(false, true) {
+      kill()
+      start([])
+    }
+
+    elsewhere = Slot { starts: moment("03-09T09:00"), field: "" }
+    expect bo.send(forfeiting(bo, game, :home)) fails e and e.message == is_forfeited
+    expect office.send(moving(league, game, elsewhere)) fails e and e.message == is_forfeited
+    expect office.send(removing(league, game)) fails e and e.message == is_forfeited
+    expect not details(office, game).may_reschedule
+
+    tab = bo.open_tab("/games?show=played")
+    card = ".game-card[href='/games/{game}']"
+    expect read_all(tab, "{card} :is(.team-name, .runs, .badge)")
+      == ["Otters", "0", "Herons", "7", "Forfeit"]
+    expect read_all(tab, "{card} .winner .team-name") == ["Herons"]
+    tab.click("Upcoming")
+    expect tab.is_visible("No games match.")
+  })
+}
+
+test "a double forfeit is listed with no score and no winner" with test_tabs {
+  play(() => {
+    league = new_league()
+    league.office.send(forfeiting(league.office, league.game, :both))
+    tab = league.ann.open_tab("/")
+    expect tab.is_visible("Latest games")
+    expect read_all(tab, ".game-card :is(.winner, .runs, .badge)") == ["Double forfeit"]
+  })
+}
+
+test "a scorer forfeits only for their own team, and a fan for neither" {
+  play(() => {
+    (league, (cy, cy_id)) = (new_league(), invited("cy", :commissioner))
+    cy.send(Server.scorers.assign(league.otters, cy_id))
+    people = [copy league.ann, copy league.bo, cy, joined("fan"), copy league.office]
+    (who, against) = (each(0..5), each(Against.all))
+    may = (who, against) is (0 | 2, :away) | (1, :home) | (4, _)
+    reply = people[who].post_call(forfeiting(people[who], league.game, against))
+    expect reply.status() == (if may { 200 } else { 403 })
+    expect forfeiter(league) == (if may { some(against) } else { none })
+  })
+}
+
+test "someone who entered a book can't forfeit for its rival, or as a commissioner" {
+  play(() => {
+    league = new_league()
+    League { office, ann, ann_id, game, .. } = league
+    hand_in(ann, game, [9, 2])
+    office.send(Server.people.set_role(ann_id, :commissioner))
+    office.send(Server.scorers.release(league.otters, ann_id))
+    if each(false, true) { office.send(Server.scorers.assign(league.herons, ann_id)) }
+    for against in Against.all {
+      expect ann.send(forfeiting(ann, game, against)) fails e and e.kind is :forbidden
+    }
+  })
+}
+
+test "a game that has both books, or is struck, can't be forfeited" {
+  play(() => {
+    league = new_league()
+    League { office, ann, bo, game, .. } = league
+    hand_in(ann, game, [9, 2])
+    is_struck = each(false, true)
+    if is_struck { office.send(striking(league)) } else { hand_in(bo, game, [1, 2]) }
+    why = if is_struck { "has been struck" } else { "Both books are in" }
+    for i, sender in [copy ann, copy bo, copy office] {
+      expect sender.send(forfeiting(sender, game, Against.all[i])) fails e
+        and e.message.contains(why)
+    }
+  })
+}
+
+test "a forfeit is stopped if the game has since gained a book or been moved" {
+  play(() => {
+    league = new_league()
+    League { office, bo, game, .. } = league
+    asked = forfeiting(office, game, :home)
+    starts = moment("02-28T18:00")
+    match each(0..3) {
+      0 => hand_in(bo, game, [9, 2])
+      1 => _ = office.send(moving(league, game, Slot { starts, field: "Elsewhere" }))
+      else =>
+        _ = office.send(moving(league, game, Slot { starts: starts + 1h, field: "Mill Park" }))
+    }
+
+    expect office.send(asked) fails e and e.code == "changed_elsewhere"
+    expect forfeiter(league) is none
+    office.send(forfeiting(office, game, :home))
+    expect forfeiter(league) == :home
+  })
+}
+
+test "a forfeit isn't stopped by the game's start, a correction or a team's new name" {
+  play(() => {
+    league = new_league()
+    League { office, ann, game, .. } = league
+    tonight = league.schedule(league.otters, league.herons, "03-01T18:00")
+    hand_in(ann, game, [9, 2])
+    asked = [forfeiting(office, tonight, :home), forfeiting(office, game, :home)]
+    wait(10h)
+    hand_in(ann, game, [8, 2])
+    _ = office.send(Server.teams.rename(league.otters, calls.Edit.of("Otters", "Sea Otters")))
+    for call in asked { office.send(call) }
+  })
+}
+
+test "of two forfeits that arrive at once, the first stands" {
+  play(() => {
+    league = new_league()
+    simulate(only: [], () => {
+      (senders, sides) = ([copy league.ann, copy league.bo], [Against.away, Against.home])
+      sent = sides.map(against => forfeiting(league.ann, league.game, against))
+      statuses = tasks.map_index(2, i => senders[i].post_call(sent[i]).status())
+      expect statuses.sorted() == [200, 400]
+      expect forfeiter(league) == sides[if statuses[0] == 200 { 0 } else { 1 }]
+    })
+  })
+}
