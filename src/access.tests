@@ -3,6 +3,7 @@ import server/access_test { Customer }
 import server/request_search
 import server/scenarios { TestClient, anonymous }
 import server/two_worlds
+import ../share/forfeit { Against }
 import ../share/line_score { Line }
 import ../share/sides { Both, Side }
 import ./account { joined, signed_in }
@@ -14,9 +15,10 @@ import ./schedule { Slot }
 import ./teams
 import ./scorers
 import ./disputes
-import ./forfeits { forfeiting }
+import ./forfeits { forfeiting, lifting }
 import ./strikes
 import ./notes
+import ./game_details
 
 // This fails if a user can see or change what's another's, or use what's only for commissioners.
 // It finds each export by itself. What the whole league is meant to see is listed here.
@@ -109,12 +111,26 @@ fn try_to_learn_book(edit worlds: two_worlds.Worlds, side: Side) {
     }
   }
 
+  try_forfeits(league, outsiders)
   try_calls_on(league, league.game, outsiders)
   try_calls_on(league, league.schedule(league.herons, league.otters, "03-08T18:00"), outsiders)
   disputed = league.schedule(league.otters, league.herons, "02-21T18:00")
   hand_in(league.ann, disputed, [1, 1, 1, 1])
   hand_in(league.bo, disputed, [0, 0, 0, 0])
   try_calls_on(league, disputed, outsiders)
+}
+
+// The commissioner is among the outsiders, so each forfeit is made and then lifted.
+fn try_forfeits(league: League, outsiders: [TestClient]) {
+  for against in Against.all {
+    declaring = forfeiting(league.office, league.game, against)
+    for outsider in outsiders { _ = outsider.post_call(declaring) }
+    undoing = lifting(league.office, league.game)
+    for outsider in outsiders {
+      _ = outsider.post_call(Server.game_details.get(league.game))
+      _ = outsider.post_call(undoing)
+    }
+  }
 }
 
 // `two_worlds` can't make up these calls by itself. It's given them for the sealed game, and for
@@ -148,6 +164,7 @@ fn set_up_users(name: Str) -> Customer {
     staff_only: [
       "/_calls/people/*",
       "/_calls/disputes/rule",
+      "/_calls/forfeits/lift",
       "/_calls/schedule/*",
       "/_calls/scorers/*",
       "/_calls/strikes/*",
@@ -166,6 +183,8 @@ fn set_up_games(admin: TestClient, user: TestClient, user_id: Str, name: Str) ->
   (rival, rival_id) = invited("rival-{name}")
   ours = admin.send(Server.teams.add("{name}s"))
   theirs = admin.send(Server.teams.add("{name} rivals"))
+  admin.send(Server.scorers.assign(ours, rival_id))
+  admin.send(Server.scorers.release(ours, rival_id))
   admin.send(Server.scorers.assign(ours, user_id))
   admin.send(Server.scorers.assign(theirs, rival_id))
   disputed = admin.send(Server.schedule.add(new_game(ours, theirs, "02-26T18:00")))
@@ -185,6 +204,11 @@ fn set_up_games(admin: TestClient, user: TestClient, user_id: Str, name: Str) ->
   admin.send(Server.strikes.restore(struck, Seen.of(struck_at)))
   admin.send(striking)
   forfeited = admin.send(Server.schedule.add(new_game(ours, theirs, "02-24T18:00")))
+  for against in Against.all {
+    admin.send(forfeiting(admin, forfeited, against))
+    admin.send(lifting(admin, forfeited))
+  }
+
   user.send(forfeiting(user, forfeited, :away))
   rival
 }

@@ -1,6 +1,6 @@
-// Forfeiting a game that doesn't have both its books. A sealed book stays as it is.
+// Forfeiting a game that lacks a book, and lifting a forfeit. A sealed book stays as it is.
 import calls { Seen }
-import server/backend { Tx, User }
+import server/backend { Staff, Tx, User }
 import ../share/forfeit { Against }
 import ../share/sides { Both, Side }
 import ./access
@@ -33,4 +33,15 @@ export mutation declare(
 
   access.check_may_forfeit(db, user, id, against)
   db.forfeits.insert(id, Forfeit { id: tx.new_id(), against, reason, user_id: user.id, at: tx.now })
+}
+
+export mutation lift(_: Staff, edit db: State, edit tx: Tx, id: Text, forfeit_id: Seen<Text>) {
+  access.check_is_neutral(db, tx.user_id, id)
+  current = db.forfeits.get(id) else return
+  forfeit_id.check_unchanged(
+    current.id,
+    message: "That forfeit was lifted, and there's now another. Look at it before you lift it.",
+  )
+
+  db.forfeits.remove(id)
 }

@@ -24,6 +24,11 @@ pub fn forfeiting(
   Server.forfeits.declare(Seen.of(details(sender, game_id).situation), against, reason)
 }
 
+pub fn lifting(sender: TestClient, game_id: Str) -> calls.ExportCall<()> {
+  shown = details(sender, game_id).forfeited else panic("it isn't forfeited")
+  Server.forfeits.lift(game_id, Seen.of(shown.id))
+}
+
 // The hand-in that this scorer would send from a screen that's drawn now.
 fn handing_in(scorer: TestClient, game_id: Str) -> calls.ExportCall<()> {
   turn = details(scorer, game_id).turn else panic("they may not enter a book")
@@ -192,5 +197,50 @@ test "of two forfeits that arrive at once, the first stands" {
       expect statuses.sorted() == [200, 400]
       expect forfeiter(league) == sides[if statuses[0] == 200 { 0 } else { 1 }]
     })
+  })
+}
+
+test "a lifted forfeit leaves the game just as it was, and it can be forfeited again" {
+  play(() => {
+    league = new_league()
+    League { office, ann, bo, game, .. } = league
+    if each(false, true) { hand_in(ann, game, [9, 2]) }
+    people = [copy ann, copy bo, copy office]
+    earlier = people.map(person => details(person, game))
+    for against in Against.all {
+      sender = people[Int(against)]
+      sender.send(forfeiting(sender, game, against))
+      office.send(lifting(office, game))
+      expect people.map(person => details(person, game)) == earlier
+    }
+  })
+}
+
+test "a commissioner who forfeits for their own team needs another to lift it" {
+  play(() => {
+    (league, (cy, cy_id), fan) = (new_league(), invited("cy", :commissioner), joined("fan"))
+    cy.send(Server.scorers.assign(league.otters, cy_id))
+    cy.send(forfeiting(cy, league.game, :away))
+    for person in [copy cy, copy league.ann, copy league.bo, fan] {
+      expect person.send(lifting(person, league.game)) fails e and e.kind is :forbidden
+    }
+
+    expect cy.send(removing(league, league.game)) fails e and e.message == is_forfeited
+    league.office.send(lifting(league.office, league.game))
+    expect forfeiter(league) is none
+  })
+}
+
+test "a screen that's behind can't lift a later forfeit, even one that reads the same" {
+  play(() => {
+    (league, (cy, _)) = (new_league(), invited("cy", :commissioner))
+    League { office, game, .. } = league
+    office.send(forfeiting(office, game, :home))
+    behind = lifting(office, game)
+    cy.send(lifting(cy, game))
+    later = each(Against.away, Against.home)
+    office.send(forfeiting(office, game, later))
+    expect office.send(behind) fails e and e.code == "changed_elsewhere"
+    expect forfeiter(league) == later
   })
 }
