@@ -6,8 +6,10 @@ import ./books
 import ./league { League, details, hand_in, moment, new_league, read_all }
 import ./main { play }
 import ./people { invited }
+import ./record { Record }
 import ./schedule { Slot }
 import ./scorers
+import ./standings { table_in }
 import ./strikes
 import ./teams
 import ./to_do
@@ -98,6 +100,8 @@ test "a scorer forfeits a week ahead, and the game is finished, even after a res
     expect read_all(tab, "{card} .winner .team-name") == ["Herons"]
     tab.click("Upcoming")
     expect tab.is_visible("No games match.")
+    tab.click("Standings")
+    expect table_in(tab) == ["1 Herons 1 0 0 1.000 – 0 7 0 +7", "2 Otters 0 1 0 .000 1 1 0 7 −7"]
   })
 }
 
@@ -242,5 +246,28 @@ test "a screen that's behind can't lift a later forfeit, even one that reads the
     office.send(forfeiting(office, game, later))
     expect office.send(behind) fails e and e.code == "changed_elsewhere"
     expect forfeiter(league) == later
+  })
+}
+
+test "if the second book and a forfeit arrive at once, the game counts by just one" {
+  play(() => {
+    league = new_league()
+    League { office, ann, bo, game, .. } = league
+    hand_in(ann, game, [9, 2])
+    simulate(only: [], () => {
+      senders = [copy bo, copy office]
+      sent = [handing_in(bo, game), forfeiting(office, game, :home)]
+      accepted = tasks.map_index(2, i => senders[i].post_call(sent[i]).status() == 200)
+      expect accepted[0] != accepted[1]
+      expect ann.send(Server.standings.list()).map(row => row.record)
+        == if accepted[0] {
+          [
+            Record { wins: 1, runs_for: 9, runs_against: 2 },
+            Record { losses: 1, runs_for: 2, runs_against: 9 },
+          ]
+        } else {
+          [Record { wins: 1, runs_for: 7 }, Record { losses: 1, forfeits: 1, runs_against: 7 }]
+        }
+    })
   })
 }

@@ -39,8 +39,10 @@ test "an earlier build's concession and notes stay, and the league takes new cha
     start([])
 
     tab = ann.open_tab("/")
-    expect table_in(tab)
-      == ["1 Otters 1 0 0 1.000 – 11 5 +6 1 undecided", "2 Herons 0 1 0 .000 1 5 11 −6 1 undecided"]
+    expect table_in(tab) == [
+      "1 Otters 1 0 0 1.000 – 0 11 5 +6 1 undecided",
+      "2 Herons 0 1 0 .000 1 0 5 11 −6 1 undecided",
+    ]
     tab.visit("/games/{noted}")
     expect read_all(tab, ".dispute:first-child .note p") == List.filled_by(31, i => "Note {i + 1}")
     expect tab.count(css(".note")) == 32 and tab.is_visible("Settled at 4 runs")

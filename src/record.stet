@@ -1,4 +1,5 @@
 // One team's record, added up from its games.
+import ../share/forfeit { Against }
 import ../share/scoring { Score }
 import ../share/sides { Side }
 
@@ -6,6 +7,7 @@ pub data Record {
   wins: Int = 0,
   losses: Int = 0,
   ties: Int = 0,
+  forfeits: Int = 0,  // These are among its losses too.
   runs_for: Int = 0,
   runs_against: Int = 0,
   runs_waiting: Int = 0,  // Games that count as won or lost, but whose runs don't count yet.
@@ -13,13 +15,14 @@ pub data Record {
 }
 
 // For claims that are about each number in a record.
-pub type Column = wins | losses | ties | runs_for | runs_against | runs_waiting | undecided
+pub type Column = wins | losses | ties | forfeits | runs_for | runs_against | runs_waiting | undecided
 
 pub spec fn Record.at(self, column: Column) -> Int {
   match column {
     :wins => @wins
     :losses => @losses
     :ties => @ties
+    :forfeits => @forfeits
     :runs_for => @runs_for
     :runs_against => @runs_against
     :runs_waiting => @runs_waiting
@@ -37,10 +40,23 @@ pub spec fn worth(score: Score, side: Side, column: Column) -> Int {
     :wins => one_if(is_won)
     :losses => one_if(is_lost)
     :ties => one_if(not is_won and not is_lost and not is_open)
+    :forfeits => 0
     :runs_for => if is_open { 0 } else { ours.lowest }
     :runs_against => if is_open { 0 } else { theirs.lowest }
     :runs_waiting => one_if((is_won or is_lost) and is_open)
     :undecided => one_if(not is_won and not is_lost and is_open)
+  }
+}
+
+// The same for a forfeited game.
+pub spec fn forfeit_worth(against: Against, side: Side, column: Column) -> Int {
+  is_won = (against, side) is (:away, :home) | (:home, :away)
+  match column {
+    :wins => one_if(is_won)
+    :losses | :forfeits => one_if(not is_won)
+    :runs_for => if is_won { 7 } else { 0 }
+    :runs_against => if is_won or against is :both { 0 } else { 7 }
+    :ties | :runs_waiting | :undecided => 0
   }
 }
 
@@ -67,6 +83,22 @@ pub fn Record.add(edit self, score: Score, side: Side) {
   }
 }
 
+pub fn Record.add_forfeit(edit self, against: Against, side: Side) {
+  claim every column: Column {
+    @at(column) == (old self).at(column) + forfeit_worth(against, side, column)
+  }
+
+  if against.winner() == side {
+    @wins += 1
+  } else {
+    @losses += 1
+    @forfeits += 1
+  }
+
+  @runs_for += against.runs(side)
+  @runs_against += against.runs(side.other())
+}
+
 // The share of its games that the team has won, where a tie is half a win. It's none until one
 // counts.
 pub fn Record.win_share(self) -> F64? {
@@ -79,4 +111,6 @@ pub fn Record.net_wins(self) -> Int { @wins - @losses }
 pub fn Record.net_runs(self) -> Int { @runs_for - @runs_against }
 
 // Teams are ranked by this, with the highest first. One that hasn't played ranks as if at .500.
-pub fn Record.merit(self) -> (F64, Int, Int) { (@win_share() else 0.5, @net_wins(), @net_runs()) }
+pub fn Record.merit(self) -> (F64, Int, Int, Int) {
+  (@win_share() else 0.5, @net_wins(), -@forfeits, @net_runs())
+}

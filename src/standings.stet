@@ -55,9 +55,12 @@ fn record_of(db: State, team_id: Str) -> Record {
 
     spec left = left.without(id)
     if db.strikes.has(id) { continue }
-    score = games.score(db, id) else continue
     side = if game.team_ids.away == team_id { Side.away } else { Side.home }
-    total.add(score, side)
+    if games.score(db, id) is some(score) {
+      total.add(score, side)
+    } else if db.forfeits.get(id) is some(recorded) {
+      total.add_forfeit(recorded.against, side)
+    }
   }
 
   prove every column: Column { worth_of(db, team_id, left, column) == 0 }
@@ -101,12 +104,18 @@ spec fn worth_of(db: State, team_id: Str, rows: SpecMap<Text, Game>, column: Col
   rows.entry_list().sum(row => game_worth(db, team_id, row.key, row.value, column))
 }
 
-// A game is worth nothing if it's struck, lacks a book, or is between two other teams.
+// A game counts once, by its books or else by its forfeit. It's worth nothing if it has neither, is
+// struck, or is between two other teams.
 spec fn game_worth(db: State, team_id: Str, id: Str, game: Game, column: Column) -> Int {
   if db.strikes.row(id) is not none { return 0 }
-  score = games.score(db, id) else return 0
-  if game.team_ids.away == team_id { return record.worth(score, :away, column) }
-  if game.team_ids.home == team_id { record.worth(score, :home, column) } else { 0 }
+  if game.team_ids.away == team_id { return side_worth(db, id, :away, column) }
+  if game.team_ids.home == team_id { side_worth(db, id, :home, column) } else { 0 }
+}
+
+spec fn side_worth(db: State, id: Str, side: Side, column: Column) -> Int {
+  if games.score(db, id) is some(score) { return record.worth(score, side, column) }
+  recorded = db.forfeits.row(id) else return 0
+  record.forfeit_worth(recorded.against, side, column)
 }
 
 spec fn plays_in(game: Game, team_id: Str) -> Bool {

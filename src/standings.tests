@@ -1,15 +1,16 @@
-import test_tabs { BrowserTab }
+import test_tabs { BrowserTab, css }
 import server/scenarios { becomes_true }
 import ../share/line_score { Line }
 import ./account { commissioner }
 import ./disputes { disputed_league }
+import ./forfeits { forfeiting }
 import ./league { hand_in, new_league, read_all }
 import ./main { play }
 import ./people { invited }
 import ./scorers
 
-// Each row has its place, team, W, L, T, Pct, GB, runs for and against, their difference, and
-// what's pending.
+// Each row has its place, team, W, L, T, Pct, GB, forfeits, runs for and against, their difference,
+// and what's pending.
 pub fn table_in(tab: BrowserTab) -> List<Text> { read_all(tab, ".standings tbody tr") }
 
 test "a win counts as soon as it's certain, and the runs once they all are"
@@ -19,21 +20,21 @@ test "a win counts as soon as it's certain, and the runs once they all are"
     tab = league.ann.open_tab("/")
     expect tab.is_visible("You keep score for Otters.")
     expect table_in(tab)
-      == ["1 Herons 0 0 0 – – 0 0 0 1 undecided", "1 Otters 0 0 0 – – 0 0 0 1 undecided"]
+      == ["1 Herons 0 0 0 – – 0 0 0 0 1 undecided", "1 Otters 0 0 0 – – 0 0 0 0 1 undecided"]
 
     league.bo.send(Server.disputes.concede(league.game, 0, 6))
     expect becomes_true(
       3s,
       () => table_in(tab) == [
-        "1 Otters 1 0 0 1.000 – 0 0 0 1 awaiting runs",
-        "2 Herons 0 1 0 .000 1 0 0 0 1 awaiting runs",
+        "1 Otters 1 0 0 1.000 – 0 0 0 0 1 awaiting runs",
+        "2 Herons 0 1 0 .000 1 0 0 0 0 1 awaiting runs",
       ],
     )
 
     league.ann.send(Server.disputes.concede(league.game, 3, 1))
     expect becomes_true(
       3s,
-      () => table_in(tab) == ["1 Otters 1 0 0 1.000 – 7 4 +3", "2 Herons 0 1 0 .000 1 4 7 −3"],
+      () => table_in(tab) == ["1 Otters 1 0 0 1.000 – 0 7 4 +3", "2 Herons 0 1 0 .000 1 0 4 7 −3"],
     )
   })
 }
@@ -53,9 +54,9 @@ test "a season adds up, with a tie as half a win and a sealed game left out"
     hand_in(cy, league.schedule(voles, league.otters, "02-22T18:00"), [20, 0])
 
     expect table_in(cy.open_tab("/")) == [
-      "1 Herons 2 0 1 .833 – 16 7 +9",
-      "2 Voles 0 0 1 .500 1 4 4 0",
-      "3 Otters 0 2 0 .000 2 3 12 −9",
+      "1 Herons 2 0 1 .833 – 0 16 7 +9",
+      "2 Voles 0 0 1 .500 1 0 4 4 0",
+      "3 Otters 0 2 0 .000 2 0 3 12 −9",
     ]
   })
 }
@@ -79,8 +80,8 @@ test "a team's ties, undecided games and games awaiting runs each add up"
     }
 
     expect table_in(league.ann.open_tab("/")) == [
-      "1 Otters 3 1 2 .667 – 5 5 0 3 undecided 4 awaiting runs",
-      "2 Herons 1 3 2 .333 2 5 5 0 3 undecided 4 awaiting runs",
+      "1 Otters 3 1 2 .667 – 0 5 5 0 3 undecided 4 awaiting runs",
+      "2 Herons 1 3 2 .333 2 0 5 5 0 3 undecided 4 awaiting runs",
     ]
   })
 }
@@ -106,4 +107,35 @@ test "teams rank by their share of wins, then by wins less losses, and then by r
 
   expect ranked.map(it => copy it.team.name).join("") == "bdacfe"
   expect ranked.map(it => it.games_behind) == [0.5, 0.0, 0.0, 0.5, 1.0, 1.5]
+}
+
+test "a team that forfeits ranks below one that loses by more" with scenarios, test_tabs {
+  play(() => {
+    (league, (cy, cy_id)) = (new_league(), invited("cy"))
+    newts = league.office.send(Server.teams.add("Newts"))
+    league.office.send(Server.scorers.assign(newts, cy_id))
+    league.bo.send(forfeiting(league.bo, league.game, :home))
+    rout = league.schedule(newts, league.otters, "02-20T18:00")
+    for scorer in [copy cy, copy league.ann] { hand_in(scorer, rout, [0, 12]) }
+
+    tab = cy.open_tab("/")
+    expect read_all(tab, ".standings th")[5..8] == ["GB", "FF", "RS"]
+    expect table_in(tab) == [
+      "1 Otters 2 0 0 1.000 – 0 19 0 +19",
+      "2 Newts 0 1 0 .000 1.5 0 0 12 −12",
+      "3 Herons 0 1 0 .000 1.5 1 0 7 −7",
+    ]
+    expect tab.has_text(css("main"), "A forfeit is a 7–0 win for the other team")
+  })
+}
+
+test "forfeits come after the share of wins, and after wins less losses" {
+  ranked = rank([
+    (NamedTeam { id: "a", name: "a" }, Record { wins: 2, losses: 1 }),
+    (NamedTeam { id: "b", name: "b" }, Record { wins: 4, losses: 2, forfeits: 2, runs_for: 90 }),
+    (NamedTeam { id: "c", name: "c" }, Record { wins: 4, losses: 2, forfeits: 1 }),
+    (NamedTeam { id: "d", name: "d" }, Record { wins: 9, losses: 3, forfeits: 3 }),
+  ])
+
+  expect ranked.map(it => copy it.team.name).join("") == "dcba"
 }

@@ -35,12 +35,12 @@ test "a struck game leaves the standings until it's restored" with test_tabs {
     expect seen_by_ann.has_text(css(".alert"), "Both books are from last week.")
     expect not seen_by_ann.is_visible("Restore") and not seen_by_ann.is_visible("Otters win, 5–2")
     seen_by_ann.click("Standings")
-    expect table_in(seen_by_ann) == ["1 Herons 0 0 0 – – 0 0 0", "1 Otters 0 0 0 – – 0 0 0"]
+    expect table_in(seen_by_ann) == ["1 Herons 0 0 0 – – 0 0 0 0", "1 Otters 0 0 0 – – 0 0 0 0"]
 
     tab.click("Restore")
     tab.click("Restore game")
     tab.click("Standings")
-    expect table_in(tab) == ["1 Otters 1 0 0 1.000 – 5 2 +3", "2 Herons 0 1 0 .000 1 2 5 −3"]
+    expect table_in(tab) == ["1 Otters 1 0 0 1.000 – 0 5 2 +3", "2 Herons 0 1 0 .000 1 0 2 5 −3"]
   })
 }
 
@@ -161,7 +161,8 @@ test "a commissioner is warned before restoring a game that may have been replay
     tab.click("Restore")
     tab.click("Restore game")
     tab.click("Standings")
-    expect table_in(tab)[..2] == ["1 Otters 2 1 0 .667 – 12 9 +3", "2 Herons 1 1 0 .500 0.5 7 7 0"]
+    expect table_in(tab)[..2]
+      == ["1 Otters 2 1 0 .667 – 0 12 9 +3", "2 Herons 1 1 0 .500 0.5 0 7 7 0"]
   })
 }
 

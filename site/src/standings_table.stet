@@ -15,6 +15,7 @@ fn columns() -> List<data_table.Column> {
     data_table.column("standing.record.ties", "T"),
     data_table.column("standing.win_share", "Pct"),
     data_table.column("standing.games_behind", "GB"),
+    data_table.column("standing.record.forfeits", "FF"),
     data_table.column("standing.record.runs_for", "RS"),
     data_table.column("standing.record.runs_against", "RA"),
     data_table.column("net_runs", "Diff"),
@@ -54,7 +55,10 @@ pub view StandingsTable(ranked: [Standing], my_team_id: Str) {
   if @table.page_count > 1 { <data_table.Footer table={@table}/> }
   if not ranked.is_empty() {
     <small class="muted">
-      "GB is games behind, and RS and RA are runs scored and allowed. A win counts once no disputed inning can change it. A game's runs count once every inning is settled."
+      "GB is games behind, FF is games forfeited, and RS and RA are runs scored and allowed. A win counts once no disputed inning can change it. A game's runs count once every inning is settled."
+    </small>
+    <small class="muted">
+      "A forfeit is a 7–0 win for the other team, and a double forfeit is a loss for each, with no runs. Teams rank by share of wins, then wins less losses, then fewer forfeits, then run difference."
     </small>
   }
 }
