@@ -52,6 +52,8 @@ fn striking(league: League) -> calls.ExportCall<()> {
 
 fn forfeiter(league: League) -> Against? { details(league.ann, league.game).forfeited?.against }
 
+fn standings_in(league: League) -> List<Text> { table_in(league.ann.open_tab("/")) }
+
 const is_forfeited = "This game has been forfeited."
 
 test "a forfeited game waits on nobody, takes no book or strike, and keeps its book sealed" {
@@ -269,5 +271,68 @@ test "if the second book and a forfeit arrive at once, the game counts by just o
           [Record { wins: 1, runs_for: 7 }, Record { losses: 1, forfeits: 1, runs_against: 7 }]
         }
     })
+  })
+}
+
+test "a withheld book is overdue until it's forfeited, and again once that's lifted"
+    with test_tabs {
+  play(() => {
+    league = new_league()
+    League { office, ann, bo, game, .. } = league
+    hand_in(ann, game, [9, 2])
+    wait(8h)  // It's now 23 hours since the game started.
+    expect standings_in(league) == ["1 Herons 0 0 0 – – 0 0 0 0", "1 Otters 0 0 0 – – 0 0 0 0"]
+    wait(1h)
+    overdue: List<Text> = [
+      "1 Herons 0 0 0 – – 0 0 0 0 1 book overdue",
+      "1 Otters 0 0 0 – – 0 0 0 0",
+    ]
+    expect standings_in(league) == overdue
+
+    office.send(forfeiting(office, game, :home))
+    expect standings_in(league)
+      == ["1 Otters 1 0 0 1.000 – 0 7 0 +7", "2 Herons 0 1 0 .000 1 1 0 7 −7"]
+    expect bo.send(lifting(bo, game)) fails e and e.kind is :forbidden
+    office.send(lifting(office, game))
+    expect standings_in(league) == overdue
+
+    agrees = each(true, false)
+    hand_in(bo, game, if agrees { [9, 2] } else { [1, 2] })
+    for i, sender in [copy ann, copy bo, copy office] {
+      expect sender.send(forfeiting(sender, game, Against.all[i])) fails e
+        and e.message.contains("Both books are in")
+    }
+
+    expect standings_in(league)
+      == if agrees {
+        ["1 Otters 1 0 0 1.000 – 0 9 2 +7", "2 Herons 0 1 0 .000 1 0 2 9 −7"]
+      } else {
+        ["1 Herons 0 0 0 – – 0 0 0 0 1 undecided", "1 Otters 0 0 0 – – 0 0 0 0 1 undecided"]
+      }
+  })
+}
+
+test "a double forfeit is a loss for each, with no runs and nothing overdue" with test_tabs {
+  play(() => {
+    league = new_league()
+    wait(9h)
+    expect standings_in(league)
+      == ["1 Herons 0 0 0 – – 0 0 0 0 1 book overdue", "1 Otters 0 0 0 – – 0 0 0 0 1 book overdue"]
+    league.office.send(forfeiting(league.office, league.game, :both))
+    expect standings_in(league)
+      == ["1 Herons 0 1 0 .000 – 1 0 0 0", "1 Otters 0 1 0 .000 – 1 0 0 0"]
+  })
+}
+
+test "a team's overdue books add up, home and away, and leave out a struck game" with test_tabs {
+  play(() => {
+    league = new_league()
+    hand_in(league.ann, league.game, [9, 2])
+    league.office.send(striking(league))
+    _ = league.schedule(league.otters, league.herons, "02-20T18:00")
+    hand_in(league.ann, league.schedule(league.herons, league.otters, "02-21T18:00"), [1, 2])
+    wait(9h)
+    expect standings_in(league)
+      == ["1 Herons 0 0 0 – – 0 0 0 0 2 books overdue", "1 Otters 0 0 0 – – 0 0 0 0 1 book overdue"]
   })
 }

@@ -6,6 +6,9 @@ import ../share/sides { Both, Side }
 import ./state { Game, State }
 import ./teams { NamedTeam }
 
+// How long after a game starts before a missing book is overdue.
+const time_to_hand_in = 24h
+
 // Who plays, when and where.
 pub data Fixture { key id: Text, teams: Both<NamedTeam>, starts: Moment, field: state.FieldName }
 
@@ -65,6 +68,15 @@ fn stage(db: State, id: Str, starts: Moment, now: Moment) -> Stage {
   if db.forfeits.get(id) is some(recorded) { return :forfeited(recorded.against) }
   if db.sealed.get(id) is some(sealed) { return :one_book(sealed.side) }
   if now < starts { :upcoming } else { :no_books }
+}
+
+pub fn is_late(starts: Moment, now: Moment) -> Bool { now >= starts + time_to_hand_in }
+
+pub fn is_overdue(db: State, id: Str, game: Game, side: Side, now: Moment) -> Bool {
+  is_late(game.starts, now)
+    and not db.has_book_from(id, side)
+    and not db.strikes.has(id)
+    and not db.forfeits.has(id)
 }
 
 pub fn summary(db: State, id: Str, game: Game, now: Moment) -> Summary {

@@ -3,3 +3,8 @@ test "a game stops being upcoming at the moment that it starts, when its books c
   expect stage(State {}, "game", starts, starts - 1ms) == :upcoming
   expect stage(State {}, "game", starts, starts) == :no_books
 }
+
+test "a book is late from just 24 hours after its game starts" {
+  starts = Moment.epoch() + 1h
+  expect not is_late(starts, starts + 24h - 1ms) and is_late(starts, starts + 24h)
+}

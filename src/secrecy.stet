@@ -65,11 +65,11 @@ pub fn the_schedule_tells_nothing(db: State, swap: Swap, user: User, now: Now) -
   reads_alike(db, swap, world => games.list(user, world, now))
 }
 
-pub fn the_standings_tell_nothing(db: State, swap: Swap, user: User) -> ProofOnly<Bool>
+pub fn the_standings_tell_nothing(db: State, swap: Swap, user: User, now: Now) -> ProofOnly<Bool>
     fails nothing {
   claim result
 
-  reads_alike(db, swap, world => standings.list(user, world))
+  reads_alike(db, swap, world => standings.list(user, world, now))
 }
 
 pub fn the_to_do_list_tells_nothing(db: State, swap: Swap, user: User, now: Now) -> ProofOnly<Bool>

@@ -1,6 +1,6 @@
 // The standings. They're worked out from the books each time, so they can't fall out of step.
 import fields
-import server/backend { User }
+import server/backend { Now, User }
 import ../share/sides { Side }
 import ./games
 import ./record { Column, Record }
@@ -14,11 +14,12 @@ pub data Standing {
   record: Record,
   win_share: F64?,
   games_behind: F64,
+  overdue: Int = 0,  // How many of the team's own books are. It's added after the teams are ranked.
 }
 
 pub Standing is fields.Fields
 
-export query list(_: User, db: State) -> List<Standing> {
+export query list(_: User, db: State, now: Now) -> List<Standing> {
   // Each team has one row, and its record is the sum of its games.
   claim succeeds and result.size == db.teams.size()
   claim succeeds and every (id, _) in db.teams.entries() {
@@ -27,7 +28,19 @@ export query list(_: User, db: State) -> List<Standing> {
 
   claim succeeds and every standing in result { adds_up(db, standing.team.id, standing.record) }
 
-  rank(teams.by_name(db).map(team => (copy team, record_of(db, team.id))))
+  ranked = rank(teams.by_name(db).map(team => (copy team, record_of(db, team.id))))
+  ranked.map(standing => Standing { ..standing, overdue: overdue_books(db, standing.team.id, now) })
+}
+
+fn overdue_books(db: State, team_id: Str, now: Moment) -> Int {
+  db.games
+    .all_with_key(it => it.team, team_id)
+    .to_list()
+    .count(((id, game)) => { games.is_overdue(db, id, game, side_of(game, team_id), now) })
+}
+
+fn side_of(game: Game, team_id: Str) -> Side {
+  if game.team_ids.away == team_id { :away } else { :home }
 }
 
 fn record_of(db: State, team_id: Str) -> Record {
@@ -55,7 +68,7 @@ fn record_of(db: State, team_id: Str) -> Record {
 
     spec left = left.without(id)
     if db.strikes.has(id) { continue }
-    side = if game.team_ids.away == team_id { Side.away } else { Side.home }
+    side = side_of(game, team_id)
     if games.score(db, id) is some(score) {
       total.add(score, side)
     } else if db.forfeits.get(id) is some(recorded) {

@@ -56,7 +56,7 @@ test "a season adds up, with a tie as half a win and a sealed game left out"
     expect table_in(cy.open_tab("/")) == [
       "1 Herons 2 0 1 .833 – 0 16 7 +9",
       "2 Voles 0 0 1 .500 1 0 4 4 0",
-      "3 Otters 0 2 0 .000 2 0 3 12 −9",
+      "3 Otters 0 2 0 .000 2 0 3 12 −9 1 book overdue",
     ]
   })
 }

@@ -5,9 +5,6 @@ import ./access
 import ./games { Summary }
 import ./state { State }
 
-// How long after a game starts before a commissioner is told that a book is missing.
-const time_to_hand_in = 24h
-
 pub type Need = own_book | agreement(Score) | ruling(Score) | late_books
 
 pub data Task { game: Summary, need: Need }
@@ -32,7 +29,7 @@ fn need_of(db: State, user: User, game: Summary, now: Moment) -> Need? {
         return :own_book
       }
 
-      if is_late(game.fixture.starts, now) and access.oversees_books(user) {
+      if games.is_late(game.fixture.starts, now) and access.oversees_books(user) {
         :late_books
       } else {
         none
@@ -40,8 +37,6 @@ fn need_of(db: State, user: User, game: Summary, now: Moment) -> Need? {
     }
   }
 }
-
-fn is_late(starts: Moment, now: Moment) -> Bool { now >= starts + time_to_hand_in }
 
 fn urgency(need: Need) -> Int {
   match need {

@@ -2,7 +2,7 @@ import test_tabs { css }
 import server/scenarios { TestClient, wait }
 import ./account { joined }
 import ./disputes { disputed_league }
-import ./league { hand_in, moment, new_league, read_all }
+import ./league { hand_in, new_league, read_all }
 import ./main { play }
 
 with scenarios, test_tabs
@@ -24,11 +24,6 @@ test "a scorer is asked for their book until it's in, and a commissioner hears w
     hand_in(league.bo, league.game, [1, 0])
     expect tasks_of(league.bo).is_empty() and tasks_of(league.office).is_empty()
   })
-}
-
-test "a book is late from just 24 hours after its game starts" {
-  starts = moment("02-28T18:00")
-  expect not is_late(starts, starts + 24h - 1ms) and is_late(starts, starts + 24h)
 }
 
 test "a dispute that holds up a result comes before an older one that doesn't" {

@@ -78,6 +78,9 @@ view Pending(standing: Standing) {
     if standing.record.runs_waiting > 0 {
       <span class="badge hue-1">"{standing.record.runs_waiting} awaiting runs"</span>
     }
+    if standing.overdue > 0 {
+      <span class="badge danger">"{standing.overdue.with_noun("book", "books")} overdue"</span>
+    }
   </span>
 }
 
