@@ -2,10 +2,13 @@
 // each step. The model is written from NOTES.md, and calls none of the scoring code.
 import calls { Seen }
 import server/scenarios { TestClient, kill, start }
+import ../share/forfeit { Against }
 import ../share/line_score { HalfNumber, Line, Runs }
 import ../share/sides { Both, Side }
+import ./books { Turn }
 import ./disputes
-import ./league { League, details, hand_in, new_league }
+import ./forfeits { forfeiting }
+import ./league { League, details, new_league }
 import ./main { play }
 import ./people { invited }
 import ./record { Record }
@@ -20,11 +23,23 @@ type ShortLine = List<FewRuns> where 2 <= it.size <= 4
 type FewHalves = Int where 0 <= it < 4
 type TeamNumber = Int where 0 <= it < 3
 
-type Step = concede(Side, FewHalves) | rule(FewHalves, FewRuns) | strike | restore | crash
-type Steps = List<Step> where it.size <= 6
+type Step =
+  | concede(Side, FewHalves)
+  | rule(FewHalves, FewRuns)
+  | strike
+  | restore
+  | crash
+  | hand_in(Side)
+  | forfeit(Side)  // by that side's scorer
+  | declare(Against)
+  | lift
 
-// The home team is the next after the away team.
-data Plan { away: TeamNumber, books: Both<ShortLine>, steps: Steps }
+type Steps = List<Step> where it.size <= 12
+type FewSteps = List<Step> where it.size <= 3
+
+// The home team is the next after the away team. Each team tries to hand in its book after the
+// `early` steps, and `steps` follow.
+data Plan { away: TeamNumber, books: Both<ShortLine>, early: FewSteps, steps: Steps }
 type Plans = List<Plan> where 2 <= it.size <= 5
 
 // ## The model
@@ -35,6 +50,8 @@ data ModelGame {
   books: Both<ShortLine>,
   possible: List<(Int, Int)>,
   is_struck: Bool = false,
+  books_in: List<Side> = [],
+  forfeiters: List<Side> = [],
 }
 
 fn model_of(plan: Plan) -> ModelGame {
@@ -61,16 +78,41 @@ fn ModelGame.apply(edit self, step: Step) -> Bool {
   match step {
     :concede(side, half) => @settle(half, @conceded_runs(side, half))
     :rule(half, runs) => @settle(half, runs)
-    :strike => not replace(edit @is_struck, true)
+    :strike =>
+      not @books_in.is_empty() and @forfeiters.is_empty() and not replace(edit @is_struck, true)
     :restore => {
       @is_struck = false
       true
     }
     :crash => true
+    :hand_in(side) => {
+      if not @is_waiting() { return false }
+      if not @books_in.has(side) { @books_in.push(side) }
+      true
+    }
+    :forfeit(side) => @forfeit([side])
+    :declare(:away) => @forfeit([:away])
+    :declare(:home) => @forfeit([:home])
+    :declare(:both) => @forfeit([:away, :home])
+    :lift => {
+      @forfeiters.clear()
+      true
+    }
   }
 }
 
+fn ModelGame.is_waiting(self) -> Bool {
+  @books_in.size < 2 and not @is_struck and @forfeiters.is_empty()
+}
+
+fn ModelGame.forfeit(edit self, sides: [Side]) -> Bool {
+  if not @is_waiting() { return false }
+  @forfeiters.extend(sides)
+  true
+}
+
 fn ModelGame.settle(edit self, half: Int, runs: Int) -> Bool {
+  if @books_in.size < 2 { return false }
   (fewest, most) = @possible[half]
   if @is_struck or fewest == most or runs < fewest or runs > most { return false }
   @possible[half] = (runs, runs)
@@ -87,6 +129,16 @@ fn expected_record(season: [ModelGame], team: Int) -> Record {
   for game in season {
     if game.is_struck or (game.teams.away != team and game.teams.home != team) { continue }
     first = if game.teams.away == team { 0 } else { 1 }
+    if game.forfeiters.has(Side.all[first]) {
+      total.losses += 1
+      total.forfeits += 1
+      if game.forfeiters.size == 1 { total.runs_against += 7 }
+    } else if game.forfeiters.size == 1 {
+      total.wins += 1
+      total.runs_for += 7
+    }
+
+    if game.books_in.size < 2 { continue }
     ((our_low, our_high), (their_low, their_high)) = (game.totals(first), game.totals(1 - first))
     if our_low > their_high { total.wins += 1 }
     if their_low > our_high { total.losses += 1 }
@@ -104,11 +156,22 @@ fn expected_record(season: [ModelGame], team: Int) -> Record {
   total
 }
 
+// Each of the model's games started days ago.
+fn expected_overdue(season: [ModelGame], team: Int) -> Int {
+  season.count(
+    game => game.is_waiting()
+      and Side.all.any(side => { game.teams.of(side) == team and not game.books_in.has(side) })
+  )
+}
+
 // This compares shares as fractions, where the server uses floats.
 fn is_ahead(ours: Record, theirs: Record) -> Bool {
   ((our_points, our_most), (their_points, their_most)) = (share(ours), share(theirs))
-  (our_points * their_most, ours.wins - ours.losses, ours.runs_for - ours.runs_against)
-    > (their_points * our_most, theirs.wins - theirs.losses, theirs.runs_for - theirs.runs_against)
+  (our_points * their_most, tie_breaks(ours)) > (their_points * our_most, tie_breaks(theirs))
+}
+
+fn tie_breaks(total: Record) -> (Int, Int, Int) {
+  (total.wins - total.losses, -total.forfeits, total.runs_for - total.runs_against)
 }
 
 fn share(total: Record) -> (Int, Int) {
@@ -133,6 +196,17 @@ fn send(office: TestClient, sides: Both<TestClient>, id: Str, game: ModelGame, s
       struck_at = details(office, id).struck?.at else Moment.epoch()
       office.post_call(Server.strikes.restore(id, Seen.of(struck_at)))
     }
+    :hand_in(side) => {
+      turn = details(sides.of(side), id).turn else Turn { game_id: id, side, replaces: none }
+      line = Line(game.books.of(side).map(runs => Runs(runs)))
+      sides.of(side).post_call(Server.books.hand_in(Seen.of(turn), line))
+    }
+    :forfeit(side) => sides.of(side).post_call(forfeiting(office, id, forfeit.against(side)))
+    :declare(against) => office.post_call(forfeiting(office, id, against))
+    :lift => {
+      forfeit_id = details(office, id).forfeited?.id else ""
+      office.post_call(Server.forfeits.lift(id, Seen.of(forfeit_id)))
+    }
     :crash => {
       kill()
       start([])
@@ -150,8 +224,10 @@ fn expect_standings(league: League, team_ids: [Text], season: [ModelGame]) {
   shown = league.ann.send(Server.standings.list())
   expect shown.size == 3
   for row in shown {
-    total = expected[team_ids.find(row.team.id) else panic("not one of the teams")]
+    team = team_ids.find(row.team.id) else panic("not one of the teams")
+    total = expected[team]
     expect row.record == total
+    expect row.overdue == expected_overdue(season, team)
     expect row.place == 1 + expected.count(other => is_ahead(other, total))
     expect row.games_behind * 2.0 == F64(best - total.wins + total.losses)
   }
@@ -174,13 +250,9 @@ test "the standings agree with a plain model of the season" (plans: Plans) with 
       season.push(model_of(plan))
       Both { away, home } = copy season[i].teams
       id = league.schedule(team_ids[away], team_ids[home], "02-{10 + i}T18:00")
-      hand_in(clients[away], id, Line(plan.books.away.map(runs => Runs(runs))))
-      expect_standings(league, team_ids, season[..i])
-      hand_in(clients[home], id, Line(plan.books.home.map(runs => Runs(runs))))
-      expect_standings(league, team_ids, season)
-
       sides = Both { away: copy clients[away], home: copy clients[home] }
-      for step in plan.steps {
+      handing_in: List<Step> = [:hand_in(:away), :hand_in(:home)]
+      for step in plan.early + handing_in + plan.steps {
         was_accepted = send(league.office, sides, id, season[i], step)
         expect was_accepted == season[i].apply(step)
         expect_standings(league, team_ids, season)
