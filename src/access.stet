@@ -152,6 +152,15 @@ pub fn check_may_forfeit(db: State, user: User, game_id: Str, against: Against) 
   }
 }
 
+pub fn may_forfeit(db: State, user: User, game_id: Str, against: Against) -> Bool {
+  check_may_forfeit(db, user, game_id, against) catch _ { return false }
+  true
+}
+
+pub fn may_lift(db: State, user: User, game_id: Str) -> Bool {
+  may_judge(db, user, game_id) and db.forfeits.has(game_id)
+}
+
 // ## Sealed books
 // main.stet claims that only these functions can seal one or look inside it, and says who may open
 // it.

@@ -40,9 +40,12 @@ pub data Details {
   struck: Struck?,
   forfeited: Forfeited?,
   situation: Situation,
+  overdue: Both<Bool>,
   turn: Turn?,  // The book that this person may enter or correct.
   may_reschedule: Bool,
   may_strike: Bool,  // or restore
+  may_forfeit: List<Against>,
+  may_lift: Bool,
 }
 
 export query get(user: User, db: State, now: Now, id: Text) -> Details {
@@ -54,9 +57,15 @@ export query get(user: User, db: State, now: Now, id: Text) -> Details {
     struck: struck(db, id),
     forfeited: forfeited(db, id),
     situation: forfeits.situation(db, id, game),
+    overdue: Both {
+      away: games.is_overdue(db, id, game, :away, now),
+      home: games.is_overdue(db, id, game, :home, now),
+    },
     turn: turn(db, user, id, now),
     may_reschedule: access.may_reschedule(db, user, id),
     may_strike: access.may_strike(db, user, id),
+    may_forfeit: Against.all.filter(against => access.may_forfeit(db, user, id, against)),
+    may_lift: access.may_lift(db, user, id),
   }
 }
 

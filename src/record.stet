@@ -15,7 +15,15 @@ pub data Record {
 }
 
 // For claims that are about each number in a record.
-pub type Column = wins | losses | ties | forfeits | runs_for | runs_against | runs_waiting | undecided
+pub type Column =
+  | wins
+  | losses
+  | ties
+  | forfeits
+  | runs_for
+  | runs_against
+  | runs_waiting
+  | undecided
 
 pub spec fn Record.at(self, column: Column) -> Int {
   match column {

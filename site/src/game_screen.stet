@@ -1,10 +1,10 @@
 // One game, from its place on the schedule to its final score.
-import locale
-import ../../src/game_details
-import ../../src/games { Fixture }
+import widgets/menus
+import ../../src/game_details { Details }
 import ./compared_books { ComparedBooks }
+import ./forfeiting { ForfeitDialog, ForfeitNotice, OverdueNotice }
 import ./game_card { StageBadge }
-import ./layout { Shell }
+import ./layout { GameMenu, Shell }
 import ./schedule_forms { RescheduleMenu }
 import ./striking { StrikeMenu, StruckNotice }
 import ./verdict { Verdict }
@@ -15,17 +15,24 @@ view GameScreen(id: Text) at "/games/{id}" in Shell {
   live game = await Server.game_details.get(id)
   live fixture = @game.summary.fixture
   live title = wording.matchup(@fixture.teams)
+  var is_forfeiting = false
 
   <title>{@title}</title>
   <header>
     <hgroup>
       <h1>{@title}</h1>
-      <p>{time_and_place(@fixture)}</p>
+      <p>{wording.time_and_place(@fixture)}</p>
     </hgroup>
     <StageBadge game={@game.summary}/>
-    if @game.may_reschedule { <RescheduleMenu fixture={@fixture}/> }
-    if @game.may_strike and @game.struck is none { <StrikeMenu game={@game.summary}/> }
+    <Options game={@game} on.forfeit={@is_forfeiting = true}/>
   </header>
+  if @is_forfeiting {
+    <ForfeitDialog game={@game} on.close={@is_forfeiting = false}/>
+  }
+  <OverdueNotice game={@game} on.declare={@is_forfeiting = true}/>
+  if @game.forfeited is some(forfeited) {
+    <ForfeitNotice fixture={@fixture} forfeited={forfeited} may_lift={@game.may_lift}/>
+  }
   if @game.struck is some(struck) {
     <StruckNotice fixture={@fixture} struck={struck} may_restore={@game.may_strike}/>
   }
@@ -37,12 +44,23 @@ view GameScreen(id: Text) at "/games/{id}" in Shell {
   }
 }
 
-fn time_and_place(fixture: Fixture) -> Text {
-  parts = [
-    locale.moment_date(fixture.starts, :full),
-    locale.moment_time(fixture.starts),
-    copy fixture.field,
-  ]
+// There's one menu at most, and a forfeit is its last item.
+view Options(game: Details, on.forfeit) {
+  live may_forfeit = not game.may_forfeit.is_empty()
 
-  parts.filter(part => not part.is_blank()).join(" · ")
+  if game.may_reschedule {
+    <RescheduleMenu fixture={game.summary.fixture}>
+      if @may_forfeit { <ForfeitItem on.click={on.forfeit()}/> }
+    </RescheduleMenu>
+  } else if game.may_strike and game.struck is none {
+    <StrikeMenu game={game.summary}>
+      if @may_forfeit { <ForfeitItem on.click={on.forfeit()}/> }
+    </StrikeMenu>
+  } else if @may_forfeit {
+    <GameMenu><ForfeitItem on.click={on.forfeit()}/></GameMenu>
+  }
+}
+
+view ForfeitItem(on.click) {
+  <menus.MenuItem on.click={on.click()}>"Forfeit this game"</menus.MenuItem>
 }

@@ -1,14 +1,13 @@
 // The forms with which a commissioner adds, moves and removes a game.
 import calls
 import editing { Draft }
-import icons { Icon }
 import router
 import widgets/dialog
 import widgets/menus
 import ../../src/games { Fixture }
 import ../../src/schedule { Slot }
 import ../../src/teams { NamedTeam }
-import ./layout { DialogButtons, Field }
+import ./layout { DialogButtons, Field, GameMenu }
 
 pub view NewGameDialog(league: [NamedTeam], on.close) {
   <dialog.Dialog aria-label="New game" on.close={on.close()}>
@@ -45,7 +44,7 @@ view TeamSelect(label: Str, league: [NamedTeam], ...select) {
   </div>
 }
 
-pub view RescheduleMenu(fixture: Fixture) {
+pub view RescheduleMenu(fixture: Fixture, children: view()) {
   live decision = calls.deciding_on(fixture)
   var is_moving = false
 
@@ -58,11 +57,11 @@ pub view RescheduleMenu(fixture: Fixture) {
     }
   }
 
-  <menus.Menu aria-label="Game options" class="icon">
-    view label() { <Icon name={icons.ellipsis}/> }
+  <GameMenu>
     <menus.MenuItem on.click={@is_moving = true}>"Move"</menus.MenuItem>
     <menus.MenuItem on.click={remove()}>"Remove"</menus.MenuItem>
-  </menus.Menu>
+    children()
+  </GameMenu>
   if @is_moving {
     <MoveDialog fixture={fixture} on.close={@is_moving = false}/>
   }

@@ -1,6 +1,5 @@
 // Striking a game from the standings, the notice that it has been, and restoring it.
 import calls
-import icons { Icon }
 import locale
 import widgets/dialog
 import widgets/menus
@@ -8,16 +7,16 @@ import ../../src/game_details { Struck }
 import ../../src/games { Fixture, Summary }
 import ../../src/strikes
 import ./game_card { GameCards }
-import ./layout { DialogButtons }
+import ./layout { DialogButtons, GameMenu }
 
-pub view StrikeMenu(game: Summary) {
+pub view StrikeMenu(game: Summary, children: view()) {
   live decision = calls.deciding_on(game)
   var is_asking = false
 
-  <menus.Menu aria-label="Game options" class="icon">
-    view label() { <Icon name={icons.ellipsis}/> }
+  <GameMenu>
     <menus.MenuItem on.click={@is_asking = true}>"Strike from the standings"</menus.MenuItem>
-  </menus.Menu>
+    children()
+  </GameMenu>
   if @is_asking {
     <dialog.Dialog aria-label="Strike this game" on.close={@is_asking = false}>
       <form on.submit={await Server.strikes.strike(@decision.seen, form)}>

@@ -10,6 +10,7 @@ import ./scoreboard { BookBoard }
 pub view WaitingForBooks(game: Details) {
   live playing = game.summary.fixture.teams
   live own_line = game.sealed?.line
+  live is_forfeited = game.forfeited is not none
   var is_correcting = game.turn is some(begun)
     and begun.replaces is not none
     and drafts.exists(book_form.draft_name(begun))
@@ -22,6 +23,7 @@ pub view WaitingForBooks(game: Details) {
         <Envelope
           team={@playing.of(side).name}
           book={if game.sealed?.side == side { game.sealed } else { none }}
+          is_expected={not @is_forfeited}
         />
       }
     </div>
@@ -39,7 +41,11 @@ pub view WaitingForBooks(game: Details) {
       <header>
         <hgroup>
           <h2>"Your book"</h2>
-          <p>"Nobody else can see this until the other team's is in."</p>
+          if @is_forfeited {
+            <p>"It stays sealed, so nobody else can see it."</p>
+          } else {
+            <p>"Nobody else can see this until the other team's is in."</p>
+          }
         </hgroup>
         if game.turn is not none {
           <button on.click={@is_correcting = true}>"Correct it"</button>
@@ -50,17 +56,29 @@ pub view WaitingForBooks(game: Details) {
   }
 }
 
-view Envelope(team: Str, book: Sealed?) {
+view Envelope(team: Str, book: Sealed?, is_expected: Bool) {
   <div class="envelope" class.sealed={book is not none}>
-    <Icon name={if book is none { icons.hourglass } else { icons.lock }}/>
+    <Icon
+      name={
+        if book is not none {
+          icons.lock
+        } else if is_expected {
+          icons.hourglass
+        } else {
+          icons.minus
+        }
+      }
+    />
     <div>
       <strong>"{team} book"</strong>
       <p class="muted">
         if book is some(sealed) {
           "Sealed by {sealed.scorer}, "
           <RelativeTime at={sealed.handed_in} is_past={true}/>
-        } else {
+        } else if is_expected {
           "Not in yet"
+        } else {
+          "Not handed in"
         }
       </p>
     </div>

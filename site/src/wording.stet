@@ -1,7 +1,9 @@
-// How a score is put into words.
+// How a game and its score are put into words.
+import locale
 import ../../share/line_score { HalfNumber, Runs }
 import ../../share/scoring { Half, Range, Score }
 import ../../share/sides { Both, Side }
+import ../../src/games { Fixture }
 import ../../src/teams { NamedTeam }
 
 // A range has no dash in it, since 6–7 would be read as a score.
@@ -18,6 +20,16 @@ pub fn runs(count: Int) -> Text { count.with_noun("run", "runs") }
 pub fn half_innings(count: Int) -> Text { count.with_noun("half-inning", "half-innings") }
 
 pub fn matchup(playing: Both<NamedTeam>) -> Text { "{playing.away.name} at {playing.home.name}" }
+
+pub fn time_and_place(fixture: Fixture) -> Text {
+  parts = [
+    locale.moment_date(fixture.starts, :full),
+    locale.moment_time(fixture.starts),
+    copy fixture.field,
+  ]
+
+  parts.filter(part => not part.is_blank()).join(" · ")
+}
 
 pub fn both_numbers(half: Half, playing: Both<NamedTeam>) -> Text {
   Side.all.map(side => "{half.runs_in(side)} in the {playing.of(side).name} book").join(", and ")
