@@ -1,7 +1,7 @@
 // Scenes that read back what the page shows of two books.
 import test_tabs { BrowserTab, css }
-import server/scenarios
-import ../share/line_score { Line }
+import server/scenarios { becomes_true }
+import ../share/line_score { Line, Runs }
 import ./account { joined }
 import ./league { board, new_league, read_all }
 import ./main { play }
@@ -65,4 +65,33 @@ test "books that agree are final at once" {
 
 test "a game that ends level is a tie" {
   play(() => { expect compared([0, 0], [0, 0]).is_visible("A tie, 0–0") })
+}
+
+// Whether each match is wholly inside the board's green box.
+fn is_in_view(tab: BrowserTab, selector: Str) -> Bool {
+  fence = tab.bounding_box(css(".fence"))
+  boxes = tab.bounding_boxes(css(selector))
+  boxes.size == 3
+    and boxes.all(box => fence.x <= box.x and box.x + box.width <= fence.x + fence.width)
+}
+
+test "a board keeps its teams and totals in view on a phone, and says when the innings scroll" {
+  set_time_limit(2m)
+  play(() => {
+    innings = each(7, 9, 30)
+    tab = compared(Line(List.filled(2 * innings, Runs(1))), Line(List.filled(2 * innings, Runs(2))))
+    tab.resize(390, 800)
+    expect becomes_true(2s, () => tab.is_visible("Scroll for more innings") == (innings > 7))
+    for distance in [0.0, 2000.0] {
+      tab.scroll_by(css(".scoreboard"), distance, 0.0)
+      expect is_in_view(tab, ".scoreboard tr > :first-child")
+      expect is_in_view(tab, ".scoreboard tr > :last-child")
+    }
+
+    last_inning = tab.bounding_box(css(".scoreboard th:nth-last-child(2)"))
+    expect last_inning.x + last_inning.width
+      <= tab.bounding_box(css(".scoreboard th:last-child")).x + 1.0
+    tab.resize(1200, 800)
+    expect becomes_true(2s, () => tab.is_visible("Scroll for more innings") == (innings == 30))
+  })
 }

@@ -14,6 +14,17 @@
 .scoreboard :global(td:first-child) { width: 25%; font-size: 1.05rem }
 .total { color: #ffe08a }
 
+/* The innings scroll between the teams, which `pin-first` holds, and the totals. */
+.scoreboard { margin-inline: 0; padding-inline: 0 }
+.scoreboard :global(:is(td, th):last-child) {
+  position: sticky;
+  inset-inline-end: 0;
+  z-index: 3;
+  border-inline-start: 1px solid var(--border);
+  background-color: var(--background);
+}
+.scroll-hint { display: flex; align-items: center; justify-content: center; gap: .4rem; margin-top: .25rem }
+
 .differs { display: inline-grid; overflow: hidden; border-radius: 5px; outline: 3px solid #ffc53d; vertical-align: middle }
 .differs span { min-width: 2.25rem; font-size: 1.1rem; font-weight: 700; line-height: 1.55rem }
 .differs .away-book, .differs .home-book { color-scheme: light }
