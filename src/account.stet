@@ -11,10 +11,11 @@ pub type UserName = state.UserName
 
 pub fn name_of(db: State, user_id: Str) -> Text { db.names.get(user_id) else "" }
 
-pub data Me { name: Text, team: NamedTeam?, is_commissioner: Bool }
+pub data Me { id: Text, name: Text, team: NamedTeam?, is_commissioner: Bool }
 
 export query me(user: User, db: State) -> Me {
   Me {
+    id: user.id,
     name: name_of(db, user.id),
     team: teams.scored_by(db, user.id),
     is_commissioner: roles.is_commissioner(user.role),

@@ -7,7 +7,7 @@ import ./state { State }
 import ./teams { NamedTeam }
 
 pub data Scorer { key id: Text, name: Text, may_release: Bool }
-pub data Roster { team: NamedTeam, scorers: List<Scorer> }
+pub data Roster { team: NamedTeam, scorers: List<Scorer>, has_games: Bool }
 
 pub fn of_team(db: State, staff: Staff, team_id: Str) -> List<Scorer> {
   ids = db.scorers.all_with_key(it => it.team, team_id).keys()
@@ -21,7 +21,11 @@ pub fn of_team(db: State, staff: Staff, team_id: Str) -> List<Scorer> {
 }
 
 export query rosters(staff: Staff, db: State) -> List<Roster> {
-  teams.by_name(db).map(team => Roster { team, scorers: of_team(db, staff, team.id) })
+  teams.by_name(db).map(team => Roster {
+    team,
+    scorers: of_team(db, staff, team.id),
+    has_games: db.games.count_by(it => it.team, team.id) > 0,
+  })
 }
 
 export mutation assign(_: Staff, edit db: State, edit tx: Tx, team_id: Text, person_id: Text) {

@@ -1,5 +1,5 @@
 import calls { Seen }
-import test_tabs { css }
+import test_tabs { BrowserTab, css }
 import server/scenarios { TestClient, becomes_true, wait }
 import ./account { commissioner }
 import ./disputes
@@ -156,5 +156,41 @@ test "the page tells a commissioner that it takes another to take them off" with
     wait(1s)
     tab.click("Take cy off Newts")
     expect roster_names(cy) == ["Herons: bo", "Newts: ", "Otters: ann"]
+  })
+}
+
+fn add_scorer(tab: BrowserTab, team: Str, name: Str) {
+  tab.click("Add a scorer for {team}")
+  tab.type("Scorer", name)
+  tab.click(css("[role=option]"))
+  tab.click("Add scorer")
+}
+
+test "a commissioner is asked before putting themselves on a team that has games" with test_tabs {
+  play(() => {
+    office = new_league().office
+    tab = office.open_tab("/league")
+    add_scorer(tab, "Otters", "admin")
+    expect tab.is_visible(
+      "This team has games. It will take another commissioner to rule on those games, or to take you off the team."
+    )
+    tab.click("Go back")
+    expect roster_names(office) == ["Herons: bo", "Otters: ann"]
+
+    tab.click("Add scorer")
+    tab.click("Put me on the team")
+    expect roster_names(office) == ["Herons: bo", "Otters: Commissioner, ann"]
+    expect not tab.is_visible("Add scorer")
+  })
+}
+
+test "nobody is asked about adding someone else, or joining a team with no games" with test_tabs {
+  play(() => {
+    (office, _) = (new_league().office, invited("cy", :commissioner))
+    _ = office.send(Server.teams.add("Newts"))
+    tab = office.open_tab("/league")
+    add_scorer(tab, "Otters", "cy")
+    add_scorer(tab, "Newts", "admin")
+    expect roster_names(office) == ["Herons: bo", "Newts: Commissioner", "Otters: ann, cy"]
   })
 }

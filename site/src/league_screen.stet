@@ -7,12 +7,14 @@ import text_search
 import widgets/combobox
 import widgets/dialog
 import widgets/menus
+import ../../src/account
 import ../../src/people
-import ../../src/scorers { Scorer }
+import ../../src/scorers { Roster }
 import ../../src/teams { NamedTeam }
 import ./layout { DialogButtons, Field, Shell }
 
 view LeagueScreen() at "/league" in Shell {
+  live me = await Server.account.me()
   live league = await Server.scorers.rosters()
 
   <title>"Teams"</title>
@@ -28,7 +30,7 @@ view LeagueScreen() at "/league" in Shell {
   }
   <div class="team-cards" tabindex="-1">
     for roster in @league key roster.team.id {
-      <TeamCard team={roster.team} keepers={roster.scorers}/>
+      <TeamCard roster={roster} my_id={@me.id}/>
     }
   </div>
 }
@@ -46,31 +48,35 @@ view NewTeamForm() {
   </form>
 }
 
-view TeamCard(team: NamedTeam, keepers: [Scorer]) {
-  live decision = calls.deciding_on(team)
+view TeamCard(roster: Roster, my_id: Text) {
+  live decision = calls.deciding_on(roster.team)
   var is_renaming = false
 
   action remove() {
     skip if running
 
-    if await dialog.confirm("Remove {team.name}?", accept: "Remove team", is_destructive: true) {
+    if await dialog.confirm(
+      "Remove {roster.team.name}?",
+      accept: "Remove team",
+      is_destructive: true,
+    ) {
       await Server.teams.remove(@decision.seen)
     }
   }
 
   <article class="card stack team-card">
     <div class="row">
-      <Avatar name={team.name}/>
-      <h2>{team.name}</h2>
-      <menus.Menu aria-label="Options for {team.name}" class="ghost icon end">
+      <Avatar name={roster.team.name}/>
+      <h2>{roster.team.name}</h2>
+      <menus.Menu aria-label="Options for {roster.team.name}" class="ghost icon end">
         view label() { <Icon name={icons.ellipsis}/> }
         <menus.MenuItem on.click={@is_renaming = true}>"Rename"</menus.MenuItem>
         <menus.MenuItem on.click={remove()}>"Remove"</menus.MenuItem>
       </menus.Menu>
     </div>
-    <ScorerList team={team} keepers={keepers}/>
+    <ScorerList roster={roster} my_id={my_id}/>
     if @is_renaming {
-      <RenameDialog team={team} on.close={@is_renaming = false}/>
+      <RenameDialog team={roster.team} on.close={@is_renaming = false}/>
     }
   </article>
 }
@@ -94,40 +100,40 @@ view RenameDialog(team: NamedTeam, on.close) {
   </dialog.Dialog>
 }
 
-view ScorerList(team: NamedTeam, keepers: [Scorer]) {
+view ScorerList(roster: Roster, my_id: Text) {
   var is_adding = false
 
   <ul class="scorers" aria-label="Scorers" tabindex="-1">
-    if keepers.is_empty() { <li><p class="status warning">"No scorer yet"</p></li> }
-    for scorer in keepers {
+    if roster.scorers.is_empty() { <li><p class="status warning">"No scorer yet"</p></li> }
+    for scorer in roster.scorers {
       <li>
         <Icon name={icons.pencil}/>
         <span>{scorer.name}</span>
         <button
           class="ghost icon small end"
-          aria-label="Take {scorer.name} off {team.name}"
+          aria-label="Take {scorer.name} off {roster.team.name}"
           disabled={not scorer.may_release}
-          on.click={await Server.scorers.release(team.id, scorer.id)}
+          on.click={await Server.scorers.release(roster.team.id, scorer.id)}
         >
           <Icon name={icons.x}/>
         </button>
       </li>
     }
   </ul>
-  if keepers.any(scorer => not scorer.may_release) {
+  if roster.scorers.any(scorer => not scorer.may_release) {
     <small class="muted">
       "Your team has games, so another commissioner has to take you off it."
     </small>
   }
-  <button aria-label="Add a scorer for {team.name}" on.click={@is_adding = true}>
+  <button aria-label="Add a scorer for {roster.team.name}" on.click={@is_adding = true}>
     <Icon name={icons.plus}/>"Add a scorer"
   </button>
   if @is_adding {
-    <ScorerDialog team={team} on.close={@is_adding = false}/>
+    <ScorerDialog roster={roster} my_id={my_id} on.close={@is_adding = false}/>
   }
 }
 
-view ScorerDialog(team: NamedTeam, on.close) {
+view ScorerDialog(roster: Roster, my_id: Text, on.close) {
   var typed = ""
   live everyone = Server.people.list()
   live options = @everyone.map(all => {
@@ -137,15 +143,26 @@ view ScorerDialog(team: NamedTeam, on.close) {
       .filter(option => text_search.contains(option.label, @typed))
   })
 
-  <dialog.Dialog aria-label="A scorer for {team.name}" on.close={on.close()}>
+  // Returns false if they think better of it.
+  fn assign(person_id: Text) -> Bool {
+    if person_id == my_id and roster.has_games {
+      is_sure = await dialog.confirm(
+        "Put yourself on {roster.team.name}?",
+        "This team has games. It will take another commissioner to rule on those games, or to take you off the team.",
+        accept: "Put me on the team",
+        decline: "Go back",
+      )
+      if not is_sure { return false }
+    }
+
+    await Server.scorers.assign(roster.team.id, person_id)
+    true
+  }
+
+  <dialog.Dialog aria-label="A scorer for {roster.team.name}" on.close={on.close()}>
     // allow(unchecked-edit): this adds a scorer, and its field starts blank.
-    <form
-      on.submit={
-        await Server.scorers.assign(team.id, form)
-        on.close()
-      }
-    >
-      <h2>"A scorer for {team.name}"</h2>
+    <form on.submit={if await assign(form) { await on.close() }}>
+      <h2>"A scorer for {roster.team.name}"</h2>
       <combobox.SearchableSelect
         name="person_id"
         aria-label="Scorer"
