@@ -152,7 +152,14 @@ pub fn check_may_forfeit(db: State, user: User, game_id: Str, against: Against) 
   }
 }
 
-pub fn may_forfeit(db: State, user: User, game_id: Str, against: Against) -> Bool {
+// The same for a screen. Whoever may declare a double forfeit may declare any.
+pub fn forfeit_choices(db: State, user: User, game_id: Str) -> List<Against> {
+  if may_forfeit(db, user, game_id, :both) { return [:away, :home, :both] }
+  if may_forfeit(db, user, game_id, :away) { return [:away] }
+  if may_forfeit(db, user, game_id, :home) { [:home] } else { [] }
+}
+
+fn may_forfeit(db: State, user: User, game_id: Str, against: Against) -> Bool {
   check_may_forfeit(db, user, game_id, against) catch _ { return false }
   true
 }

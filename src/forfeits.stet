@@ -25,6 +25,19 @@ export mutation declare(
   against: Against,
   reason: ForfeitReason,
 ) {
+  spec sent = seen.value
+  spec is_current =
+    (old db).games.row(sent.game_id) is some(game) and sent == situation(old db, sent.game_id, game)
+  claim succeeds
+    == (is_current and (old db).allows_forfeit(user.id, user.role, sent.game_id, against))
+  claim if succeeds {
+    db.forfeits.row(sent.game_id) is some(saved)
+      and saved.against == against
+      and saved.reason == reason
+  }
+
+  claim changes_only_forfeit(old db, db, sent.game_id)
+
   id = seen.value.game_id
   seen.check_unchanged(
     situation(db, id, access.game(db, id)),
@@ -36,6 +49,14 @@ export mutation declare(
 }
 
 export mutation lift(_: Staff, edit db: State, edit tx: Tx, id: Text, forfeit_id: Seen<Text>) {
+  spec is_shown = (old db).forfeits.row(id)?.id == forfeit_id.value
+  claim if is_shown and (old db).is_judged_by(tx.user_id, id) {
+    succeeds and db.forfeits.row(id) is none
+  }
+
+  claim is_shown or identical(db, old db)
+  claim changes_only_forfeit(old db, db, id)
+
   access.check_is_neutral(db, tx.user_id, id)
   current = db.forfeits.get(id) else return
   forfeit_id.check_unchanged(
@@ -44,4 +65,10 @@ export mutation lift(_: Staff, edit db: State, edit tx: Tx, id: Text, forfeit_id
   )
 
   db.forfeits.remove(id)
+}
+
+// So a game whose forfeit is lifted is just as it was.
+spec fn changes_only_forfeit(before: State, after: State, game_id: Str) -> Bool {
+  after.forfeits.differs_only_at(before.forfeits, game_id)
+    and identical(after, State { ..before, forfeits: after.forfeits })
 }

@@ -57,14 +57,11 @@ export query get(user: User, db: State, now: Now, id: Text) -> Details {
     struck: struck(db, id),
     forfeited: forfeited(db, id),
     situation: forfeits.situation(db, id, game),
-    overdue: Both {
-      away: games.is_overdue(db, id, game, :away, now),
-      home: games.is_overdue(db, id, game, :home, now),
-    },
+    overdue: games.overdue(db, id, game, now),
     turn: turn(db, user, id, now),
     may_reschedule: access.may_reschedule(db, user, id),
     may_strike: access.may_strike(db, user, id),
-    may_forfeit: Against.all.filter(against => access.may_forfeit(db, user, id, against)),
+    may_forfeit: access.forfeit_choices(db, user, id),
     may_lift: access.may_lift(db, user, id),
   }
 }

@@ -72,11 +72,13 @@ fn stage(db: State, id: Str, starts: Moment, now: Moment) -> Stage {
 
 pub fn is_late(starts: Moment, now: Moment) -> Bool { now >= starts + time_to_hand_in }
 
-pub fn is_overdue(db: State, id: Str, game: Game, side: Side, now: Moment) -> Bool {
-  is_late(game.starts, now)
-    and not db.has_book_from(id, side)
-    and not db.strikes.has(id)
-    and not db.forfeits.has(id)
+// Whether each side's book is overdue.
+pub fn overdue(db: State, id: Str, game: Game, now: Moment) -> Both<Bool> {
+  is_due = is_late(game.starts, now) and not db.strikes.has(id) and not db.forfeits.has(id)
+  Both {
+    away: is_due and not db.has_book_from(id, :away),
+    home: is_due and not db.has_book_from(id, :home),
+  }
 }
 
 pub fn summary(db: State, id: Str, game: Game, now: Moment) -> Summary {

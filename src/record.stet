@@ -122,3 +122,21 @@ pub fn Record.net_runs(self) -> Int { @runs_for - @runs_against }
 pub fn Record.merit(self) -> (F64, Int, Int, Int) {
   (@win_share() else 0.5, @net_wins(), -@forfeits, @net_runs())
 }
+
+// Forfeiting is never a cheap way out: any loss on the field would have left the team better
+// ranked.
+pub fn losing_beats_forfeiting(
+  so_far: Record,
+  score: Score,
+  side: Side,
+  against: Against,
+) -> ProofOnly<Bool> {
+  claim result
+
+  if score.winner() != side.other() or against.winner() == side { return proof_only(true) }
+  var lost = so_far, forfeited = so_far
+  lost.add(score, side)
+  forfeited.add_forfeit(against, side)
+  is_as_good = forfeited.merit() >= lost.merit()
+  proof_only(not is_as_good)
+}

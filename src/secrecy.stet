@@ -4,10 +4,12 @@
 import calls { Edit, Seen }
 import server/backend { Now, Staff, Tx, User }
 import server/private_rows { Private }
+import ../share/forfeit { Against }
 import ../share/line_score { HalfNumber, Line, Runs }
 import ./access
 import ./books { Turn }
 import ./disputes
+import ./forfeits { ForfeitReason, Situation }
 import ./game_details
 import ./games { Fixture, Summary }
 import ./notes
@@ -206,6 +208,37 @@ pub fn restoring_tells_nothing(
 
   writes_alike(db, tx, swap, (edit world, edit its_tx) => {
     strikes.restore(staff, edit world, edit its_tx, id, struck_at)
+  })
+}
+
+pub fn forfeiting_tells_nothing(
+  db: State,
+  tx: Tx,
+  swap: Swap,
+  user: User,
+  seen: Seen<Situation>,
+  against: Against,
+  reason: ForfeitReason,
+) -> ProofOnly<Bool> fails nothing {
+  claim result
+
+  writes_alike(db, tx, swap, (edit world, edit its_tx) => {
+    forfeits.declare(user, edit world, edit its_tx, seen, against, reason)
+  })
+}
+
+pub fn lifting_tells_nothing(
+  db: State,
+  tx: Tx,
+  swap: Swap,
+  staff: Staff,
+  id: Text,
+  forfeit_id: Seen<Text>,
+) -> ProofOnly<Bool> fails nothing {
+  claim result
+
+  writes_alike(db, tx, swap, (edit world, edit its_tx) => {
+    forfeits.lift(staff, edit world, edit its_tx, id, forfeit_id)
   })
 }
 

@@ -1,7 +1,7 @@
 // The standings. They're worked out from the books each time, so they can't fall out of step.
 import fields
 import server/backend { Now, User }
-import ../share/sides { Side }
+import ../share/sides { Both, Side }
 import ./games
 import ./record { Column, Record }
 import ./state { Game, State }
@@ -29,18 +29,28 @@ export query list(_: User, db: State, now: Now) -> List<Standing> {
   claim succeeds and every standing in result { adds_up(db, standing.team.id, standing.record) }
 
   ranked = rank(teams.by_name(db).map(team => (copy team, record_of(db, team.id))))
-  ranked.map(standing => Standing { ..standing, overdue: overdue_books(db, standing.team.id, now) })
+  overdue = overdue_by_team(db, now)
+  ranked.map(standing => Standing { ..standing, overdue: overdue.get(standing.team.id) else 0 })
 }
 
-fn overdue_books(db: State, team_id: Str, now: Moment) -> Int {
-  db.games
-    .all_with_key(it => it.team, team_id)
+fn overdue_by_team(db: State, now: Moment) -> Map<Text, Int> {
+  // The proofs in secrecy.stet can follow a sealed book through `map`, but not through `for`.
+  season = db.games.all()
     .to_list()
-    .count(((id, game)) => { games.is_overdue(db, id, game, side_of(game, team_id), now) })
+    .map(((id, game)) => { (copy game.team_ids, games.overdue(db, id, game, now)) })
+
+  tally(season)
 }
 
-fn side_of(game: Game, team_id: Str) -> Side {
-  if game.team_ids.away == team_id { :away } else { :home }
+fn tally(season: [(Both<Text>, Both<Bool>)]) -> Map<Text, Int> {
+  var counts = Map<Text, Int>()
+  for (team_ids, is_overdue) in season {
+    for side in Side.all {
+      if is_overdue.of(side) { counts.get_or_insert(team_ids.of(side), 0) += 1 }
+    }
+  }
+
+  counts
 }
 
 fn record_of(db: State, team_id: Str) -> Record {
@@ -68,7 +78,7 @@ fn record_of(db: State, team_id: Str) -> Record {
 
     spec left = left.without(id)
     if db.strikes.has(id) { continue }
-    side = side_of(game, team_id)
+    side = if game.team_ids.away == team_id { Side.away } else { Side.home }
     if games.score(db, id) is some(score) {
       total.add(score, side)
     } else if db.forfeits.get(id) is some(recorded) {

@@ -28,6 +28,22 @@ pub spec fn State.allows_ruling(self, user_id: Str, key: (Text, Int), runs: Runs
     and is_neutral(self, user_id, key.0)
 }
 
+pub spec fn State.allows_forfeit(
+  self,
+  user_id: Str,
+  role: Int,
+  game_id: Str,
+  against: Against,
+) -> Bool {
+  if @opened.has(game_id) or @strikes.has(game_id) or @forfeits.has(game_id) { return false }
+  forfeits_own_team(self, user_id, game_id, against)
+    or (roles.is_commissioner(role) and @is_judged_by(user_id, game_id))
+}
+
+pub spec fn State.is_judged_by(self, commissioner_id: Str, game_id: Str) -> Bool {
+  @games.has(game_id) and is_neutral(self, commissioner_id, game_id)
+}
+
 spec fn takes_settlement(db: State, key: (Text, Int)) -> Bool {
   db.games.has(key.0)
     and not db.sealed.has(key.0)
