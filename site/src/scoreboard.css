@@ -19,10 +19,10 @@
 .scoreboard :global(:is(td, th):last-child) {
   position: sticky;
   inset-inline-end: 0;
-  z-index: 3;
   border-inline-start: 1px solid var(--border);
   background-color: var(--background);
 }
+.scoreboard :global(th:last-child) { z-index: 3 }
 .scroll-hint { display: flex; align-items: center; justify-content: center; gap: .4rem; margin-top: .25rem }
 
 .differs { display: inline-grid; overflow: hidden; border-radius: 5px; outline: 3px solid #ffc53d; vertical-align: middle }
