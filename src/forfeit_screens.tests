@@ -3,7 +3,7 @@ import test_tabs { BrowserTab, css }
 import server/scenarios { TestClient, becomes_true, wait }
 import ../share/forfeit { Against }
 import ./account { joined }
-import ./forfeits { forfeiting, lifting }
+import ./forfeits { ForfeitReason, forfeiting, lifting }
 import ./league { League, board, details, hand_in, new_league, read_all }
 import ./main { play }
 import ./people { invited }
@@ -167,5 +167,17 @@ test "a question about one forfeit doesn't lift the next" {
     expect tab.has_text(css("body"), page_hears.message)
     tab.visit("/")
     expect table_in(tab) == ["1 Herons 1 0 0 1.000 – 0 7 0 +7", "2 Otters 0 1 0 .000 1 1 0 7 −7"]
+  })
+}
+
+test "the longest reason fits a phone, even with no spaces" {
+  play(() => {
+    league = new_league()
+    league.bo.send(
+      forfeiting(league.bo, league.game, :home, reason: ForfeitReason("x".repeat(500)))
+    )
+    tab = game_tab(league, league.ann)
+    tab.resize(390, 800)
+    expect not tab.overflows_horizontally(css("html"))
   })
 }
