@@ -1,6 +1,6 @@
 // Scenes that read back what the page shows of two books.
 import test_tabs { BrowserTab, css }
-import server/scenarios { becomes_true }
+import server/scenarios
 import ../share/line_score { Line, Runs }
 import ./account { joined }
 import ./league { board, new_league, read_all }
@@ -75,13 +75,19 @@ fn is_in_view(tab: BrowserTab, selector: Str) -> Bool {
     and boxes.all(box => fence.x <= box.x and box.x + box.width <= fence.x + fence.width)
 }
 
+// The style sheet draws the hint, as a line under the table.
+fn shows_scroll_hint(tab: BrowserTab) -> Bool {
+  (box, table) = (tab.bounding_box(css(".scoreboard")), tab.bounding_box(css(".scoreboard table")))
+  box.height - table.height > 20.0
+}
+
 test "a board keeps its teams and totals in view on a phone, and says when the innings scroll" {
   set_time_limit(2m)
   play(() => {
     innings = each(7, 9, 30)
     tab = compared(Line(List.filled(2 * innings, Runs(1))), Line(List.filled(2 * innings, Runs(2))))
     tab.resize(390, 800)
-    expect becomes_true(2s, () => tab.is_visible("Scroll for more innings") == (innings > 7))
+    expect shows_scroll_hint(tab) == (innings > 7)
     for distance in [0.0, 2000.0] {
       tab.scroll_by(css(".scoreboard"), distance, 0.0)
       expect is_in_view(tab, ".scoreboard tr > :first-child")
@@ -92,6 +98,6 @@ test "a board keeps its teams and totals in view on a phone, and says when the i
     expect last_inning.x + last_inning.width
       <= tab.bounding_box(css(".scoreboard th:last-child")).x + 1.0
     tab.resize(1200, 800)
-    expect becomes_true(2s, () => tab.is_visible("Scroll for more innings") == (innings == 30))
+    expect shows_scroll_hint(tab) == (innings == 30)
   })
 }

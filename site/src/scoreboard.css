@@ -7,6 +7,7 @@
   border-radius: calc(var(--radius) * 1.5);
   background: var(--background);
   color: var(--foreground);
+  container-type: inline-size;
 }
 .scoreboard :global(td) { height: 4.25rem; padding-block: .25rem; font-size: 1.35rem; font-variant-numeric: tabular-nums }
 .scoreboard :global(tr:last-child td) { border-bottom: 0 }
@@ -15,7 +16,7 @@
 .total { color: #ffe08a }
 
 /* The innings scroll between the teams, which `pin-first` holds, and the totals. */
-.scoreboard { margin-inline: 0; padding-inline: 0 }
+.scoreboard { display: grid; grid-template-columns: minmax(min-content, 1fr); margin-inline: 0; padding-inline: 0 }
 .scoreboard :global(:is(td, th):last-child) {
   position: sticky;
   inset-inline-end: 0;
@@ -23,7 +24,23 @@
   background-color: var(--background);
 }
 .scoreboard :global(th:last-child) { z-index: 3 }
-.scroll-hint { display: flex; align-items: center; justify-content: center; gap: .4rem; margin-top: .25rem }
+
+/* The grid's column is as wide as the table, and 100cqw is the room for it. So this line has a
+   height just when the innings scroll. */
+.scoreboard::after {
+  content: "← Scroll for more innings →" / "";
+  position: sticky;
+  inset-inline-start: 0;
+  box-sizing: content-box;
+  width: 100cqw;
+  height: 0;
+  padding-bottom: clamp(0px, (100% - 100cqw - 1px) * 100, 1.5rem);
+  overflow: hidden;
+  color: var(--muted-foreground);
+  font-size: .8rem;
+  line-height: 1.5rem;
+  text-align: center;
+}
 
 .differs { display: inline-grid; overflow: hidden; border-radius: 5px; outline: 3px solid #ffc53d; vertical-align: middle }
 .differs span { min-width: 2.25rem; font-size: 1.1rem; font-weight: 700; line-height: 1.55rem }

@@ -1,17 +1,12 @@
 // A line score, with a row for each team and a column for each inning.
 import avatar { Avatar }
 import fields
-import icons { Icon }
-import page
 import extra/data_table
 import ../../share/line_score { Line, Runs, half_number }
 import ../../share/scoring { Half }
 import ../../share/sides { Both, Side }
 import ../../src/teams { NamedTeam }
 import ./wording
-
-// This many fit on the narrowest phone, so a board with no more needn't be measured.
-const innings_that_fit = 5
 
 data TeamRow { side: Side, team: Text }
 
@@ -32,9 +27,8 @@ view Scoreboard(halves: [Half], playing: Both<NamedTeam>, label: Str) {
   live rows = Side.all.map(side => TeamRow { side, team: playing.of(side).name })
   live columns = columns_for(halves.size)
   live table = data_table.table(@rows, row => row.side.name, @columns)
-  var id = page.uuid()
 
-  <div id="board-{@id}" class="fence dark">
+  <div class="fence dark">
     <data_table.Table table={@table} label={label} cards={false} class="scoreboard pin-first">
       view cell(row, field) {
         if field.to_int() is some(inning) {
@@ -47,28 +41,7 @@ view Scoreboard(halves: [Half], playing: Both<NamedTeam>, label: Str) {
         }
       }
     </data_table.Table>
-    if halves.size > 2 * innings_that_fit { <ScrollHint board="#board-{@id}"/> }
   </div>
-}
-
-// A phone has no scroll bar, and with the totals pinned nothing may look cut off.
-view ScrollHint(board: Text) {
-  var room = 0.0
-  var needed = 0.0
-
-  task measure_room {
-    await page.watch_rect("{board} .scoreboard", box => { @room = box?.width else 0.0 })
-  }
-
-  task measure_table {
-    await page.watch_rect("{board} table", box => { @needed = box?.width else 0.0 })
-  }
-
-  if @needed > @room + 1.0 {
-    <small class="scroll-hint muted">
-      <Icon name={icons.move_horizontal}/>"Scroll for more innings"
-    </small>
-  }
 }
 
 // One book, as it was handed in. Laid against itself, it has nothing in dispute.
