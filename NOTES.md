@@ -2,7 +2,7 @@
 
 ## Open questions
 
-There are none.
+- Should a commissioner who scores for one team be able to forfeit *all* of another team's remaining games? The ticket offers that to "commissioners", but rule 18 says that they can't give their own team a win by forfeit. The rule is kept: those games are left out of the list, and the question names them as needing another commissioner.
 
 ## Rules that must always hold
 
@@ -49,6 +49,8 @@ Forfeits:
 17. A game counts once at most: by its two books or by a forfeit, never both, even if the second book and a forfeit arrive at once.
 18. Only a team's own scorer or a neutral commissioner makes it forfeit, and only a neutral commissioner undoes that, by any route. So a forfeited game takes no book or correction, and can't be moved, removed or struck.
 19. Forfeiting and lifting never change a sealed book, or give away anything of its numbers.
+20. "Forfeit remaining games" forfeits all of the games that its question listed or none of them, even if one changes at that moment.
+21. It changes no game that its question didn't list.
 
 ## Other rules
 
@@ -71,7 +73,12 @@ Forfeits:
 - A forfeit needs a reason, of up to 500 characters and not blank. Every member sees who forfeited, who recorded it, when and why.
 - The page asks before a forfeit, and gives the result that will count. If the game has gained a book or been moved since the question opened, the person is stopped and asked to look again. Its start time passing, a corrected book or a renamed team doesn't stop them.
 - A forfeited game is in nobody's "Waiting on you". A book that's in stays sealed, and its scorer can still read it.
-- A forfeited game is listed among the finished ones, as "Forfeit" with its score or as "Double forfeit". It keeps its place on the schedule, so it's listed by its start even if that's still to come, and neither team can have another game at that moment.
+- A forfeited game is listed among the finished ones, as "Forfeit" with its score or as "Double forfeit". It keeps its place on the schedule, so it's listed by its start, and neither team can have another game at that moment.
+- On the first screen, a forfeited game stays under "Coming up", marked as a forfeit, until its start, and then joins "Latest games". The Games page has it under "Played" throughout.
+- Under Teams, a commissioner can forfeit a team's *remaining* games at once, with one reason. They're its games, past or upcoming, for which it hasn't handed in its book, and which aren't struck or forfeited. Each gets an ordinary forfeit, which is lifted by itself. Nothing marks the team as having quit.
+- That question lists the games from the earliest, with each one's opponent and start. If there are none it says so, and there's nothing to confirm.
+- It lists only the games that this commissioner could forfeit one at a time, and names the rest apart, as needing another commissioner. So one who scores for the team itself can forfeit its games, but for any in which they entered the rival's book.
+- If that list would now be different, or a listed game has gained a book or been moved, the commissioner is stopped and asked to look again. A start time passing, a corrected book, a renamed team or a change to any other game doesn't stop them.
 - A neutral commissioner can lift a forfeit, whoever recorded it, after a question. The game is then just as it was, and shows no trace of the forfeit. A screen that's behind can't lift a later forfeit than the one it shows.
 - A forfeit counts at once as a 7–0 win for the other team, runs included. A double forfeit is a loss for each, with no runs, and adds to each one's forfeits.
 - If a scorer would concede at their own book's number, their card says that they'd give up the better one in the other book.
