@@ -181,3 +181,30 @@ test "the longest reason fits a phone, even with no spaces" {
     expect not tab.overflows_horizontally(css("html"))
   })
 }
+
+// The start and the badge of each game in the first screen's section that links to `show`.
+pub fn games_under(tab: BrowserTab, show: Str) -> List<Text> {
+  read_all(tab, "section:has(a[href='/games?show={show}']) .particulars")
+}
+
+test "a forfeited game is coming up until its start, and then heads the latest games" {
+  play(() => {
+    league = new_league()
+    League { office, otters, herons, .. } = league
+    league.hand_in_both([5, 2], [5, 2])
+    _ = league.schedule(herons, otters, "03-08T18:00")
+    (against, badge) = each((Against.home, "Forfeit"), (Against.both, "Double forfeit"))
+    office.send(forfeiting(office, league.schedule(otters, herons, "03-01T09:10"), against))
+    yesterday: Text = "Feb 28 · 6:00 PM · Mill Park Final"
+    today: Text = "Mar 1 · 9:10 AM · Mill Park {badge}"
+    next_week: Text = "Mar 8 · 6:00 PM · Mill Park Upcoming"
+
+    tab = league.ann.open_tab("/")
+    wait(9m)
+    expect games_under(tab, "played") == [yesterday]
+    expect games_under(tab, "upcoming") == [today, next_week]
+    wait(1m + 5s)
+    expect games_under(tab, "played") == [today, yesterday]
+    expect games_under(tab, "upcoming") == [next_week]
+  })
+}

@@ -21,7 +21,8 @@ pub type Stage =
   | forfeited(Against)
   | struck
 
-pub data Summary { fixture: Fixture, stage: Stage }
+// A game may be forfeited before it starts, so its stage doesn't always say whether it has.
+pub data Summary { fixture: Fixture, stage: Stage, has_started: Bool }
 
 pub fn fixture(db: State, id: Str, game: Game) -> Fixture {
   playing = Both {
@@ -82,14 +83,21 @@ pub fn overdue(db: State, id: Str, game: Game, now: Moment) -> Both<Bool> {
 }
 
 pub fn summary(db: State, id: Str, game: Game, now: Moment) -> Summary {
-  Summary { fixture: fixture(db, id, game), stage: stage(db, id, game.starts, now) }
+  summary_of(db, fixture(db, id, game), now)
+}
+
+fn summary_of(db: State, shown: Fixture, now: Moment) -> Summary {
+  Summary {
+    fixture: shown,
+    stage: stage(db, shown.id, shown.starts, now),
+    has_started: now >= shown.starts,
+  }
 }
 
 // Returns every game, from the earliest to the latest. The stages are added by a `map` that can't
 // fail, since the proofs in secrecy.stet can't follow a sealed book through any other loop.
 pub fn in_order(db: State, now: Moment) -> List<Summary> {
-  fixtures_in_order(db)
-    .map(fixture => Summary { fixture, stage: stage(db, fixture.id, fixture.starts, now) })
+  fixtures_in_order(db).map(fixture => summary_of(db, fixture, now))
 }
 
 fn fixtures_in_order(db: State) -> List<Fixture> {

@@ -8,13 +8,18 @@ import ./layout { Shell }
 import ./standings_table { StandingsTable }
 import ./to_do_list { ToDoList }
 
+// A forfeit stays here until its start, which tells the other team not to turn up.
+fn is_coming_up(game: Summary) -> Bool {
+  game.stage is :upcoming | :forfeited(_) and not game.has_started
+}
+
 view HomeScreen() at "/" in Shell {
   live me = await Server.account.me()
   live ranked = await Server.standings.list()
   live season = await Server.games.list()
   live tasks = await Server.to_do.list()
-  live played = @season.filter(game => game.stage is not :upcoming).reversed()
-  live upcoming = @season.filter(game => game.stage is :upcoming)
+  live played = @season.filter(game => not is_coming_up(game)).reversed()
+  live upcoming = @season.filter(is_coming_up)
 
   <title>"Standings"</title>
   <ToDoList tasks={@tasks}/>
