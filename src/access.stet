@@ -159,7 +159,7 @@ pub fn forfeit_choices(db: State, user: User, game_id: Str) -> List<Against> {
   if may_forfeit(db, user, game_id, :home) { [:home] } else { [] }
 }
 
-fn may_forfeit(db: State, user: User, game_id: Str, against: Against) -> Bool {
+pub fn may_forfeit(db: State, user: User, game_id: Str, against: Against) -> Bool {
   check_may_forfeit(db, user, game_id, against) catch _ { return false }
   true
 }

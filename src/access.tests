@@ -16,6 +16,7 @@ import ./teams
 import ./scorers
 import ./disputes
 import ./forfeits { forfeiting, lifting }
+import ./remaining_games { forfeiting_all }
 import ./strikes
 import ./notes
 import ./game_details
@@ -60,10 +61,13 @@ test "only commissioners can tell what a member's email address is" with scenari
     (admin, (bo, _)) = (signed_in("admin"), invited("bo"))
     _ = worlds.secretly_either(
       owner: admin,
-      outsiders: [bo, anonymous()],
+      outsiders: [copy bo, anonymous()],
       () => admin.post_call(Server.people.invite("Ann", "ann@example.com", :member)),
       () => admin.post_call(Server.people.invite("Ann", "amy@example.com", :member)),
     )
+
+    quitting = forfeiting_all(admin, admin.send(Server.teams.add("Herons")))
+    for outsider in [copy bo, anonymous()] { _ = outsider.post_call(quitting) }
   })
 }
 
@@ -89,8 +93,8 @@ fn try_to_learn_book(edit worlds: two_worlds.Worlds, side: Side) {
   (league, fan, (teammate, teammate_id)) = (new_league(), joined("fan"), invited("cy"))
   scorers = Both { away: copy league.ann, home: copy league.bo }
   (owner, rival) = (scorers.of(side), scorers.of(side.other()))
-  team_id = if side is :away { league.otters } else { league.herons }
-  league.office.send(Server.scorers.assign(team_id, teammate_id))
+  team_ids = Both { away: copy league.otters, home: copy league.herons }
+  league.office.send(Server.scorers.assign(team_ids.of(side), teammate_id))
   outsiders = [copy rival, copy teammate, copy fan, anonymous(), copy league.office]
 
   turn = details(owner, league.game).turn else panic("they may enter it")
@@ -111,7 +115,7 @@ fn try_to_learn_book(edit worlds: two_worlds.Worlds, side: Side) {
     }
   }
 
-  try_forfeits(league, outsiders)
+  try_forfeits(league, team_ids.of(side.other()), outsiders)
   try_calls_on(league, league.game, outsiders)
   try_calls_on(league, league.schedule(league.herons, league.otters, "03-08T18:00"), outsiders)
   disputed = league.schedule(league.otters, league.herons, "02-21T18:00")
@@ -121,9 +125,10 @@ fn try_to_learn_book(edit worlds: two_worlds.Worlds, side: Side) {
 }
 
 // The commissioner is among the outsiders, so each forfeit is made and then lifted.
-fn try_forfeits(league: League, outsiders: [TestClient]) {
-  for against in Against.all {
-    declaring = forfeiting(league.office, league.game, against)
+fn try_forfeits(league: League, rival_team_id: Str, outsiders: [TestClient]) {
+  rivals_quit = forfeiting_all(league.office, rival_team_id)
+  for declaring in Against.all.map(against => forfeiting(league.office, league.game, against))
+      + [rivals_quit] {
     for outsider in outsiders { _ = outsider.post_call(declaring) }
     undoing = lifting(league.office, league.game)
     for outsider in outsiders {
@@ -165,6 +170,7 @@ fn set_up_users(name: Str) -> Customer {
       "/_calls/people/*",
       "/_calls/disputes/rule",
       "/_calls/forfeits/lift",
+      "/_calls/remaining_games/*",
       "/_calls/schedule/*",
       "/_calls/scorers/*",
       "/_calls/strikes/*",
@@ -178,7 +184,8 @@ fn set_up_users(name: Str) -> Customer {
 }
 
 // Makes the user a team's scorer, and gives that team a game that's disputed, one that's sealed,
-// one that's struck, one that's forfeited and two with no books. Returns the other team's scorer.
+// one that's struck, one that's forfeited and two with no books. A third team quits. Returns the
+// other team's scorer.
 fn set_up_games(admin: TestClient, user: TestClient, user_id: Str, name: Str) -> TestClient {
   (rival, rival_id) = invited("rival-{name}")
   ours = admin.send(Server.teams.add("{name}s"))
@@ -210,5 +217,8 @@ fn set_up_games(admin: TestClient, user: TestClient, user_id: Str, name: Str) ->
   }
 
   user.send(forfeiting(user, forfeited, :away))
+  quitters = admin.send(Server.teams.add("{name} quitters"))
+  _ = admin.send(Server.schedule.add(new_game(quitters, theirs, "03-15T18:00")))
+  admin.send(forfeiting_all(admin, quitters))
   rival
 }

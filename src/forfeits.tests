@@ -32,12 +32,12 @@ pub fn lifting(sender: TestClient, game_id: Str) -> calls.ExportCall<()> {
 }
 
 // The hand-in that this scorer would send from a screen that's drawn now.
-fn handing_in(scorer: TestClient, game_id: Str) -> calls.ExportCall<()> {
+pub fn handing_in(scorer: TestClient, game_id: Str) -> calls.ExportCall<()> {
   turn = details(scorer, game_id).turn else panic("they may not enter a book")
   Server.books.hand_in(Seen.of(turn), [9, 2])
 }
 
-fn moving(league: League, id: Str, to: Slot) -> calls.ExportCall<Slot> {
+pub fn moving(league: League, id: Str, to: Slot) -> calls.ExportCall<Slot> {
   fixture = details(league.office, id).summary.fixture
   Server.schedule.move(id, calls.Edit.of(Slot { starts: fixture.starts, field: fixture.field }, to))
 }

@@ -10,6 +10,7 @@ import ./game_details
 import ./games
 import ./notes
 import ./people
+import ./remaining_games
 import ./reset
 import ./schedule
 import ./scorers
@@ -36,6 +37,7 @@ pub fn add(edit router: backend.Router) {
   games.add_routes(edit router)
   notes.add_routes(edit router)
   people.add_routes(edit router)
+  remaining_games.add_routes(edit router)
   reset.add_routes(edit router)
   schedule.add_routes(edit router)
   scorers.add_routes(edit router)
