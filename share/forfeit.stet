@@ -1,7 +1,7 @@
 // The result of a game that's forfeited. The server counts it, and the page says it beforehand.
 import ./sides { Side }
 
-const winning_runs = 7
+pub const winning_runs = 7
 
 // Who forfeits.
 pub type Against = away | home | both

@@ -12,6 +12,7 @@ import ../../src/people
 import ../../src/scorers { Roster }
 import ../../src/teams { NamedTeam }
 import ./layout { DialogButtons, Field, Shell }
+import ./remaining_games_dialog { RemainingGamesDialog }
 
 view LeagueScreen() at "/league" in Shell {
   live me = await Server.account.me()
@@ -51,6 +52,7 @@ view NewTeamForm() {
 view TeamCard(roster: Roster, my_id: Text) {
   live decision = calls.deciding_on(roster.team)
   var is_renaming = false
+  var is_forfeiting = false
 
   action remove() {
     skip if running
@@ -71,12 +73,16 @@ view TeamCard(roster: Roster, my_id: Text) {
       <menus.Menu aria-label="Options for {roster.team.name}" class="ghost icon end">
         view label() { <Icon name={icons.ellipsis}/> }
         <menus.MenuItem on.click={@is_renaming = true}>"Rename"</menus.MenuItem>
+        <menus.MenuItem on.click={@is_forfeiting = true}>"Forfeit remaining games"</menus.MenuItem>
         <menus.MenuItem on.click={remove()}>"Remove"</menus.MenuItem>
       </menus.Menu>
     </div>
     <ScorerList roster={roster} my_id={my_id}/>
     if @is_renaming {
       <RenameDialog team={roster.team} on.close={@is_renaming = false}/>
+    }
+    if @is_forfeiting {
+      <RemainingGamesDialog team={roster.team} on.close={@is_forfeiting = false}/>
     }
   </article>
 }

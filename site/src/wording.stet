@@ -21,13 +21,10 @@ pub fn half_innings(count: Int) -> Text { count.with_noun("half-inning", "half-i
 
 pub fn matchup(playing: Both<NamedTeam>) -> Text { "{playing.away.name} at {playing.home.name}" }
 
-pub fn time_and_place(fixture: Fixture) -> Text {
-  parts = [
-    locale.moment_date(fixture.starts, :full),
-    locale.moment_time(fixture.starts),
-    copy fixture.field,
-  ]
+pub fn time_and_place(fixture: Fixture) -> Text { when_and_where(fixture.starts, fixture.field) }
 
+pub fn when_and_where(starts: Moment, field: Text) -> Text {
+  parts = [locale.moment_date(starts, :full), locale.moment_time(starts), copy field]
   parts.filter(part => not part.is_blank()).join(" · ")
 }
 
