@@ -159,9 +159,18 @@ pub fn forfeit_choices(db: State, user: User, game_id: Str) -> List<Against> {
   if may_forfeit(db, user, game_id, :home) { [:home] } else { [] }
 }
 
-pub fn may_forfeit(db: State, user: User, game_id: Str, against: Against) -> Bool {
+fn may_forfeit(db: State, user: User, game_id: Str, against: Against) -> Bool {
   check_may_forfeit(db, user, game_id, against) catch _ { return false }
   true
+}
+
+// A commissioner who isn't neutral may do only what a scorer could. This doesn't say whether the
+// game can still be forfeited.
+pub fn may_make_forfeit(db: State, commissioner_id: Str, game_id: Str, side: Side) -> Bool {
+  if is_neutral(db, commissioner_id, game_id) { return true }
+  db.games.get(game_id) is some(played)
+    and team_side(db, commissioner_id, played) == side
+    and not has_entered(db, commissioner_id, game_id, side.other())
 }
 
 pub fn may_lift(db: State, user: User, game_id: Str) -> Bool {

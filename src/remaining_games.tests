@@ -9,7 +9,6 @@ import ./main { play }
 import ./people { invited }
 import ./schedule { Slot }
 import ./scorers
-import ./strikes
 import ./teams
 
 with scenarios

@@ -13,6 +13,7 @@ import ./forfeits { ForfeitReason, Situation }
 import ./game_details
 import ./games { Fixture, Summary }
 import ./notes
+import ./remaining_games
 import ./schedule { Slot }
 import ./standings
 import ./state { NoteText, Reason, SealedBook, State, StrikeReason }
@@ -79,6 +80,17 @@ pub fn the_to_do_list_tells_nothing(db: State, swap: Swap, user: User, now: Now)
   claim result
 
   reads_alike(db, swap, world => to_do.list(user, world, now))
+}
+
+pub fn the_remaining_games_tell_nothing(
+  db: State,
+  swap: Swap,
+  staff: Staff,
+  team_id: Text,
+) -> ProofOnly<Bool> fails nothing {
+  claim result
+
+  reads_alike(db, swap, world => remaining_games.list(staff, world, team_id))
 }
 
 // ## Mutations
@@ -224,6 +236,25 @@ pub fn forfeiting_tells_nothing(
 
   writes_alike(db, tx, swap, (edit world, edit its_tx) => {
     forfeits.declare(user, edit world, edit its_tx, seen, against, reason)
+  })
+}
+
+pub fn forfeiting_all_tells_nothing(
+  db: State,
+  tx: Tx,
+  swap: Swap,
+  staff: Staff,
+  team_id: Text,
+  seen: Seen<List<Situation>>,
+  reason: ForfeitReason,
+) -> ProofOnly<Bool> fails nothing {
+  claim result
+
+  // Once the two lists are known to agree, nothing else reads a sealed book.
+  same_games = reads_alike(db, swap, world => remaining_games.of_team(world, tx.user_id, team_id))
+  prove same_games
+  writes_alike(db, tx, swap, (edit world, edit its_tx) => {
+    remaining_games.forfeit_all(staff, edit world, edit its_tx, team_id, seen, reason)
   })
 }
 

@@ -35,7 +35,9 @@ pub view RemainingGamesDialog(team: NamedTeam, on.close) {
       if not @left_out.is_empty() {
         <div class="alert warning">
           <div>
-            <p>"You aren't neutral in these games, so it takes another commissioner to forfeit them."</p>
+            <p>
+              "You aren't neutral in these games, so it takes another commissioner to forfeit them."
+            </p>
             <GameList label="Games left out" games={@left_out}/>
           </div>
         </div>
@@ -68,7 +70,9 @@ view GameList(label: Str, games: [RemainingGame]) {
       <li>
         <div>
           "Against {game.opponent}"
-          <small style.white-space="normal">{wording.when_and_where(game.situation.starts, game.situation.field)}</small>
+          <small style.white-space="normal">
+            {wording.when_and_where(game.situation.starts, game.situation.field)}
+          </small>
         </div>
         if game.situation.books_in.of(game.side.other()) {
           <span class="badge">"One book in"</span>
