@@ -38,6 +38,8 @@ pub fn of_team(db: State, user_id: Str, team_id: Str) -> List<RemainingGame> {
 
   // The proofs in secrecy.stet can follow a sealed book through `map`, but not `filter_map`.
   found = scheduled.map(((id, game)) => remaining(db, user_id, team_id, id, game))
+
+  // The index misses none of the team's games.
   prove every id: Text {
     if is_remaining(db, team_id, id) {
       any (key, _) in scheduled { key == id }

@@ -12,6 +12,7 @@ import ./league { League, details, new_league }
 import ./main { play }
 import ./people { invited }
 import ./record { Record }
+import ./remaining_games { forfeiting_all }
 import ./scorers
 import ./standings
 import ./strikes
@@ -33,6 +34,7 @@ type Step =
   | forfeit(Side)  // by that side's scorer
   | declare(Against)
   | lift
+  | quit(Side)  // That side's team forfeits all its remaining games.
 
 type Steps = List<Step> where it.size <= 12
 type FewSteps = List<Step> where it.size <= 3
@@ -52,6 +54,7 @@ data ModelGame {
   is_struck: Bool = false,
   books_in: List<Side> = [],
   forfeiters: List<Side> = [],
+  is_late: Bool = true,  // It started over 24 hours ago.
 }
 
 fn model_of(plan: Plan) -> ModelGame {
@@ -73,7 +76,20 @@ fn ModelGame.conceded_runs(self, side: Side, half: Int) -> Int {
   if was_batting { min(a, b) } else { max(a, b) }
 }
 
-// Returns whether the step should be accepted.
+// Takes a step in the season's last game, and returns whether it should be accepted.
+fn take_step(edit season: List<ModelGame>, step: Step) -> Bool {
+  last = season.size - 1
+  :quit(quitter) = step else return season[last].apply(step)
+  team = copy season[last].teams.of(quitter)
+  for edit game in season {
+    for side in Side.all {
+      if game.teams.of(side) == team and not game.books_in.has(side) { _ = game.forfeit([side]) }
+    }
+  }
+
+  true
+}
+
 fn ModelGame.apply(edit self, step: Step) -> Bool {
   match step {
     :concede(side, half) => @settle(half, @conceded_runs(side, half))
@@ -98,6 +114,7 @@ fn ModelGame.apply(edit self, step: Step) -> Bool {
       @forfeiters.clear()
       true
     }
+    :quit(_) => panic("that's a step of the whole season")
   }
 }
 
@@ -156,10 +173,10 @@ fn expected_record(season: [ModelGame], team: Int) -> Record {
   total
 }
 
-// Each of the model's games started days ago.
 fn expected_overdue(season: [ModelGame], team: Int) -> Int {
   season.count(
-    game => game.is_waiting()
+    game => game.is_late
+      and game.is_waiting()
       and Side.all.any(side => { game.teams.of(side) == team and not game.books_in.has(side) })
   )
 }
@@ -207,6 +224,10 @@ fn send(office: TestClient, sides: Both<TestClient>, id: Str, game: ModelGame, s
       forfeit_id = details(office, id).forfeited?.id else ""
       office.post_call(Server.forfeits.lift(id, Seen.of(forfeit_id)))
     }
+    :quit(side) => {
+      team = details(office, id).summary.fixture.teams.of(side)
+      office.post_call(forfeiting_all(office, team.id))
+    }
     :crash => {
       kill()
       start([])
@@ -245,16 +266,19 @@ test "the standings agree with a plain model of the season" (plans: Plans) with 
     league.office.send(Server.scorers.assign(team_ids[2], cy_id))
     clients = [copy league.ann, copy league.bo, cy]
 
-    var season = List<ModelGame>()
+    // The league starts with last night's game, which gets no books.
+    last_night = model_of(Plan { ..plans[0], away: 0 })
+    var season: List<ModelGame> = [ModelGame { ..last_night, is_late: false }]
     for i, plan in plans {
-      season.push(model_of(plan))
-      Both { away, home } = copy season[i].teams
+      game = model_of(plan)
+      season.push(game)
+      Both { away, home } = game.teams
       id = league.schedule(team_ids[away], team_ids[home], "02-{10 + i}T18:00")
       sides = Both { away: copy clients[away], home: copy clients[home] }
       handing_in: List<Step> = [:hand_in(:away), :hand_in(:home)]
       for step in plan.early + handing_in + plan.steps {
-        was_accepted = send(league.office, sides, id, season[i], step)
-        expect was_accepted == season[i].apply(step)
+        was_accepted = send(league.office, sides, id, game, step)
+        expect was_accepted == take_step(edit season, step)
         expect_standings(league, team_ids, season)
       }
     }
