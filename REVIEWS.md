@@ -44,3 +44,48 @@ I saw each of these. They follow the rules as written, but could hurt someone.
 - **A game that's replayed and then restored counts twice,** once the commissioner confirms the warning.
 - **Every account that ADMIN_EMAIL adds is named "Commissioner",** and there's no way to rename one. With two of them, a ruling or a forfeit doesn't say whose it was.
 - **On a phone, a board names its teams by their initials,** so the Otters and the Owls are both "O".
+
+## 2027-01-09, at f27cda4
+
+This second review looked where the one above didn't. I found three more bugs, all on the page, and no wrong standings, lost saved data or leak of a sealed book. The code hasn't changed since that review, and I didn't try its bugs again.
+
+### What I tried
+
+- **Half-typed books,** through a session's end, a new password, a second tab, a doubleheader, being taken off a team, and a correction that another device shortened.
+- **The built server in Chromium, on a slow network:** typing before the script had loaded or during a save, leaving or reloading during a hand-in, and two teammates handing in at once.
+- **Accounts:** names that strangers choose, invitations that had expired or whose sender was disabled, and restarts with ADMIN_EMAIL naming a member or a disabled commissioner.
+- **Screens** from 320 to 768 pixels wide with long names, extra innings, dark mode, and names with HTML or right-to-left text.
+- **Running it:** README.md's first command and its mailed link, and a second server on the same data. The data folder was reached through a link, and its log was cut short, damaged or missing. The server kept the data, warned or refused to start.
+
+### Bugs, worst first
+
+**1. A stranger can pass for someone else in "Add a scorer", even when the commissioner searches by email.**
+
+- Input: mallory@example.com joins with the name "Cy Young (cy@example.com)" followed by 74 em spaces (U+2003). Cy has no account yet. At 390 pixels wide, a commissioner presses "Add a scorer" for the Otters, types cy@example.com, picks the one match and confirms.
+- Right answer: the commissioner sees the account's real address before confirming. Anyone can join under any name, so the confirmed address is all that says who will keep the team's book.
+- What it did: both the choice and the filled-in box read just "Cy Young (cy@example.com)", as Cy's own would. The real address was far off the screen, and the only sign was a scroll bar under the choice. Mallory became the Otters' scorer, and handed in a 0–9 loss for them. The name also pushed the button that takes them off the team out of view.
+
+**2. A half-typed book is erased if its scorer's session ends.**
+
+- Input: a scorer who signed in 29 days and 23 hours ago types some innings, and closes the tab. Two hours later they open the game and sign in again. Or they type six innings, change their password on another device, reload and sign in. I saw the first in a scene, and the second on the built server too.
+- Right answer: the numbers are still there. NOTES.md says that a half-typed book stays "until it's handed in, canceled or discarded, or its scorer signs out", and they did none of those. Every session ends 30 days after its sign-in.
+- What it did: the boxes were empty, and the numbers weren't listed to copy. It said only "Your last change may not have been saved before you left." The typing survived only if they signed in again without leaving or reloading the page.
+
+**3. In a long game, the reason that a book was refused is out of view.**
+
+- Input: in a window 700 pixels wide, type a book of 14 innings, leave the top of the 14th blank, and press "Hand in book".
+- Right answer: "Fill in the top of the 14th. If nobody scored, enter 0." can be read, as it can with seven innings.
+- What it did: the box turned red, with no words in view. The message had scrolled off to the left, along with the teams' names. With 10 innings at that width, or 11 at 768 pixels, its start was cut off.
+
+### For the owner to decide
+
+I saw each of these. No written rule forbids them, but they could hurt someone.
+
+- **Disabling a commissioner leaves their invitations open.** One invited a second address as a commissioner, and was then disabled. The link still worked, and the new account disabled the commissioner who had done it.
+- **A season that's scheduled by mistake can only be removed a game at a time.** Scheduling it again a day later added 66 more games to the first 66, and the dialog didn't say that there were any already.
+- **"Schedule a season" can start games after midnight, and doesn't show it.** With 12 teams and the times that it suggests, a round's last game was at 12:15 AM the next day.
+- **A doubleheader's games look the same in "Waiting on you".** Both read "Feb 28 · Otters at Herons", with no time. If the wrong game's book is the second one in, it can't be corrected.
+- **A sealed book can't be mended once its scorer has left.** With that account disabled, the team's new scorer could neither see it nor replace it.
+- **Inviting someone again with "No team" leaves them on the team** from their first invitation, though their role is replaced.
+- **An expired invitation looks like a live one.** After eight days People still said "Invited", and Teams listed that person as a scorer, with no mark.
+- **A member can take any name, for good.** One joined as "Commissioner". A right-to-left override (U+202E) in a scorer's name made "conceded for" read backward for everyone.
