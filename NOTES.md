@@ -2,7 +2,7 @@
 
 ## Open questions
 
-- Should a commissioner who scores for one team be able to forfeit *all* of another team's remaining games? The ticket offers that to "commissioners", but rule 18 says that they can't give their own team a win by forfeit. The rule is kept: those games are left out of the list, and the question names them as needing another commissioner.
+None.
 
 ## Rules that must always hold
 
@@ -77,7 +77,7 @@ Forfeits:
 - On the first screen, a forfeited game stays under "Coming up", marked as a forfeit, until its start, and then joins "Latest games". The Games page has it under "Played" throughout.
 - Under Teams, a commissioner can forfeit a team's *remaining* games at once, with one reason. They're its games, past or upcoming, for which it hasn't handed in its book, and which aren't struck or forfeited. Each gets an ordinary forfeit, which is lifted by itself. Nothing marks the team as having quit.
 - That question lists the games from the earliest, with each one's opponent and start. If there are none it says so, and there's nothing to confirm.
-- It lists only the games that this commissioner could forfeit one at a time, and names the rest apart, as needing another commissioner. So one who scores for the team itself can forfeit its games, but for any in which they entered the rival's book.
+- It lists only the games that this commissioner could forfeit one at a time, as rule 18 says, and names the rest apart, as needing another commissioner. So one who scores for the team itself can forfeit its games, but for any in which they entered the rival's book.
 - If that list would now be different, or a listed game has gained a book or been moved, the commissioner is stopped and asked to look again. A start time passing, a corrected book, a renamed team or a change to any other game doesn't stop them.
 - A neutral commissioner can lift a forfeit, whoever recorded it, after a question. The game is then just as it was, and shows no trace of the forfeit. A screen that's behind can't lift a later forfeit than the one it shows.
 - A forfeit counts at once as a 7–0 win for the other team, runs included. A double forfeit is a loss for each, with no runs, and adds to each one's forfeits.
@@ -85,7 +85,7 @@ Forfeits:
 - A concession that an earlier build saved keeps its number, even if that's the better one.
 - If both scorers concede a half-inning at once, the first to arrive stands.
 - Someone who was told that a concession or a ruling would leave the game too close to call is stopped, and asked to look again, if it would by then give the game a result.
-- A half-typed book stays on the device until it's handed in, canceled or discarded, or its scorer signs out. If the book has been handed in or corrected elsewhere meanwhile, that typing is only listed, to copy.
+- A half-typed book stays on the device until it's handed in, canceled or discarded, or its scorer signs out. It may also be erased once their session has ended, to keep it off a shared device. If the book has been handed in or corrected elsewhere meanwhile, that typing is only listed, to copy.
 - An open correction takes in one that its scorer makes on another device. The boxes that they've typed in keep their numbers, and their first press is stopped so that they can check.
 - A half-inning that a book doesn't have, such as an unplayed bottom of the 7th, counts as 0 runs. So a blank and a 0 agree.
 - A book has 1 to 30 innings, and a half-inning has 0 to 99 runs. The form refuses a blank box that comes before the last number.
