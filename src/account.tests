@@ -10,13 +10,18 @@ import ./people { invited }
 // the result, or fails as it would on the page. `post_call` returns the whole reply.
 pub fn joined(name: Str) -> TestClient {
   if not anyone_may_join { return invited(name).0 }
-  since = checkpoint()
-  _ = post_join(name, none)
-  as_user(name).with_login(post_join(name, mailed_code(name, since)))
+  joined_as(name, name)
 }
 
-fn post_join(name: Str, code: Text?) -> Reply {
-  anonymous().post_call(Server.account.join(name, "{name}@example.com", "a-password", code))
+// Their address is still made from `name`, but the league sees them as `alias`.
+pub fn joined_as(name: Str, alias: Str) -> TestClient {
+  since = checkpoint()
+  _ = post_join(name, none, alias)
+  as_user(name).with_login(post_join(name, mailed_code(name, since), alias))
+}
+
+fn post_join(name: Str, code: Text?, alias: Str = "Someone") -> Reply {
+  anonymous().post_call(Server.account.join(alias, "{name}@example.com", "a-password", code))
 }
 
 // Returns the code in the newest mail to them, which starts with that or with a link that ends in
