@@ -11,7 +11,7 @@ import ./strikes
 
 with scenarios
 
-pub fn roster_names(office: TestClient) -> List<Text> {
+fn roster_names(office: TestClient) -> List<Text> {
   office.send(Server.scorers.rosters()).map(roster => {
     "{roster.team.name}: {roster.scorers.map(scorer => copy scorer.name).join(", ")}"
   })
