@@ -52,10 +52,17 @@ Forfeits:
 20. "Forfeit remaining games" forfeits all of the games that its question listed or none of them, even if one changes at that moment.
 21. It changes no game that its question didn't list.
 
+Accounts:
+
+22. Nobody is chosen in "Add a scorer" without their whole real address in view, set apart from their name, in each choice and again before confirming.
+23. People may choose any name, but none hides or reverses an address, or hides the button that takes them off a team.
+
 ## Other rules
 
 - A server holds one league's one season.
 - Anyone can join, and follow the league as a member.
+- Under Teams and People, a person's name is cut off after two lines.
+- In "Add a scorer", someone has to be picked from the list. Typing again takes the pick back.
 - A person scores for at most one team. A team may have several scorers. The first to hand in a game's book speaks for them all, and any of them can concede.
 - A commissioner may put themselves on a team, leave one that has no games, and move or remove their own team's game while it has no book and isn't forfeited.
 - A commissioner who puts themselves on a team that has games is asked first, and told that it will take another to rule on those games, or to take them off.

@@ -3,6 +3,7 @@ import test_tabs { BoundingBox, BrowserTab, css }
 import server/scenarios { wait }
 import ./account { commissioner, joined_as }
 import ./main { play }
+import ./scorers
 import ./teams
 
 with scenarios, test_tabs
@@ -94,5 +95,28 @@ test "no name hides an account's address or its buttons, whatever it's filled wi
     filling = each(Trick.all).text
     alias = "Cy" + filling.repeat(97 / filling.char_count()) + "\u{202e}"
     expect_no_disguise("mallory" + "w".repeat(each(0, 57)), alias, "mallory", 320)
+  })
+}
+
+test "only someone who has been picked is added, and typing again takes the pick back" {
+  play(() => {
+    (office, cy, _) = (commissioner(), joined_as("cy", "Cy"), joined_as("mallory", "Cy"))
+    _ = office.send(Server.teams.add("Otters"))
+    tab = office.open_tab("/league")
+    tab.click("Add a scorer for Otters")
+    tab.type("Scorer", "Cy")
+    expect tab.texts(css("[role=option] [dir=ltr]")) == ["cy@example.com", "mallory@example.com"]
+    tab.click(css("[role=option]", showing: "mallory@"))
+    expect tab.value("Scorer") == "mallory@example.com"
+
+    tab.type("Scorer", "cy@example.com")
+    tab.press("enter")
+    expect tab.is_visible("Choose one of the options.")
+    expect office.send(Server.scorers.rosters())[0].scorers.is_empty()
+
+    wait(1s)
+    tab.type("Scorer", "cy@")
+    for key in ["down", "enter", "enter"] { tab.press(key) }
+    expect cy.send(Server.account.me()).team?.name == "Otters"
   })
 }

@@ -8,9 +8,10 @@ import widgets/combobox
 import widgets/dialog
 import widgets/menus
 import ../../src/account
-import ../../src/people
+import ../../src/people { Person }
 import ../../src/scorers { Roster }
 import ../../src/teams { NamedTeam }
+import ./account_label { AccountLabel, AccountName }
 import ./layout { DialogButtons, Field, Shell }
 import ./remaining_games_dialog { RemainingGamesDialog }
 
@@ -114,7 +115,7 @@ view ScorerList(roster: Roster, my_id: Text) {
     for scorer in roster.scorers {
       <li>
         <Icon name={icons.pencil}/>
-        <span>{scorer.name}</span>
+        <AccountName name={scorer.name}/>
         <button
           class="ghost icon small end"
           aria-label="Take {scorer.name} off {roster.team.name}"
@@ -141,16 +142,15 @@ view ScorerList(roster: Roster, my_id: Text) {
 
 view ScorerDialog(roster: Roster, my_id: Text, on.close) {
   var typed = ""
+  var chosen: Person? = none
   live everyone = Server.people.list()
-  live options = @everyone.map(all => {
-    all
-      .filter(person => person.team.is_empty() and not person.is_disabled)
-      .map(person => combobox.Option { value: person.id, label: "{person.name} ({person.email})" })
-      .filter(option => text_search.contains(option.label, @typed))
-  })
+  live options = (@everyone else [])
+    .filter(person => person.team.is_empty() and not person.is_disabled)
+    .filter(person => text_search.contains("{person.name} ({person.email})", @typed))
 
   // Returns false if they think better of it.
-  fn assign(person_id: Text) -> Bool {
+  fn assign() -> Bool {
+    person_id = @chosen?.id else fail calls.invalid("Choose one of the options.", field: "scorer")
     if person_id == my_id and roster.has_games {
       is_sure = await dialog.confirm(
         "Put yourself on {roster.team.name}?",
@@ -167,18 +167,24 @@ view ScorerDialog(roster: Roster, my_id: Text, on.close) {
 
   <dialog.Dialog aria-label="A scorer for {roster.team.name}" on.close={on.close()}>
     // allow(unchecked-edit): this adds a scorer, and its field starts blank.
-    <form on.submit={if await assign(form) { await on.close() }}>
+    <form on.submit={if await assign() { await on.close() }}>
       <h2>"A scorer for {roster.team.name}"</h2>
-      <combobox.SearchableSelect
-        name="person_id"
+      <combobox.Combobox
+        name="scorer"
         aria-label="Scorer"
         placeholder="Search by name or email"
+        text={@typed}
         options={@options}
-        no_options="Nobody who is free matches that."
-        on.search={@typed = value}
-        required
+        no_options={if @everyone is none { "" } else { "Nobody who is free matches that." }}
+        on.input={(@typed, @chosen) = (value, none)}
+        on.pick={(@typed, @chosen) = (value.email, value)}
         autofocus
-      />
+      >
+        view row(person) { <AccountLabel person={person}/> }
+      </combobox.Combobox>
+      if @chosen is some(person) {
+        <div class="alert" role="status"><AccountLabel person={person}/></div>
+      }
       <p class="muted">
         "If they have no account yet, invite them from " <a href="/people">"People"</a> "."
       </p>

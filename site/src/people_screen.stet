@@ -7,6 +7,7 @@ import widgets/menus
 import ../../src/people { Person }
 import ../../src/roles { Role }
 import ../../src/teams { NamedTeam }
+import ./account_label { AccountName, Address }
 import ./layout { DialogButtons, Field, Shell }
 
 view PeopleScreen() at "/people" in Shell {
@@ -32,7 +33,10 @@ view PeopleScreen() at "/people" in Shell {
   <data_table.DataTable table={@table} label="People">
     view cell(person, field) {
       match field {
-        "name" => <div>{person.name} <br/> <small class="muted">{person.email}</small></div>
+        "name" => <div style.flex="1">
+          <AccountName name={person.name}/>
+          <div class="muted" style.font-size="0.9em"><Address email={person.email}/></div>
+        </div>
         "role" => <RoleCell person={person}/>
         "actions" => if person.may_change { <PersonMenu person={person}/> }
         else => "{@table.cell_text(person, field)}"
