@@ -1,4 +1,5 @@
 // What becomes of open invitations when a commissioner is disabled or demoted.
+import tasks
 import test_tabs { BrowserTab, css }
 import server/scenarios { TestClient, anonymous, checkpoint, kill, start, wait }
 import ./account { commissioner, mailed_code, signed_in }
@@ -80,5 +81,79 @@ test "an invitation that was raised to a commissioner's is lowered too, but only
     choose(tab, name, item)
     expect role_shown(tab, "spare") == left
     expect tab.count(css(".alert")) == if name == "vi" { 1 } else { 0 }
+  })
+}
+
+data Account { name: Text, role: Role, has_accepted: Bool, is_disabled: Bool }
+
+// One of each kind. The disabled commissioner comes before any invitation is left open.
+const accounts: List<Account> = [true, false].flat_map(has_accepted => {
+  Role.all.flat_map(role => [true, false].map(is_disabled => {
+    Account { name: "{role.name}-{has_accepted}-{is_disabled}", role, has_accepted, is_disabled }
+  }))
+})
+
+type Step = disable | enable | demote | promote | invite_again | withdraw
+
+test "whatever is done to any account, a link makes a commissioner only if none has been removed" {
+  set_time_limit(3m)
+  play(() => {
+    office = commissioner()
+    codes = accounts.map(it => {
+      code = invite(office, it.name, it.role)
+      if it.has_accepted { _ = accept(it.name, code) }
+      if it.is_disabled {
+        office.send(Server.people.set_disabled(id_of(office, it.name), true))
+      }
+
+      code
+    })
+
+    (target, step) = (each(accounts), each(Step.all))
+    id = id_of(office, target.name)
+    reply = match step {
+      :disable => office.post_call(Server.people.set_disabled(id, true))
+      :enable => office.post_call(Server.people.set_disabled(id, false))
+      :demote => office.post_call(Server.people.set_role(id, :member))
+      :promote => office.post_call(Server.people.set_role(id, :commissioner))
+      :invite_again =>
+        office.post_call(Server.people.invite("X", "{target.name}@example.com", :member))
+      :withdraw => office.post_call(Server.people.withdraw(id))
+    }
+
+    is_refused = (target.has_accepted and step is :invite_again | :withdraw)
+      or (target.is_disabled and step is :invite_again)
+    expect reply.status() == if is_refused { 409 } else { 200 }
+
+    was_removed = target.has_accepted
+      and target.role is :commissioner
+      and (step is :demote or (step is :disable and not target.is_disabled))
+    for i, other in accounts {
+      if other == target { continue }
+      if not other.has_accepted and not other.is_disabled { _ = accept(other.name, codes[i]) }
+      listed = office.send(Server.people.list()).first_where(it => it.name == other.name)
+      expect listed?.role
+        == if was_removed and not other.has_accepted { :member } else { other.role }
+    }
+  })
+}
+
+test "a commissioner who invites or promotes just as they're removed leaves no such invitation" {
+  play(() => {
+    (office, (vi, vi_id)) = (commissioner(), invited("vi", :commissioner))
+    _ = invite(vi, "Dee", :member)
+    dee_id = id_of(vi, "dee")
+    removal = each(Server.people.set_disabled(vi_id, true), Server.people.set_role(vi_id, :member))
+    simulate(only: [], () => {
+      statuses = tasks.map_index(3, i => match i {
+        0 => office.post_call(removal).status()
+        1 => vi.post_call(Server.people.invite("Spare", "spare@example.com", :commissioner))
+          .status()
+        else => vi.post_call(Server.people.set_role(dee_id, :commissioner)).status()
+      })
+
+      expect statuses[0] == 200
+      expect office.send(Server.people.list()).all(it => it.role is :member or not it.is_invited)
+    })
   })
 }

@@ -10,6 +10,7 @@ import server/compression
 import server/config
 import server/earlier_pages
 import server/http
+import server/members
 import server/private_rows
 import server/saved_state
 import ./access
@@ -31,6 +32,12 @@ claim never uses books.hand_in except [books.add_routes]
 // `==` can test a guess at a sealed book, but the guess has to be sealed in its scorer's name
 // first.
 claim never uses private_rows.Private.new except [access.seal, state.State.rules]
+
+// State.rules can't see an account being disabled or demoted. So only these functions may do that,
+// and invitations.tests tries each of them on every kind of account.
+claim never uses members.disable except [people.set_disabled]
+claim never uses members.set_role except [people.set_role, people.Invitation.save]
+claim never uses members.remove_account except [people.withdraw]
 
 fn main() {
   system.private_file_modes()  // so that this machine's other users can't read what it saves
