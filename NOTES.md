@@ -56,6 +56,7 @@ Accounts:
 
 22. Nobody is chosen in "Add a scorer" without their whole real address in view, set apart from their name, in each choice and again before confirming.
 23. People may choose any name, but none hides or reverses an address, or hides the button that takes them off a team.
+24. Once a commissioner who has accepted is disabled or demoted, no invitation that's then open makes a commissioner, unless a commissioner grants that again.
 
 ## Other rules
 
@@ -66,6 +67,8 @@ Accounts:
 - A person scores for at most one team. A team may have several scorers. The first to hand in a game's book speaks for them all, and any of them can concede.
 - A commissioner may put themselves on a team, leave one that has no games, and move or remove their own team's game while it has no book and isn't forfeited.
 - A commissioner who puts themselves on a team that has games is asked first, and told that it will take another to rule on those games, or to take them off.
+- When a commissioner who has accepted is disabled or demoted, everyone who is still only invited as a commissioner becomes an invited member in the same change, whoever invited them. Their links and teams stay. That includes demoting one who is already disabled, but not disabling them a second time.
+- People then names them to the commissioner who did it, until each is made a commissioner again or that screen is left.
 - Disabling an account takes that person off their team. The books that they entered stay.
 - A team can't have two games that start at the same moment, and can't be removed while it has games. No two teams share a name.
 - If a game has gone wrong, a commissioner strikes all of it from the standings, with a reason that everyone sees, and can schedule it again.

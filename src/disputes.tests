@@ -114,7 +114,7 @@ test "only a game's scorers concede, and only a commissioner rules" {
 test "a commissioner who entered a book can't rule on it, even after leaving the team" {
   play(() => {
     league = disputed_league()
-    league.office.send(Server.people.set_role(league.ann_id, :commissioner))
+    _ = league.office.send(Server.people.set_role(league.ann_id, :commissioner))
     if each(false, true) {
       league.office.send(Server.scorers.release(league.otters, league.ann_id))
     }

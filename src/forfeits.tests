@@ -135,7 +135,7 @@ test "someone who entered a book can't forfeit for its rival, or as a commission
     league = new_league()
     League { office, ann, ann_id, game, .. } = league
     hand_in(ann, game, [9, 2])
-    office.send(Server.people.set_role(ann_id, :commissioner))
+    _ = office.send(Server.people.set_role(ann_id, :commissioner))
     office.send(Server.scorers.release(league.otters, ann_id))
     if each(false, true) { office.send(Server.scorers.assign(league.herons, ann_id)) }
     for against in Against.all {

@@ -68,7 +68,7 @@ test "an invitation that was raised to a commissioner's is lowered too, but only
   play(() => {
     (league, (vi, _)) = (new_league(), invited("vi", :commissioner))
     _ = invite(vi, "Spare", :member)
-    vi.send(Server.people.set_role(id_of(vi, "spare"), :commissioner))
+    _ = vi.send(Server.people.set_role(id_of(vi, "spare"), :commissioner))
     _ = invite(league.office, "Eve", :commissioner)
     (name, item, left) = each(
       ("vi", "Disable account", "Member Invited"),
@@ -81,6 +81,22 @@ test "an invitation that was raised to a commissioner's is lowered too, but only
     choose(tab, name, item)
     expect role_shown(tab, "spare") == left
     expect tab.count(css(".alert")) == if name == "vi" { 1 } else { 0 }
+  })
+}
+
+test "the notice is brought into view, and names someone whom the screen hadn't heard of"
+    with test_tabs {
+  play(() => {
+    (league, (vi, _)) = (new_league(), invited("vi", :commissioner))
+    tab = league.office.open_tab("/people")
+    tab.resize(320, 400)
+    tab.set_network(:late_request(5s))
+    choose(tab, "vi", "Disable account")
+    _ = invite(vi, "Spare", :commissioner, team_id: league.herons)
+    wait(10s)
+    expect read_all(tab, ".alert li") == ["spare@example.com Spare"]
+    expect role_shown(tab, "spare") == "Herons Member Invited"
+    expect 0.0 <= tab.bounding_box(css(".alert strong")).y < 300.0
   })
 }
 
@@ -103,7 +119,7 @@ test "whatever is done to any account, a link makes a commissioner only if none 
       code = invite(office, it.name, it.role)
       if it.has_accepted { _ = accept(it.name, code) }
       if it.is_disabled {
-        office.send(Server.people.set_disabled(id_of(office, it.name), true))
+        _ = office.send(Server.people.set_disabled(id_of(office, it.name), true))
       }
 
       code

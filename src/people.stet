@@ -86,8 +86,17 @@ export mutation withdraw(staff: Staff, edit db: State, edit tx: Tx, id: Text) {
   scorers.take_off(edit db, tx, id)
 }
 
-export mutation set_role(staff: Staff, edit _db: State, edit tx: Tx, id: Text, role: Role) {
+// This and `set_disabled` return the ids of those who are no longer invited as commissioners.
+export mutation set_role(
+  staff: Staff,
+  edit _db: State,
+  edit tx: Tx,
+  id: Text,
+  role: Role,
+) -> List<Text> {
+  removes_commissioner = role is :member and is_accepted_commissioner(tx, id)
   members.set_role(edit tx, id, role.rank(), members.as_staff(staff), database)
+  if removes_commissioner { demote_invited(staff, edit tx) } else { [] }
 }
 
 // For someone who has left. They're signed out and can't sign in, and they stop scoring. The books
@@ -98,11 +107,30 @@ export mutation set_disabled(
   edit tx: Tx,
   id: Text,
   is_disabled: Bool,
-) {
-  if is_disabled {
-    members.disable(edit tx, id, members.as_staff(staff), database)
-    scorers.take_off(edit db, tx, id)
-  } else {
+) -> List<Text> {
+  if not is_disabled {
     members.enable(edit tx, id, members.as_staff(staff), database)
+    return []
   }
+
+  removes_commissioner = is_accepted_commissioner(tx, id) and tx.members.get(id)?.disabled == false
+  members.disable(edit tx, id, members.as_staff(staff), database)
+  scorers.take_off(edit db, tx, id)
+  if removes_commissioner { demote_invited(staff, edit tx) } else { [] }
+}
+
+fn is_accepted_commissioner(tx: Tx, id: Str) -> Bool {
+  tx.members.get(id) is some(member) and roles.is_commissioner(member.role) and not member.invited
+}
+
+// Any open invitation may be a removed commissioner's way back in, whoever seems to have sent it.
+fn demote_invited(staff: Staff, edit tx: Tx) -> List<Text> {
+  ids = tx.members.list().items
+    .filter(member => member.invited and roles.is_commissioner(member.role))
+    .map(member => copy member.id)
+  for id in ids {
+    members.set_role(edit tx, id, Role.member.rank(), members.as_staff(staff), database)
+  }
+
+  ids
 }

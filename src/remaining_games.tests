@@ -97,7 +97,7 @@ test "a commissioner who scores for an opponent can't give their own team those 
     three = three_teams()
     (league, games) = (three.league, three.schedule_four())
     League { office, ann, herons, .. } = league
-    office.send(Server.people.set_role(league.ann_id, :commissioner))
+    _ = office.send(Server.people.set_role(league.ann_id, :commissioner))
     expect ann.send(forfeiting_all(office, herons)) fails e and e.code == "changed_elsewhere"
     expect forfeited_in(league).is_empty()
     ann.send(forfeiting_all(ann, herons))
@@ -111,7 +111,7 @@ test "a commissioner forfeits their own team's games, but not one whose rival bo
     (league, games) = (three.league, three.schedule_four())
     League { office, ann, ann_id, otters, herons, .. } = league
     hand_in(ann, league.schedule(otters, herons, "02-22T18:00"), [9, 2])
-    office.send(Server.people.set_role(ann_id, :commissioner))
+    _ = office.send(Server.people.set_role(ann_id, :commissioner))
     office.send(Server.scorers.release(otters, ann_id))
     if each(true, false) { office.send(Server.scorers.assign(herons, ann_id)) }
     ann.send(forfeiting_all(ann, herons))

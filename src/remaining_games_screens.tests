@@ -207,7 +207,7 @@ test "a commissioner who scores for an opponent is told which games take another
   play(() => {
     three = three_teams()
     (league, games) = (three.league, three.schedule_four())
-    league.office.send(Server.people.set_role(league.ann_id, :commissioner))
+    _ = league.office.send(Server.people.set_role(league.ann_id, :commissioner))
     tab = asking(league.ann)
     expect listed_in(tab) == [newts_row]
     expect read_all(tab, "[aria-label='Games left out'] li") == [first_row, last_row]

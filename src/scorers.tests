@@ -76,7 +76,7 @@ test "a scorer is let go when their account is disabled, or their team is remove
     (office, (_, ann), (bo, bo_id)) = (commissioner(), invited("ann"), invited("bo"))
     id = office.send(Server.teams.add("Otters"))
     for person in [copy ann, copy bo_id] { office.send(Server.scorers.assign(id, person)) }
-    office.send(Server.people.set_disabled(ann, true))
+    _ = office.send(Server.people.set_disabled(ann, true))
     expect roster_names(office) == ["Otters: bo"]
     expect office.send(Server.scorers.assign(id, ann)) fails e
       and e.message == "That account is disabled."
@@ -129,12 +129,14 @@ test "no route takes a commissioner off their own team, whatever has become of i
       (Server.scorers.assign(newts, cy_id), 400),
       (Server.people.invite("cy", "cy@example.com", :commissioner, team_id: newts), 409),
       (Server.people.withdraw(cy_id), 403),
-      (Server.people.set_disabled(cy_id, true), 403),
       (Server.teams.remove(Seen.of(named)), 400),
     ] {
       expect cy.post_call(call).status() == status
       expect cy.send(Server.account.me()).team?.id == team
     }
+
+    expect cy.post_call(Server.people.set_disabled(cy_id, true)).status() == 403
+    expect cy.send(Server.account.me()).team?.id == team
   })
 }
 

@@ -112,7 +112,7 @@ test "a scorer can't strike or restore their own game, even as a commissioner" {
   play(() => {
     league = disputed_league()
     if each(false, true) {
-      league.office.send(Server.people.set_role(league.bo_id, :commissioner))
+      _ = league.office.send(Server.people.set_role(league.bo_id, :commissioner))
     }
 
     expect not details(league.bo, league.game).may_strike

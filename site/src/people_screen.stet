@@ -7,7 +7,7 @@ import widgets/menus
 import ../../src/people { Person }
 import ../../src/roles { Role }
 import ../../src/teams { NamedTeam }
-import ./account_label { AccountName, Address }
+import ./account_label { AccountLabel, AccountName, Address }
 import ./layout { DialogButtons, Field, Shell }
 
 view PeopleScreen() at "/people" in Shell {
@@ -21,6 +21,13 @@ view PeopleScreen() at "/people" in Shell {
   ]
   live table = data_table.table(@everyone, person => person.id, @columns, default_sort: "name")
   var is_inviting = false
+  var demoted_ids: List<Text> = []
+  live demoted = @everyone.filter(person => person.role is :member and @demoted_ids.has(person.id))
+
+  fn tell_of_demoted(ids: List<Text>) {
+    @demoted_ids.extend(ids)
+    if not ids.is_empty() { Window.focus("demoted") }
+  }
 
   <title>"People"</title>
   <header>
@@ -30,6 +37,7 @@ view PeopleScreen() at "/people" in Shell {
     </hgroup>
     <button class="primary" on.click={@is_inviting = true}>"Invite someone"</button>
   </header>
+  if not @demoted.is_empty() { <DemotedNotice demoted={@demoted}/> }
   <data_table.DataTable table={@table} label="People">
     view cell(person, field) {
       match field {
@@ -38,7 +46,9 @@ view PeopleScreen() at "/people" in Shell {
           <div class="muted" style.font-size="0.9em"><Address email={person.email}/></div>
         </div>
         "role" => <RoleCell person={person}/>
-        "actions" => if person.may_change { <PersonMenu person={person}/> }
+        "actions" => if person.may_change {
+          <PersonMenu person={person} on.demoted={tell_of_demoted(value)}/>
+        }
         else => "{@table.cell_text(person, field)}"
       }
     }
@@ -46,6 +56,20 @@ view PeopleScreen() at "/people" in Shell {
   if @is_inviting {
     <InviteDialog league={@league} on.close={@is_inviting = false}/>
   }
+}
+
+view DemotedNotice(demoted: [Person]) {
+  <div id="demoted" class="alert warning" tabindex="-1">
+    <div class="stack" style.gap="0.5rem">
+      <strong>"These people are no longer invited as commissioners."</strong>
+      <p>
+        "A commissioner was disabled or demoted, so they're now invited as members. If you trust them, make them commissioners again below."
+      </p>
+      <ul style.margin="0" style.padding="0" style.list-style="none">
+        for person in demoted { <li><AccountLabel person={person}/></li> }
+      </ul>
+    </div>
+  </div>
 }
 
 table title_of(role: Role) -> Str {
@@ -61,15 +85,25 @@ view RoleCell(person: Person) {
   </span>
 }
 
-view PersonMenu(person: Person) {
+view PersonMenu(person: Person, on.demoted: List<Text>) {
+  fn set_role(role: Role) {
+    ids = await Server.people.set_role(person.id, role)
+    await on.demoted(ids)
+  }
+
+  fn set_disabled(is_disabled: Bool) {
+    ids = await Server.people.set_disabled(person.id, is_disabled)
+    await on.demoted(ids)
+  }
+
   <menus.Menu aria-label="Options for {person.email}" class="ghost icon small">
     view label() { <Icon name={icons.ellipsis}/> }
     for role in Role.all if role != person.role {
-      <menus.MenuItem on.click={await Server.people.set_role(person.id, role)}>
+      <menus.MenuItem on.click={await set_role(role)}>
         "Make a {role.name}"
       </menus.MenuItem>
     }
-    <menus.MenuItem on.click={await Server.people.set_disabled(person.id, not person.is_disabled)}>
+    <menus.MenuItem on.click={await set_disabled(not person.is_disabled)}>
       if person.is_disabled { "Enable account" } else { "Disable account" }
     </menus.MenuItem>
     if person.is_invited {
