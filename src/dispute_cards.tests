@@ -4,7 +4,7 @@ import server/scenarios { becomes_true, wait }
 import ../share/line_score { Runs }
 import ./account { joined }
 import ./disputes { disputed_league }
-import ./league { board, details, new_league, read_all }
+import ./league { League, board, details, new_league, read_all }
 import ./main { play }
 
 with scenarios, test_tabs
@@ -159,6 +159,61 @@ test "a scorer who was told that the game would stay too close to call doesn't c
     expect tab.has_text(css("dialog"), "That makes it final: Herons win, 4–3.")
     tab.click("Concede")
     expect tab.is_visible("2 of 2 settled")
+  })
+}
+
+// The commissioner chooses 2 for the top of the 1st, and is told that it won't decide the game.
+fn ruling_of_two(league: League) -> BrowserTab {
+  tab = league.office.open_tab("/games/{league.game}")
+  tab.click("Rule on the top of the 1st")
+  tab.type("Runs scored", "2, as in the Otters book")
+  tab.type("Why", "Umpire's card.")
+  expect tab.has_text(css("dialog"), "The game will still be too close to call.")
+  tab
+}
+
+test "a ruling that was said to leave the game too close to call is stopped once if it wouldn't" {
+  play(() => {
+    league = new_league()
+    league.hand_in_both([2, 0, 2, 3], [0, 0, 0, 3])
+    tab = ruling_of_two(league)
+    league.bo.send(Server.disputes.concede(league.game, 2, 2))
+    wait(each(1s, 1m))
+    tab.click("Make ruling")
+    expect read_all(tab, ".verdict h2") == ["Too close to call"]
+    expect tab.has_text(css("dialog"), "the game would now have a result")
+    expect tab.has_text(css("dialog"), "That makes it final: Otters win, 4–3.")
+    expect tab.value("Runs scored") == "2" and tab.value("Why") == "Umpire's card."
+
+    tab.click("Make ruling")
+    expect tab.is_visible("Otters win, 4–3") and tab.is_visible("Umpire's card.")
+  })
+}
+
+test "choosing another number counts as looking again" {
+  play(() => {
+    league = new_league()
+    league.hand_in_both([2, 0, 2, 3], [0, 0, 0, 3])
+    tab = ruling_of_two(league)
+    league.bo.send(Server.disputes.concede(league.game, 2, 2))
+    wait(1s)
+    tab.type("Runs scored", "1")
+    expect tab.has_text(css("dialog"), "That makes it final: A tie, 3–3.")
+    tab.click("Make ruling")
+    expect tab.is_visible("A tie, 3–3")
+  })
+}
+
+test "a concession that leaves a ruling as it was said to be doesn't stop it" {
+  play(() => {
+    league = new_league()
+    league.hand_in_both([2, 0, 2, 3, 1, 0], [0, 0, 0, 3, 0, 0])
+    tab = ruling_of_two(league)
+    league.ann.send(Server.disputes.concede(league.game, 4, 0))
+    wait(1s)
+    tab.click("Make ruling")
+    expect tab.is_visible("2 of 3 settled") and tab.is_visible("Too close to call")
+    expect read_all(tab, ".verdict .runs") == ["2 to 4", "3"]
   })
 }
 
