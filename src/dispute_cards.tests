@@ -244,6 +244,7 @@ fn is_borne_out(forecast: Str, headline: Str) -> Bool {
 
 test "a concession or a ruling does what its dialog said, whatever is settled meanwhile" (
   is_ruling: Bool,
+  hears_before_press: Bool,
   conceded: FewRuns,
   herons_runs: FewRuns,
   ruled_meanwhile: FewRuns,
@@ -262,11 +263,15 @@ test "a concession or a ruling does what its dialog said, whatever is settled me
     accept = if is_ruling { "Make ruling" } else { "Concede" }
 
     first_forecast = propose(tab, is_ruling, conceded)
-    tab.set_network(:late_request(2s))
-    tab.click(accept)
+    if not hears_before_press {
+      tab.set_network(:late_request(2s))
+      tab.click(accept)
+    }
+
     league.office.send(Server.disputes.rule(league.game, 2, Runs(ruled_meanwhile), ""))
     wait(10s)
     tab.set_network(:ok)
+    if hears_before_press { tab.click(accept) }
 
     // If it was stopped, they look again, and then it goes through.
     was_stopped = tab.count(css(".outcome")) == 1
