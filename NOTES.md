@@ -58,6 +58,10 @@ Accounts:
 23. People may choose any name, but none hides or reverses an address, or hides the button that takes them off a team.
 24. Once a commissioner who has accepted is disabled or demoted, no invitation that's then open makes a commissioner, unless a commissioner grants that again.
 
+Rulings:
+
+25. Nobody gives a game its result by a ruling that they chose on being told that it wouldn't, without being stopped first.
+
 ## Other rules
 
 - A server holds one league's one season.
@@ -95,6 +99,7 @@ Accounts:
 - A concession that an earlier build saved keeps its number, even if that's the better one.
 - If both scorers concede a half-inning at once, the first to arrive stands.
 - Someone who was told that a concession or a ruling would leave the game too close to call is stopped, and asked to look again, if it would by then give the game a result.
+- For a ruling, what counts is what they were told on choosing the number, however long ago the page heard of the change. The number and the reason stay, and the next press saves them. Choosing another number counts as looking again.
 - A half-typed book stays on the device until it's handed in, canceled or discarded, or its scorer signs out. It may also be erased once their session has ended, to keep it off a shared device. If the book has been handed in or corrected elsewhere meanwhile, that typing is only listed, to copy.
 - An open correction takes in one that its scorer makes on another device. The boxes that they've typed in keep their numbers, and their first press is stopped so that they can check.
 - A half-inning that a book doesn't have, such as an unplayed bottom of the 7th, counts as 0 runs. So a blank and a 0 agree.

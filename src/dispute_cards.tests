@@ -190,6 +190,46 @@ test "a ruling that was said to leave the game too close to call is stopped once
   })
 }
 
+test "a press that's lost, or the first half of a double click, doesn't use up the stop" {
+  play(() => {
+    league = new_league()
+    league.hand_in_both([2, 0, 2, 3], [0, 0, 0, 3])
+    tab = ruling_of_two(league)
+    league.bo.send(Server.disputes.concede(league.game, 2, 2))
+    wait(1s)
+    if each(false, true) {
+      tab.set_network(:offline)
+      tab.click("Make ruling")
+      wait(1m)
+      tab.set_network(:ok)
+      wait(1m)
+    }
+
+    tab.double_click("Make ruling")
+    expect read_all(tab, ".verdict h2") == ["Too close to call"]
+    expect tab.has_text(css("dialog"), "the game would now have a result")
+  })
+}
+
+test "a number that was chosen before a reload or Back has to be chosen again" {
+  play(() => {
+    league = new_league()
+    league.hand_in_both([2, 0, 2, 3], [0, 0, 0, 3])
+    tab = ruling_of_two(league)
+    league.bo.send(Server.disputes.concede(league.game, 2, 2))
+    if each(false, true) {
+      tab.reload()
+    } else {
+      tab.visit("/")
+      tab.back()
+    }
+
+    wait(1s)
+    tab.click("Rule on the top of the 1st")
+    expect tab.value("Runs scored") == ""
+  })
+}
+
 test "choosing another number counts as looking again" {
   play(() => {
     league = new_league()

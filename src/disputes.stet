@@ -84,7 +84,7 @@ fn check_stays_close(db: State, game_id: Str, number: HalfNumber, runs: Runs) {
   if not scoring.score_if_settled(halves, number, runs).is_too_close() {
     fail calls.invalid(
       "Another half-inning has been settled, so the game would now have a result. Check it, and try again."
-    )
+    ).with_code(scoring.no_longer_close)
   }
 }
 

@@ -15,11 +15,29 @@ pub view RulingDialog(
   playing: Both<NamedTeam>,
   on.close,
 ) {
-  var chosen = ""
+  var chosen: Runs? = none
+
+  // What they were told on choosing counts, since the line that said it can change unnoticed.
+  var was_told_close = false
+
+  fn choose(entry: Text) {
+    @chosen = if entry.to_int() is some(count) { Runs.of(count) } else { none }
+    @was_told_close = @chosen is some(runs)
+      and scoring.score_if_settled(halves, half.number, runs).is_too_close()
+  }
 
   fn rule(runs: Runs, reason: Reason) {
-    stays_close = scoring.score_if_settled(halves, half.number, runs).is_too_close()
-    await Server.disputes.rule(game_id, half.number, runs, reason, must_stay_close: stays_close)
+    await Server.disputes.rule(
+      game_id,
+      half.number,
+      runs,
+      reason,
+      must_stay_close: @was_told_close,
+    ) catch e {
+      // Any other failure tells them nothing about the result.
+      if e.code == scoring.no_longer_close { @was_told_close = false }
+      fail e
+    }
   }
 
   <dialog.Dialog aria-label="Ruling" on.close={on.close()}>
@@ -33,7 +51,7 @@ pub view RulingDialog(
       <div>
         <label>
           "Runs scored"
-          <select name="runs" required autofocus on.change={@chosen = value}>
+          <select name="runs" required autofocus on.change={choose(value)}>
             <option value="">"Choose a number"</option>
             for runs in half.lowest()..=half.highest() {
               <option value="{runs}">{choice_label(half, runs, playing)}</option>
@@ -48,7 +66,7 @@ pub view RulingDialog(
         </label>
       </div>
       <p class="muted" role="status">
-        if @chosen.to_int() is some(count) and Runs.of(count) is some(runs) {
+        if @chosen is some(runs) {
           "{wording.effect_of_settling(halves, half.number, runs, playing)} "
         }
         "A ruling can't be undone."
