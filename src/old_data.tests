@@ -1,6 +1,9 @@
-// old_data/ is a disk that an earlier build saved to, with rows that no route may save today. In
-// its first game, the Otters conceded at the Herons' 11 where their own book has 1. In its second,
-// the books are 6, 3 and 2, 4, and Ann has left 31 notes on the top of the 1st.
+// old_data/ has disks that earlier builds saved to, with rows that no route may save today. In the
+// first game in data/, the Otters conceded at the Herons' 11 where their own book has 1. In the
+// second, the books are 6, 3 and 2, 4, and Ann has left 31 notes on the top of the 1st.
+//
+// same_names/ has "Red Sox" three times: with two spaces, with one, and with a no-break space.
+import calls { Edit }
 import test_tabs { css }
 import server/scenarios { TestClient, anonymous, checkpoint, kill, start, write_file }
 import ./account { mailed_code, signed_in }
@@ -11,8 +14,15 @@ import ./main { play }
 import ./notes
 import ./reset
 import ./standings { table_in }
+import ./teams
 
 const old_files = embed "old_data/"
+
+fn restart_on(disk: Str) {
+  kill()
+  for (name, bytes) in old_files { write_file("old/{name}", bytes) }
+  start(["DATA=old/{disk}"])
+}
 
 // A scene can't check a password that the real server hashed.
 fn with_new_password(name: Str) -> TestClient {
@@ -25,10 +35,7 @@ fn with_new_password(name: Str) -> TestClient {
 test "an earlier build's concession and notes stay, and the league takes new changes"
     with scenarios, test_tabs {
   play(() => {
-    kill()
-    for (name, bytes) in old_files { write_file("old/{name}", bytes) }
-    start(["DATA=old/data"])
-
+    restart_on("data")
     (ann, bo) = (with_new_password("ann"), with_new_password("bo"))
     noted = copy ann.send(Server.games.list())[1].fixture.id
     expect ann.send(Server.notes.add(noted, 1, "She was out.")) fails e
@@ -46,5 +53,22 @@ test "an earlier build's concession and notes stay, and the league takes new cha
     tab.visit("/games/{noted}")
     expect read_all(tab, ".dispute:first-child .note p") == List.filled_by(31, i => "Note {i + 1}")
     expect tab.count(css(".note")) == 32 and tab.is_visible("Settled at 4 runs")
+  })
+}
+
+test "teams that an earlier build let share a name still open, and can be renamed" with scenarios {
+  play(() => {
+    restart_on("same_names")
+    office = with_new_password("admin")
+    twins = office.send(Server.teams.list())
+    expect twins.map(team => copy team.name) == ["Red  Sox", "Red Sox", "Red\u{a0}Sox"]
+
+    _ = office.send(Server.teams.add("Otters"))
+    _ = office.send(Server.teams.rename(twins[0].id, Edit.of(twins[0].name, "Blue Sox")))
+    _ = office.send(Server.teams.rename(twins[2].id, Edit.of(twins[2].name, "White Sox")))
+    kill()
+    start([])
+    expect office.send(Server.teams.list()).map(team => copy team.name)
+      == ["Blue Sox", "Otters", "Red Sox", "White Sox"]
   })
 }

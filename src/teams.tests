@@ -41,6 +41,23 @@ test "two teams can't share a name, however it's typed" {
   })
 }
 
+test "other spaces and invisible characters don't make Red Sox a new name" {
+  play(() => {
+    office = commissioner()
+    (sox, otters) =
+      (office.send(Server.teams.add("Red Sox")), office.send(Server.teams.add("Otters")))
+    name = TeamName(each("Red  Sox", "Red\u{a0}Sox", "Red\u{2003}Sox", "Red\u{200b} Sox"))
+    expect office.send(Server.teams.add(name)) fails e
+      and e.message == "Another team has that name."
+    expect office.send(Server.teams.rename(otters, Edit.of("Otters", name))) fails e
+      and e.message == "Another team has that name."
+
+    expect office.send(Server.teams.add("RedSox")) succeeds
+    expect office.send(Server.teams.add("Red Sox 2")) succeeds
+    expect office.send(Server.teams.rename(sox, Edit.of("Red Sox", "RED SOX"))) == "RED SOX"
+  })
+}
+
 test "a screen that's behind can't remove a team that has been renamed" {
   play(() => {
     office = commissioner()

@@ -1,0 +1,2 @@
+
+3659747953 7523 10 2 5183
