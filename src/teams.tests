@@ -80,3 +80,80 @@ test "a member sees the teams, but can't change them" {
     expect ann.send(Server.teams.remove(Seen.of(otters))) fails e and e.kind is :forbidden
   })
 }
+
+// What a name reads as. With so few, two teams often want the same one.
+table Reading | words: Str {
+  red_sox     | "red sox"
+  redsox      | "redsox"
+  red_sox_2   | "red sox 2"
+  jose        | "jose"
+  accented    | "jose\u{301}"
+}
+
+table Space | text: Str {
+  plain     | " "
+  two       | "  "
+  tab       | "\t"
+  no_break  | "\u{a0}"
+  em        | "\u{2003}"
+  mixed     | "\u{202f}\u{2060}\u{3000}"
+  braille   | "\u{2800}"
+  filler    | "\u{3164}"
+}
+
+table Unseen  | text: Str {
+  nothing     | ""
+  zero_width  | "\u{200b}"
+  soft_hyphen | "\u{ad}"
+  order_mark  | "\u{feff}"
+  direction   | "\u{200e}"
+  variation   | "\u{fe0f}"
+  tag         | "\u{e0061}"
+  annotation  | "\u{fff9}"
+  control     | "\u{1}"
+}
+
+// One way to type a name. `unseen` goes before each of its characters.
+data Spelling { reading: Reading, space: Space, unseen: Unseen, is_padded: Bool, is_upper: Bool }
+
+fn Spelling.typed(self) -> TeamName {
+  words = if @is_upper { unicode.nfc(unicode.upper(@reading.words)) } else { Text(@reading.words) }
+  var typed = ""
+  for letter in (if @is_padded { " {words} " } else { words }).chars {
+    typed.add(@unseen.text)
+    if letter == ' ' { typed.add(@space.text) } else { typed.push_char(letter) }
+  }
+
+  TeamName(typed)
+}
+
+type Spellings = List<(Spelling, Bool)> where it.size <= 12
+
+test "a name is refused just when another team's reads the same" (spellings: Spellings) {
+  play(() => {
+    office = commissioner()
+    var league = List<(NamedTeam, Reading)>()
+    for (spelling, is_renaming) in spellings {
+      name = spelling.typed()
+      renamed = if is_renaming { copy league.first()?.0 } else { none }
+      is_taken = league.any(((team, reading)) => team != renamed and reading == spelling.reading)
+      id = {
+        if renamed is some(team) {
+          _ = office.send(Server.teams.rename(team.id, Edit.of(team.name, name)))
+          copy team.id
+        } else {
+          office.send(Server.teams.add(name))
+        }
+      } catch e {
+        expect is_taken and e.message == "Another team has that name."
+        continue
+      }
+
+      expect not is_taken
+      league.retain(((team, _)) => team.id != id)
+      league.push((NamedTeam { id, name }, spelling.reading))
+    }
+
+    expect Set.of(office.send(Server.teams.list())) == Set.of(league.map(it => copy it.0))
+  })
+}
