@@ -74,7 +74,8 @@ Rulings:
 - When a commissioner who has accepted is disabled or demoted, everyone who is still only invited as a commissioner becomes an invited member in the same change, whoever invited them. Their links and teams stay. That includes demoting one who is already disabled, but not disabling them a second time.
 - People then names them to the commissioner who did it, until each is made a commissioner again or that screen is left.
 - Disabling an account takes that person off their team. The books that they entered stay.
-- A team can't have two games that start at the same moment, and can't be removed while it has games. No two teams share a name.
+- A team can't have two games that start at the same moment, and can't be removed while it has games.
+- No team is added or renamed with another's name. Names are compared without case, invisible characters or spaces at their ends, and any run of spaces of any kind counts as one. Teams that an earlier build let share a name stay until they're renamed.
 - If a game has gone wrong, a commissioner strikes all of it from the standings, with a reason that everyone sees, and can schedule it again.
 - Only a game that has a book can be struck. A struck game takes no books, concessions, rulings or notes. A commissioner can restore it, unless one of its teams now has another game at the same time.
 - "Restore" always asks first, and lists the two teams' other games that aren't struck, from the earliest. It can't be confirmed until that list has loaded.

@@ -55,8 +55,31 @@ export mutation remove(_: Staff, edit db: State, seen: Seen<NamedTeam>) {
 }
 
 fn check_name_is_free(db: State, id: Str, name: Str) {
-  wanted = unicode.name_key(name)
-  if by_name(db).any(team => team.id != id and unicode.name_key(team.name) == wanted) {
+  wanted = as_read(name)
+  if by_name(db).any(team => team.id != id and as_read(team.name) == wanted) {
     fail calls.invalid("Another team has that name.", field: "name")
   }
+}
+
+// Two names have the same key if they differ only in case, spacing or invisible characters.
+fn as_read(name: Str) -> Text {
+  var visible = ""
+  for letter in name.chars {
+    if looks_like_space(letter) {
+      visible.push(' ')
+    } else if not is_invisible(letter) {
+      visible.push_char(letter)
+    }
+  }
+
+  unicode.name_key(unicode.words(visible).join(" "))
+}
+
+// Unicode doesn't call the blank Braille cell or the Hangul fillers spaces, but they leave a gap.
+fn looks_like_space(letter: Char) -> Bool {
+  letter.is_space() or letter is '\u{2800}' | '\u{3164}' | '\u{ffa0}'
+}
+
+fn is_invisible(letter: Char) -> Bool {
+  unicode.is_default_ignorable(letter) or unicode.category(letter) is :control | :format
 }
