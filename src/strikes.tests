@@ -44,6 +44,22 @@ test "a struck game leaves the standings until it's restored" with test_tabs {
   })
 }
 
+test "a strike's reason wraps inside its notice on a phone" with test_tabs {
+  play(() => {
+    league = new_league()
+    league.hand_in_both([6, 3], [6, 3])
+    link = "https://docs.example.com/document/d/1BxiMVs0XRA5nFMdKvBdBZjgmUUqptlbs74OgvE2upms/edit"
+    reason = StrikeReason(each("Ineligible player, see {link}", "x".repeat(500)))
+    summary = details(league.office, league.game).summary
+    league.office.send(Server.strikes.strike(Seen.of(summary), reason))
+
+    tab = league.ann.open_tab("/games/{league.game}")
+    tab.resize(390, 800)
+    expect tab.texts(css(".alert q")) == [Text(reason)]
+    expect not tab.overflows_horizontally(css("html, .alert, .alert p"))
+  })
+}
+
 test "nothing is settled or noted in a struck game" {
   play(() => {
     league = disputed_league()
