@@ -108,3 +108,4 @@ Rulings:
 - A game that ends level is a tie, which counts as half a win.
 - Teams rank by their share of wins, then by wins less losses, then by fewer forfeits, and then by run difference. A team with no result yet ranks as if at .500. Games behind are counted from the team with the most wins less losses.
 - A board keeps its teams and totals in view at any length, and shows when its innings scroll.
+- A long word in a name, a field, a note or a reason wraps inside its box, and doesn't make the page scroll sideways. A table scrolls by itself instead.

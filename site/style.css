@@ -3,6 +3,10 @@
 /* Outfield green, on the warm gray of a paper scorebook. */
 @palette { color: #1d6b3f; gray: warm }
 
+/* A name or a reason may be one long word. Tables scroll instead, so that no number is split. */
+body { overflow-wrap: anywhere }
+table { overflow-wrap: normal }
+
 .narrow-form { max-width: 28rem }
 
 .sign-in { width: 100%; max-width: 24rem; margin-inline: auto }

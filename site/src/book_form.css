@@ -12,11 +12,11 @@
 }
 .heading { text-align: center; font-size: .85rem; color: var(--muted-foreground) }
 .heading:first-child { text-align: start }
-.team { display: grid; font-weight: 600; overflow-wrap: anywhere }
+.team { display: grid; font-weight: 600 }
 .team small { font-weight: 400 }
 .innings input, .innings output { text-align: center; font-size: 1.35rem; font-variant-numeric: tabular-nums }
 .innings input { width: 100%; height: 3rem; padding: 0 }
-.innings output { font-weight: 700 }
+.innings output { font-weight: 700; overflow-wrap: normal }
 .extra-inning { margin-inline-end: auto }
 
 @media (max-width: 640px) {

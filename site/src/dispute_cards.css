@@ -6,10 +6,10 @@
 
 .versions { display: grid; grid-template-columns: 1fr 1fr; gap: .5rem; margin: 0 }
 .versions div { display: grid; align-content: space-between; padding: .6rem; border-radius: var(--radius); text-align: center }
-.versions dt { color: inherit; font-size: .85rem; overflow-wrap: anywhere }
+.versions dt { color: inherit; font-size: .85rem }
 .versions dd { margin: 0; font-size: 1.9rem; font-weight: 700; line-height: 1.2 }
 
-.outcome { display: flex; gap: .7rem; overflow-wrap: anywhere }
+.outcome { display: flex; gap: .7rem }
 .outcome :global(svg) { flex: none; width: 1.25rem; height: 1.25rem; margin-top: .15rem; color: var(--success) }
 .outcome p, .giving-up { margin: 0 }
 .dispute > button { width: 100% }

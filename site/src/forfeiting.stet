@@ -107,7 +107,7 @@ pub view ForfeitNotice(fixture: Fixture, forfeited: Forfeited, may_lift: Bool) {
       <strong>"{@headline} {result_text(forfeited.against, fixture.teams)}"</strong>
       <p>
         "{forfeited.name} recorded it on {locale.date_time(forfeited.at)}: "
-        <q style.overflow-wrap="anywhere">{forfeited.reason}</q>
+        <q>{forfeited.reason}</q>
       </p>
       if may_lift {
         <button on.click={await lift()}>"Lift the forfeit"</button>

@@ -57,3 +57,5 @@
   .differs { outline-width: 2px }
   .differs span { min-width: 1.5rem; font-size: 1rem }
 }
+
+.badge { max-width: 100%; height: auto; white-space: normal }

@@ -3,7 +3,7 @@
 .verdict p { margin: 0 }
 
 .bars { display: grid; grid-template-columns: fit-content(35%) 1fr auto; gap: .5rem .75rem; align-items: center }
-.team { font-weight: 600; overflow-wrap: anywhere }
+.team { font-weight: 600 }
 .runs { font-size: 1.35rem; font-variant-numeric: tabular-nums; text-align: end }
 .bar { display: flex; height: 1.5rem; border-radius: 4px; overflow: hidden; background: var(--muted) }
 .bar span { transition: width .4s }
