@@ -36,7 +36,13 @@ claim never uses private_rows.Private.new except [access.seal, state.State.rules
 // State.rules can't see an account being disabled or demoted. So only these functions may do that,
 // and invitations.tests tries each of them on every kind of account.
 claim never uses members.disable except [people.set_disabled]
-claim never uses members.set_role except [people.set_role, people.Invitation.save, people.demote_invited]
+
+claim never uses members.set_role except [
+  people.set_role,
+  people.Invitation.save,
+  people.demote_invited,
+]
+
 claim never uses members.remove_account except [people.withdraw]
 
 fn main() {

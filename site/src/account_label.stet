@@ -3,9 +3,9 @@
 import icons { Icon }
 import ../../src/people { Person }
 
-pub view AccountName(name: Str) {<span class="account-name" title={name}>{name}</span>}
+pub view AccountName(name: Str) { <span class="account-name" title={name}>{name}</span> }
 
-pub view Address(email: Str) {<div class="address" dir="ltr">{email}</div>}
+pub view Address(email: Str) { <div class="address" dir="ltr">{email}</div> }
 
 // The address comes first, since a name can be made to look like one.
 pub view AccountLabel(person: Person) {

@@ -99,9 +99,7 @@ view PersonMenu(person: Person, on.demoted: List<Text>) {
   <menus.Menu aria-label="Options for {person.email}" class="ghost icon small">
     view label() { <Icon name={icons.ellipsis}/> }
     for role in Role.all if role != person.role {
-      <menus.MenuItem on.click={await set_role(role)}>
-        "Make a {role.name}"
-      </menus.MenuItem>
+      <menus.MenuItem on.click={await set_role(role)}>"Make a {role.name}"</menus.MenuItem>
     }
     <menus.MenuItem on.click={await set_disabled(not person.is_disabled)}>
       if person.is_disabled { "Enable account" } else { "Disable account" }

@@ -22,8 +22,8 @@ pub view RulingDialog(
 
   fn choose(entry: Text) {
     @chosen = if entry.to_int() is some(count) { Runs.of(count) } else { none }
-    @was_told_close = @chosen is some(runs)
-      and scoring.score_if_settled(halves, half.number, runs).is_too_close()
+    @was_told_close =
+      @chosen is some(runs) and scoring.score_if_settled(halves, half.number, runs).is_too_close()
   }
 
   fn rule(runs: Runs, reason: Reason) {
