@@ -7,7 +7,7 @@ import ../share/forfeit { Against }
 import ../share/line_score { Line }
 import ../share/sides { Both, Side }
 import ./account { joined, signed_in }
-import ./league { League, details, hand_in, new_game, new_league }
+import ./helpers/league { League, details, hand_in, new_game, new_league }
 import ./main { play }
 import ./people { invited }
 import ./books { Turn }

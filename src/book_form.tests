@@ -3,7 +3,8 @@ import test_tabs { BrowserTab, css, open_tab }
 import server/scenarios { becomes_true, wait }
 import ../share/line_score { Line, Runs, half_name }
 import ./account { sign_in_by_form }
-import ./league { board, details, hand_in, new_league }
+import ./helpers/league { details, hand_in, new_league }
+import ./helpers/screens { board, game_tab }
 import ./main { play }
 
 with scenarios, test_tabs
@@ -29,8 +30,7 @@ fn press_hand_in(tab: BrowserTab) {
 test "a scorer hands in their book and corrects it, while the other sees only that it's in" {
   play(() => {
     league = new_league()
-    (ann, bo) =
-      (league.ann.open_tab("/games/{league.game}"), league.bo.open_tab("/games/{league.game}"))
+    (ann, bo) = (game_tab(league.ann, league.game), game_tab(league.bo, league.game))
     fill_in(ann, "3,10,0,4,2,x")
     expect ann.texts(css("output")) == ["5", "14"]
     ann.click("Hand in book")
@@ -54,7 +54,7 @@ test "a scorer hands in their book and corrects it, while the other sees only th
 test "a skipped box is pointed out, and what was typed stays" {
   play(() => {
     league = new_league()
-    tab = league.ann.open_tab("/games/{league.game}")
+    tab = game_tab(league.ann, league.game)
     fill_in(tab, "3,1,,4")
     tab.click("Hand in book")
     expect tab.has_text(css("form"), "Fill in the top of the 2nd. If nobody scored, enter 0.")
@@ -66,7 +66,7 @@ test "a skipped box is pointed out, and what was typed stays" {
 test "a book can run to extra innings, and survives a reload while it's being typed" {
   play(() => {
     league = new_league()
-    tab = league.ann.open_tab("/games/{league.game}")
+    tab = game_tab(league.ann, league.game)
     fill_in(tab, "1,1,0,0,0,0,0,0,0,0,0,0,0,0")
     tab.reload()
     tab.click("Extra inning")
@@ -82,7 +82,7 @@ test "a book is handed in once, whatever the network does" {
   play(() => {
     league = new_league()
     hand_in(league.bo, league.game, [1, 2])
-    tab = league.ann.open_tab("/games/{league.game}")
+    tab = game_tab(league.ann, league.game)
     fill_in(tab, "1,2")
     tab.click("Hand in book")
     expect tab.has_text(css("dialog"), "this opens both, and neither can be changed")
@@ -98,7 +98,7 @@ test "a correction that arrives after the other book is refused, and the scorer 
   play(() => {
     league = new_league()
     hand_in(league.ann, league.game, [1, 2])
-    tab = league.ann.open_tab("/games/{league.game}")
+    tab = game_tab(league.ann, league.game)
     tab.click("Correct it")
     tab.type(box(0), "9")
     tab.click("Hand in book")
@@ -116,7 +116,7 @@ test "a form that was left open doesn't undo a correction from the scorer's othe
   play(() => {
     league = new_league()
     hand_in(league.ann, league.game, [1, 2])
-    tab = league.ann.open_tab("/games/{league.game}")
+    tab = game_tab(league.ann, league.game)
     tab.click("Correct it")
     hand_in(league.ann, league.game, [7, 2])
     wait(1m)
@@ -142,7 +142,7 @@ test "a correction changes only the boxes that were typed in, whatever was saved
     league = new_league()
     var saved = List.filled(14, Runs(0)), typed = Map<Int, Runs>()
     hand_in(league.ann, league.game, Line(saved))
-    tab = league.ann.open_tab("/games/{league.game}")
+    tab = game_tab(league.ann, league.game)
     tab.click("Correct it")
     for i, mend in mends {
       runs = Runs(i + 1)  // Each step writes a number of its own.
@@ -173,7 +173,7 @@ test "a correction changes only the boxes that were typed in, whatever was saved
 test "a book that has gone to an extra inning is still in its boxes after a reload" {
   play(() => {
     league = new_league()
-    tab = league.ann.open_tab("/games/{league.game}")
+    tab = game_tab(league.ann, league.game)
     tab.click("Extra inning")
     fill_in(tab, "1,1,0,0,0,0,0,0,0,0,0,0,0,0,0,2")
     tab.reload()
@@ -193,7 +193,7 @@ test "what has been typed stays in its boxes until it's handed in" (
   play(() => {
     league = new_league()
     if is_correction { hand_in(league.ann, league.game, [9, 9]) }
-    var tab = league.ann.open_tab("/games/{league.game}")
+    var tab = game_tab(league.ann, league.game)
     if is_correction { tab.click("Correct it") }
     var typed = List.filled(14, Runs(0))
     fill_in(tab, typed.map(runs => "{runs}").join(","))
@@ -223,7 +223,7 @@ test "what has been typed stays in its boxes until it's handed in" (
         }
         :reopen => {
           tab.close()
-          tab = league.ann.open_tab("/games/{league.game}")
+          tab = game_tab(league.ann, league.game)
         }
       }
 
@@ -238,7 +238,7 @@ test "what has been typed stays in its boxes until it's handed in" (
 test "typing that has been handed in or canceled doesn't come back" {
   play(() => {
     league = new_league()
-    tab = league.ann.open_tab("/games/{league.game}")
+    tab = game_tab(league.ann, league.game)
     fill_in(tab, "1,2")
     tab.click("Hand in book")
     tab.set_network(each(:ok, :lost_reply(1)))
@@ -264,13 +264,13 @@ test "typing that was abandoned doesn't come back over a later version of the bo
   play(() => {
     (league, is_correction) = (new_league(), each(false, true))
     if is_correction { hand_in(league.ann, league.game, [1, 2]) }
-    phone = league.ann.open_tab("/games/{league.game}")
+    phone = game_tab(league.ann, league.game)
     if is_correction { phone.click("Correct it") }
     phone.type(box(0), "7")
     phone.close()
     hand_in(league.ann, league.game, [5, 6])
 
-    tab = league.ann.open_tab("/games/{league.game}")
+    tab = game_tab(league.ann, league.game)
     expect tab.is_visible("You typed this earlier, and it hasn't been saved.")
     tab.click("Correct it")
     expect values_in(tab)[..3] == ["5", "6", ""]

@@ -2,7 +2,7 @@ import tasks
 import server/scenarios { TestClient, kill, start, wait }
 import ../share/line_score { Runs }
 import ./account { joined }
-import ./league { details, hand_in, new_league }
+import ./helpers/league { details, hand_in, new_league }
 import ./main { play }
 import ./people { invited }
 import ./schedule { Slot }

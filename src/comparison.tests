@@ -3,7 +3,8 @@ import test_tabs { BrowserTab, css }
 import server/scenarios
 import ../share/line_score { Line, Runs }
 import ./account { joined }
-import ./league { board, new_league, read_all }
+import ./helpers/league { new_league }
+import ./helpers/screens { board, game_tab, read_all }
 import ./main { play }
 
 with scenarios, test_tabs
@@ -12,7 +13,7 @@ with scenarios, test_tabs
 fn compared(otters_book: Line, herons_book: Line) -> BrowserTab {
   league = new_league()
   league.hand_in_both(otters_book, herons_book)
-  joined("fan").open_tab("/games/{league.game}")
+  game_tab(joined("fan"), league.game)
 }
 
 test "just the half-innings that differ are highlighted, with each book's number" {

@@ -4,7 +4,8 @@ import server/scenarios { becomes_true, wait }
 import ../share/line_score { Runs }
 import ./account { joined }
 import ./disputes { disputed_league }
-import ./league { League, board, details, new_league, read_all }
+import ./helpers/league { League, details, new_league }
+import ./helpers/screens { board, game_tab, read_all }
 import ./main { play }
 
 with scenarios, test_tabs
@@ -12,8 +13,7 @@ with scenarios, test_tabs
 test "a concession decides the game, and a ruling then makes it final" {
   play(() => {
     league = disputed_league()
-    address = "/games/{league.game}"
-    (bo, office) = (league.bo.open_tab(address), league.office.open_tab(address))
+    (bo, office) = (game_tab(league.bo, league.game), game_tab(league.office, league.game))
     expect read_all(bo, ".dispute h3") == ["top of the 1st", "bottom of the 2nd"]
     expect read_all(bo, ".dispute hgroup p") == ["Otters batting", "Herons batting"]
     expect read_all(bo, ".dispute:first-child dt") == ["Otters book", "Herons book"]
@@ -50,7 +50,7 @@ test "a scorer can't win by conceding to the other book's typo" {
 
     expect scorer.send(Server.disputes.concede(league.game, 0, Runs(better))) fails e
       and e.message == "You can only concede at {worse}, the number that's worse for your team."
-    tab = scorer.open_tab("/games/{league.game}")
+    tab = game_tab(scorer, league.game)
     expect tab.is_visible("Too close to call") and tab.is_visible("Concede at {offer}")
     expect read_all(tab, ".giving-up") == [
       "If you concede, you give up the better number for your team: the {better} in the {rival} book.",
@@ -72,7 +72,7 @@ test "in the bottom of an inning, the away team concedes at the higher number" {
       each((copy league.ann, 2, "Herons win, 5–4"), (copy league.bo, 5, "Otters win, 4–2"))
     expect scorer.send(Server.disputes.concede(league.game, 1, Runs(better))) fails e
       and e.kind is :invalid
-    tab = scorer.open_tab("/games/{league.game}")
+    tab = game_tab(scorer, league.game)
     tab.click("Concede the bottom of the 1st")
     tab.click("Concede")
     expect tab.is_visible(ending)
@@ -85,7 +85,7 @@ test "where each book favors its own team, a scorer concedes to the other book" 
     league.hand_in_both([6, 3], [2, 3])
     (scorer, ending) =
       each((copy league.ann, "Herons win, 3–2"), (copy league.bo, "Otters win, 6–3"))
-    tab = scorer.open_tab("/games/{league.game}")
+    tab = game_tab(scorer, league.game)
     expect tab.count(css(".giving-up")) == 0
     tab.click("Concede the top of the 1st")
     tab.click("Concede")
@@ -96,7 +96,7 @@ test "where each book favors its own team, a scorer concedes to the other book" 
 test "a ruling offers each number from one book's to the other's" {
   play(() => {
     league = disputed_league()
-    tab = league.office.open_tab("/games/{league.game}")
+    tab = game_tab(league.office, league.game)
     tab.click("Rule on the top of the 1st")
     tab.type("Runs scored", "3")
     expect tab.count(css("option")) == 6
@@ -109,7 +109,7 @@ test "a ruling offers each number from one book's to the other's" {
 test "a fan sees the dispute, with nothing to press" {
   play(() => {
     league = disputed_league()
-    tab = joined("fan").open_tab("/games/{league.game}")
+    tab = game_tab(joined("fan"), league.game)
     expect tab.count(css(".dispute")) == 2 and tab.count(css(".dispute button")) == 0
   })
 }
@@ -117,7 +117,7 @@ test "a fan sees the dispute, with nothing to press" {
 test "of two scorers who concede at once, the second is told how it was settled" {
   play(() => {
     league = disputed_league()
-    tab = league.bo.open_tab("/games/{league.game}")
+    tab = game_tab(league.bo, league.game)
     tab.click("Concede the top of the 1st")
     tab.set_network(:late_request(2s))
     tab.click("Concede")
@@ -133,7 +133,7 @@ test "of two scorers who concede at once, the second is told how it was settled"
 test "a concession whose reply is lost isn't refused when it's sent again" {
   play(() => {
     league = disputed_league()
-    tab = league.ann.open_tab("/games/{league.game}")
+    tab = game_tab(league.ann, league.game)
     tab.click("Concede the top of the 1st")
     tab.set_network(:lost_reply(1))
     tab.click("Concede")
@@ -146,7 +146,7 @@ test "a scorer who was told that the game would stay too close to call doesn't c
   play(() => {
     league = new_league()
     league.hand_in_both([5, 4, 3, 0], [2, 4, 0, 0])
-    tab = league.ann.open_tab("/games/{league.game}")
+    tab = game_tab(league.ann, league.game)
     tab.click("Concede the top of the 2nd")
     league.office.send(Server.disputes.rule(league.game, 0, 3, ""))
     wait(10s)
@@ -164,7 +164,7 @@ test "a scorer who was told that the game would stay too close to call doesn't c
 
 // The commissioner chooses 2 for the top of the 1st, and is told that it won't decide the game.
 fn ruling_of_two(league: League) -> BrowserTab {
-  tab = league.office.open_tab("/games/{league.game}")
+  tab = game_tab(league.office, league.game)
   tab.click("Rule on the top of the 1st")
   tab.type("Runs scored", "2, as in the Otters book")
   tab.type("Why", "Umpire's card.")
@@ -297,9 +297,7 @@ test "a concession or a ruling does what its dialog said, whatever is settled me
       [3, Runs(herons_runs), 0, 2, 0],
       [Runs(conceded), Runs(herons_runs), 2, 2, Runs(last_gap)],
     )
-    tab = (if is_ruling { copy league.office } else { copy league.ann }).open_tab(
-      "/games/{league.game}"
-    )
+    tab = game_tab(if is_ruling { copy league.office } else { copy league.ann }, league.game)
     accept = if is_ruling { "Make ruling" } else { "Concede" }
 
     first_forecast = propose(tab, is_ruling, conceded)

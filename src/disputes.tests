@@ -2,7 +2,7 @@ import tasks
 import server/scenarios { anonymous, kill, start }
 import ../share/scoring { Range, Score }
 import ./account { joined }
-import ./league { League, details, hand_in, new_league }
+import ./helpers/league { League, details, hand_in, new_league }
 import ./main { play }
 import ./people
 import ./scorers

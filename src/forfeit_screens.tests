@@ -1,20 +1,16 @@
 // Scenes that forfeit a game, and lift the forfeit, on its page.
 import test_tabs { BrowserTab, css }
-import server/scenarios { TestClient, becomes_true, wait }
+import server/scenarios { becomes_true, wait }
 import ../share/forfeit { Against }
 import ./account { joined }
 import ./forfeits { ForfeitReason, forfeiting, lifting }
-import ./league { League, board, details, hand_in, new_league, read_all }
+import ./helpers/league { League, details, hand_in, new_league }
+import ./helpers/screens { board, game_tab, games_under, read_all, table_in }
 import ./main { play }
 import ./people { invited }
 import ./scorers
-import ./standings { table_in }
 
 with scenarios, test_tabs
-
-fn game_tab(league: League, person: TestClient) -> BrowserTab {
-  person.open_tab("/games/{league.game}")
-}
 
 fn open_question(tab: BrowserTab) {
   tab.click("Game options")
@@ -27,7 +23,7 @@ test "a scorer is told the result, has to give a reason, and everyone sees it" {
   play(() => {
     league = new_league()
     game = league.schedule(league.otters, league.herons, "03-08T09:00")
-    tab = league.ann.open_tab("/games/{game}")
+    tab = game_tab(league.ann, game)
     open_question(tab)
     expect read_all(tab, "dialog strong") == ["Otters forfeit. Herons win, 7–0."]
     expect not tab.is_visible("Who forfeits")
@@ -41,7 +37,7 @@ test "a scorer is told the result, has to give a reason, and everyone sees it" {
     reason = each("Only six players.", "é".repeat(500))
     tab.type("Why", reason)
     tab.click("Forfeit game")
-    for shown in [tab, joined("fan").open_tab("/games/{game}")] {
+    for shown in [tab, game_tab(joined("fan"), game)] {
       expect read_all(shown, ".alert :is(strong, p)") == [
         "Otters forfeited. Herons win, 7–0.",
         "ann recorded it on Mar 1, 2027, 9:00 AM: {reason}",
@@ -56,15 +52,15 @@ test "a neutral commissioner is offered a forfeit in plain view, once a book is 
     (league, (cy, cy_id)) = (new_league(), invited("cy", :commissioner))
     cy.send(Server.scorers.assign(league.otters, cy_id))
     wait(8h)
-    expect not game_tab(league, league.office).is_visible("Declare a forfeit")
+    expect not game_tab(league.office, league.game).is_visible("Declare a forfeit")
     wait(1h)
-    expect game_tab(league, league.office).is_visible("Both books are overdue.")
+    expect game_tab(league.office, league.game).is_visible("Both books are overdue.")
     hand_in(league.ann, league.game, [9, 2])
     for person in [cy, copy league.ann, copy league.bo, joined("fan")] {
-      expect not game_tab(league, person).is_visible("Declare a forfeit")
+      expect not game_tab(person, league.game).is_visible("Declare a forfeit")
     }
 
-    tab = game_tab(league, league.office)
+    tab = game_tab(league.office, league.game)
     expect tab.is_visible("The Herons book is overdue.")
     tab.click("Declare a forfeit")
     expect tab.has_text(css("dialog"), "The Otters book is in.")
@@ -78,7 +74,7 @@ test "a neutral commissioner is offered a forfeit in plain view, once a book is 
     expect forfeiter(league) == :home
     expect not tab.is_visible("Declare a forfeit") and board(tab).is_empty()
 
-    own = game_tab(league, league.ann)
+    own = game_tab(league.ann, league.game)
     expect board(own) == ["Otters 9 9", "Herons 2 2"] and not own.is_visible("Correct it")
     expect own.is_visible("It stays sealed, so nobody else can see it.")
   })
@@ -87,7 +83,7 @@ test "a neutral commissioner is offered a forfeit in plain view, once a book is 
 test "a book that comes while the question is open stops it once" {
   play(() => {
     league = new_league()
-    tab = game_tab(league, league.office)
+    tab = game_tab(league.office, league.game)
     open_question(tab)
     tab.type("Who forfeits", "Herons")
     tab.type("Why", "No book.")
@@ -106,7 +102,7 @@ test "a book that comes while the question is open stops it once" {
 test "a book that came before the question opened doesn't stop it" {
   play(() => {
     league = new_league()
-    tab = game_tab(league, league.bo)
+    tab = game_tab(league.bo, league.game)
     hand_in(league.ann, league.game, [9, 2])
     wait(5s)
     open_question(tab)
@@ -119,7 +115,7 @@ test "a book that came before the question opened doesn't stop it" {
 test "a scorer whose rival forfeits first is told so" {
   play(() => {
     league = new_league()
-    tab = game_tab(league, league.bo)
+    tab = game_tab(league.bo, league.game)
     open_question(tab)
     tab.type("Why", "Flu.")
     league.ann.send(forfeiting(league.ann, league.game, :away))
@@ -134,7 +130,7 @@ test "lifting a forfeit asks first" {
   play(() => {
     league = new_league()
     league.bo.send(forfeiting(league.bo, league.game, :home))
-    tab = game_tab(league, league.office)
+    tab = game_tab(league.office, league.game)
     tab.click("Lift the forfeit")
     expect tab.has_text(css("dialog"), "Herons forfeited. That will stop counting")
     tab.click("Cancel")
@@ -156,7 +152,7 @@ test "a question about one forfeit doesn't lift the next" {
   play(() => {
     (league, (cy, _)) = (new_league(), invited("cy", :commissioner))
     league.office.send(forfeiting(league.office, league.game, :home))
-    tab = game_tab(league, league.office)
+    tab = game_tab(league.office, league.game)
     tab.click("Lift the forfeit")
     page_hears = each(Heard.all)
     cy.send(lifting(cy, league.game))
@@ -176,15 +172,10 @@ test "the longest reason fits a phone, even with no spaces" {
     league.bo.send(
       forfeiting(league.bo, league.game, :home, reason: ForfeitReason("x".repeat(500)))
     )
-    tab = game_tab(league, league.ann)
+    tab = game_tab(league.ann, league.game)
     tab.resize(390, 800)
     expect not tab.overflows_horizontally(css("html"))
   })
-}
-
-// The start and the badge of each game in the first screen's section that links to `show`.
-pub fn games_under(tab: BrowserTab, show: Str) -> List<Text> {
-  read_all(tab, "section:has(a[href='/games?show={show}']) .particulars")
 }
 
 test "a forfeited game is coming up until its start, and then heads the latest games" {

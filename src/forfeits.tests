@@ -3,13 +3,14 @@ import test_tabs
 import server/scenarios { TestClient, kill, start, wait }
 import ./account { joined }
 import ./books
-import ./league { League, details, hand_in, moment, new_league, read_all }
+import ./helpers/league { League, details, hand_in, moment, new_league }
+import ./helpers/screens { read_all, standings_in, table_in }
 import ./main { play }
 import ./people { invited }
 import ./record { Record }
 import ./schedule { Slot }
 import ./scorers
-import ./standings { table_in }
+import ./standings
 import ./strikes
 import ./teams
 import ./to_do
@@ -51,8 +52,6 @@ fn striking(league: League) -> calls.ExportCall<()> {
 }
 
 fn forfeiter(league: League) -> Against? { details(league.ann, league.game).forfeited?.against }
-
-fn standings_in(league: League) -> List<Text> { table_in(league.ann.open_tab("/")) }
 
 const is_forfeited = "This game has been forfeited."
 

@@ -3,7 +3,8 @@ import tasks
 import test_tabs { BrowserTab, css }
 import server/scenarios { TestClient, anonymous, checkpoint, kill, start, wait }
 import ./account { commissioner, mailed_code, signed_in }
-import ./league { new_league, read_all }
+import ./helpers/league { new_league }
+import ./helpers/screens { read_all }
 import ./main { play }
 import ./people { id_of, invited }
 import ./reset

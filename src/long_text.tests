@@ -5,7 +5,7 @@ import server/scenarios
 import ./account { commissioner, joined_as }
 import ./disputes { Reason }
 import ./forfeits { ForfeitReason, forfeiting }
-import ./league { details, hand_in, new_game }
+import ./helpers/league { details, hand_in, new_game }
 import ./main { play }
 import ./notes { NoteText }
 import ./people { id_of }

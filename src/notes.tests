@@ -3,7 +3,8 @@ import test_tabs { css }
 import server/scenarios { TestClient, becomes_true }
 import ./account { joined }
 import ./disputes { disputed_league }
-import ./league { details, hand_in, new_league, read_all }
+import ./helpers/league { details, hand_in, new_league }
+import ./helpers/screens { game_tab, read_all }
 import ./main { play }
 import ./people { invited }
 import ./scorers
@@ -13,8 +14,8 @@ with scenarios
 test "the scorers and a commissioner talk over one half-inning, and a fan reads it" with test_tabs {
   play(() => {
     league = disputed_league()
-    ann = league.ann.open_tab("/games/{league.game}")
-    fan = joined("fan").open_tab("/games/{league.game}")
+    ann = game_tab(league.ann, league.game)
+    fan = game_tab(joined("fan"), league.game)
     ann.type("A note on the bottom of the 2nd", "She was out at home.")
     ann.click("Post the note on the bottom of the 2nd")
     expect ann.value("A note on the bottom of the 2nd") == ""
@@ -61,7 +62,7 @@ test "a scorer's 31st note on a game is refused, and nothing else is" with test_
     league = new_league()
     league.hand_in_both([6, 3], [2, 4])
     for number in 0..2 { leave_notes(league.ann, league.game, HalfNumber(number), 15) }
-    tab = league.ann.open_tab("/games/{league.game}")
+    tab = game_tab(league.ann, league.game)
     half = each("top of the 1st", "bottom of the 1st")
     tab.type("A note on the {half}", "And another thing.")
     tab.click("Post the note on the {half}")

@@ -9,11 +9,10 @@ import server/scenarios { TestClient, anonymous, checkpoint, kill, start, write_
 import ./account { mailed_code, signed_in }
 import ./disputes
 import ./games
-import ./league { read_all }
+import ./helpers/screens { read_all, table_in }
 import ./main { play }
 import ./notes
 import ./reset
-import ./standings { table_in }
 import ./teams
 
 const old_files = embed "old_data/"

@@ -4,7 +4,7 @@ import server/scenarios { TestClient, wait }
 import ./account { commissioner, joined }
 import ./forfeits { forfeiting, handing_in, moving }
 import ./games
-import ./league { League, details, hand_in, moment, new_league }
+import ./helpers/league { League, details, hand_in, moment, new_league }
 import ./main { play }
 import ./people { invited }
 import ./schedule { Slot }

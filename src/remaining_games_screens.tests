@@ -2,14 +2,13 @@
 import calls { Edit, Seen }
 import test_tabs { BrowserTab, css }
 import server/scenarios { TestClient, becomes_true, kill, start, wait }
-import ./forfeit_screens { games_under }
 import ./forfeits { forfeiting, lifting, moving }
-import ./league { League, details, hand_in, moment, new_game, read_all }
+import ./helpers/league { League, details, hand_in, moment, new_game }
+import ./helpers/screens { game_tab, games_under, read_all, standings_in }
 import ./main { play }
 import ./people { invited }
 import ./remaining_games { forfeited_in, forfeiting_all, three_teams }
 import ./schedule { Slot }
-import ./standings { table_in }
 import ./strikes
 import ./teams
 
@@ -29,8 +28,6 @@ fn asking(commissioner: TestClient) -> BrowserTab {
 }
 
 fn listed_in(tab: BrowserTab) -> List<Text> { read_all(tab, "[aria-label='Games to forfeit'] li") }
-
-fn standings_in(league: League) -> List<Text> { table_in(league.ann.open_tab("/")) }
 
 const first_row = "Against Otters Monday, March 8, 2027 · 6:00 PM · Mill Park"
 const newts_row = "Against Newts Monday, March 15, 2027 · 6:00 PM · Mill Park"
@@ -55,7 +52,7 @@ test "a commissioner forfeits a team's three games with one reason, and it lasts
       "3 Herons 0 3 0 .000 2.5 3 0 21 −21",
     ]
     for id in games.of_herons() {
-      expect read_all(three.cy.open_tab("/games/{id}"), ".alert p")
+      expect read_all(game_tab(three.cy, id), ".alert p")
         == ["Commissioner recorded it on Mar 1, 2027, 9:00 AM: Left the league."]
     }
 

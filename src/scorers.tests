@@ -3,7 +3,7 @@ import test_tabs { BrowserTab, css }
 import server/scenarios { TestClient, becomes_true, wait }
 import ./account { commissioner }
 import ./disputes
-import ./league { details, new_league }
+import ./helpers/league { details, new_league }
 import ./main { play }
 import ./people { invited }
 import ./schedule

@@ -8,7 +8,7 @@ import ../share/sides { Both, Side }
 import ./books { Turn }
 import ./disputes
 import ./forfeits { forfeiting }
-import ./league { League, details, new_league }
+import ./helpers/league { League, details, new_league }
 import ./main { play }
 import ./people { invited }
 import ./record { Record }

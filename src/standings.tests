@@ -1,17 +1,14 @@
-import test_tabs { BrowserTab, css }
+import test_tabs { css }
 import server/scenarios { becomes_true }
 import ../share/line_score { Line }
 import ./account { commissioner }
 import ./disputes { disputed_league }
 import ./forfeits { forfeiting }
-import ./league { hand_in, new_league, read_all }
+import ./helpers/league { hand_in, new_league }
+import ./helpers/screens { read_all, standings_in, table_in }
 import ./main { play }
 import ./people { invited }
 import ./scorers
-
-// Each row has its place, team, W, L, T, Pct, GB, forfeits, runs for and against, their difference,
-// and what's pending.
-pub fn table_in(tab: BrowserTab) -> List<Text> { read_all(tab, ".standings tbody tr") }
 
 test "a win counts as soon as it's certain, and the runs once they all are"
     with scenarios, test_tabs {
@@ -79,7 +76,7 @@ test "a team's ties, undecided games and games awaiting runs each add up"
       hand_in(league.bo, game, bos)
     }
 
-    expect table_in(league.ann.open_tab("/")) == [
+    expect standings_in(league) == [
       "1 Otters 3 1 2 .667 – 0 5 5 0 3 undecided 4 awaiting runs",
       "2 Herons 1 3 2 .333 2 0 5 5 0 3 undecided 4 awaiting runs",
     ]

@@ -2,12 +2,12 @@ import test_tabs { css }
 import server/scenarios { TestClient, becomes_true, move_clock, wait }
 import ./books
 import ./disputes { disputed_league }
-import ./league { League, details, hand_in, new_league, read_all }
+import ./helpers/league { League, details, hand_in, new_league }
+import ./helpers/screens { game_tab, read_all, table_in }
 import ./main { play }
 import ./notes
 import ./people
 import ./scorers
-import ./standings { table_in }
 import ./teams
 
 with scenarios
@@ -25,13 +25,13 @@ test "a struck game leaves the standings until it's restored" with test_tabs {
   play(() => {
     league = new_league()
     league.hand_in_both([5, 2], [5, 2])
-    tab = league.office.open_tab("/games/{league.game}")
+    tab = game_tab(league.office, league.game)
     tab.click("Game options")
     tab.click("Strike from the standings")
     tab.type("Why", "Both books are from last week.")
     tab.click("Strike game")
 
-    seen_by_ann = league.ann.open_tab("/games/{league.game}")
+    seen_by_ann = game_tab(league.ann, league.game)
     expect seen_by_ann.has_text(css(".alert"), "Both books are from last week.")
     expect not seen_by_ann.is_visible("Restore") and not seen_by_ann.is_visible("Otters win, 5–2")
     seen_by_ann.click("Standings")
@@ -53,7 +53,7 @@ test "a strike's reason wraps inside its notice on a phone" with test_tabs {
     summary = details(league.office, league.game).summary
     league.office.send(Server.strikes.strike(Seen.of(summary), reason))
 
-    tab = league.ann.open_tab("/games/{league.game}")
+    tab = game_tab(league.ann, league.game)
     tab.resize(390, 800)
     expect tab.texts(css(".alert q")) == [Text(reason)]
     expect not tab.overflows_horizontally(css("html, .alert, .alert p"))
@@ -164,7 +164,7 @@ test "a commissioner is warned before restoring a game that may have been replay
     }
 
     for i in [0, 2] { strike_game(league.office, ids[i]) }
-    tab = league.office.open_tab("/games/{ids[0]}")
+    tab = game_tab(league.office, ids[0])
     tab.click("Restore")
     expect details(league.ann, ids[0]).summary.stage is :struck
     expect read_all(tab, "dialog .game-card small") == ["May 8 · 6:00 PM · Mill Park"]
@@ -186,7 +186,7 @@ test "Restore waits for its list, keeps it up to date, and shows a refusal" with
   play(() => {
     league = disputed_league()
     strike_game(league.office, league.game)
-    tab = league.office.open_tab("/games/{league.game}")
+    tab = game_tab(league.office, league.game)
     tab.set_network(:offline)
     tab.click("Restore")
     expect tab.is_disabled("Restore game") and not tab.has_text(css("dialog"), "no other game")

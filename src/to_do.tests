@@ -2,7 +2,8 @@ import test_tabs { css }
 import server/scenarios { TestClient, wait }
 import ./account { joined }
 import ./disputes { disputed_league }
-import ./league { hand_in, new_league, read_all }
+import ./helpers/league { hand_in, new_league }
+import ./helpers/screens { read_all }
 import ./main { play }
 
 with scenarios, test_tabs

@@ -1,16 +1,15 @@
 // The league that most scenes are played in.
 import calls { Seen }
-import test_tabs { BrowserTab, css }
 import time
 import server/scenarios { TestClient }
-import ../share/line_score { Line }
-import ./account { commissioner }
-import ./books
-import ./game_details { Details }
-import ./people { invited }
-import ./schedule { NewGame }
-import ./teams
-import ./scorers
+import ../../share/line_score { Line }
+import ../account { commissioner }
+import ../books
+import ../game_details { Details }
+import ../people { invited }
+import ../schedule { NewGame }
+import ../teams
+import ../scorers
 
 // Ann scores for the Otters, and Bo for the Herons. In `game`, which was played the day before the
 // scene starts, the Otters were away.
@@ -60,10 +59,3 @@ pub fn League.hand_in_both(self, otters_book: Line, herons_book: Line) {
   hand_in(@ann, @game, otters_book)
   hand_in(@bo, @game, herons_book)
 }
-
-// Returns the text of each match, with one space between its words.
-pub fn read_all(tab: BrowserTab, selector: Str) -> List<Text> {
-  tab.texts(css(selector)).map(text => text.words().list().join(" "))
-}
-
-pub fn board(tab: BrowserTab) -> List<Text> { read_all(tab, ".scoreboard tbody tr") }
