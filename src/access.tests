@@ -1,4 +1,4 @@
-import calls { Edit, Seen }
+import calls { Seen }
 import server/access_test { Customer }
 import server/request_search
 import server/scenarios { TestClient, anonymous }
@@ -8,6 +8,9 @@ import ../share/line_score { Line }
 import ../share/sides { Both, Side }
 import ./account { joined, signed_in }
 import ./helpers/league { League, details, hand_in, new_game, new_league }
+import ./helpers/requests {
+  forfeiting, forfeiting_all, lifting, moving, removing, restoring, striking,
+}
 import ./main { play }
 import ./people { invited }
 import ./books { Turn }
@@ -15,8 +18,6 @@ import ./schedule { Slot }
 import ./teams
 import ./scorers
 import ./disputes
-import ./forfeits { forfeiting, lifting }
-import ./remaining_games { forfeiting_all }
 import ./strikes
 import ./notes
 import ./game_details
@@ -141,18 +142,19 @@ fn try_forfeits(league: League, rival_team_id: Str, outsiders: [TestClient]) {
 // `two_worlds` can't make up these calls by itself. It's given them for the sealed game, and for
 // games where they work. Their numbers are right for just one of the two sealed books.
 fn try_calls_on(league: League, id: Str, outsiders: [TestClient]) {
-  summary = details(league.office, id).summary
-  fixture = summary.fixture
-  slot = Slot { starts: fixture.starts, field: fixture.field }
+  office = league.office
+  fixture = details(office, id).summary.fixture
+  move = moving(office, id, Slot { starts: fixture.starts, field: fixture.field })
+  (strike, removal) = (striking(office, id), removing(office, id))
   for outsider in outsiders {
     _ = outsider.post_call(Server.notes.add(id, 0, "I saw it."))
     _ = outsider.post_call(Server.disputes.concede(id, 2, 1))
     _ = outsider.post_call(Server.disputes.rule(id, 1, 0, ""))
-    _ = outsider.post_call(Server.schedule.move(id, Edit.of(slot, slot)))
-    _ = outsider.post_call(Server.strikes.strike(Seen.of(summary), "Why not."))
-    struck_at = details(league.office, id).struck?.at else Moment.epoch()
+    _ = outsider.post_call(move)
+    _ = outsider.post_call(strike)
+    struck_at = details(office, id).struck?.at else Moment.epoch()
     _ = outsider.post_call(Server.strikes.restore(id, Seen.of(struck_at)))
-    _ = outsider.post_call(Server.schedule.remove(Seen.of(fixture)))
+    _ = outsider.post_call(removal)
   }
 }
 
@@ -205,11 +207,9 @@ fn set_up_games(admin: TestClient, user: TestClient, user_id: Str, name: Str) ->
   user.send(Server.notes.add(disputed, 0, "I saw it."))
   user.send(Server.disputes.concede(disputed, 2, 1))
   admin.send(Server.disputes.rule(disputed, 3, 1, ""))
-  striking = Server.strikes.strike(Seen.of(details(admin, struck).summary), "Rained out.")
-  admin.send(striking)
-  struck_at = details(admin, struck).struck?.at else panic("it was struck")
-  admin.send(Server.strikes.restore(struck, Seen.of(struck_at)))
-  admin.send(striking)
+  admin.send(striking(admin, struck))
+  admin.send(restoring(admin, struck))
+  admin.send(striking(admin, struck))
   forfeited = admin.send(Server.schedule.add(new_game(ours, theirs, "02-24T18:00")))
   for against in Against.all {
     admin.send(forfeiting(admin, forfeited, against))

@@ -2,7 +2,8 @@ import tasks
 import server/scenarios { TestClient, kill, start, wait }
 import ../share/line_score { Runs }
 import ./account { joined }
-import ./helpers/league { details, hand_in, new_league }
+import ./helpers/league { details, hand_in, moment, new_league }
+import ./helpers/requests { handing_in, moving, removing }
 import ./main { play }
 import ./people { invited }
 import ./schedule { Slot }
@@ -74,17 +75,15 @@ test "a scorer corrects their book until the other is in, but not from an older 
   play(() => {
     league = new_league()
     hand_in(league.ann, league.game, [1, 2])
-    older = details(league.ann, league.game).turn else panic("she may correct it")
+    older = handing_in(league.ann, league.game, [9, 9])
     wait(1m)
     hand_in(league.ann, league.game, [5, 2])
-    expect league.ann.send(Server.books.hand_in(Seen.of(older), [9, 9])) fails e
-      and e.message.contains("has changed since you saw it")
+    expect league.ann.send(older) fails e and e.message.contains("has changed since you saw it")
 
-    latest = details(league.ann, league.game).turn else panic("she may correct it")
+    latest = handing_in(league.ann, league.game, [9, 9])
     hand_in(league.bo, league.game, [3, 4])
     expect details(league.ann, league.game).turn is none
-    expect league.ann.send(Server.books.hand_in(Seen.of(latest), [9, 9])) fails e
-      and e.message.contains("Both books are in")
+    expect league.ann.send(latest) fails e and e.message.contains("Both books are in")
     expect opened_lines(league.ann, league.game) == ([5, 2], [3, 4])
   })
 }
@@ -137,17 +136,15 @@ test "no book is taken before its game starts" {
 test "a game that has a book can't be moved or removed" {
   play(() => {
     league = new_league()
-    fixture = details(league.office, league.game).summary.fixture
+    elsewhere = Slot { starts: moment("02-28T18:00"), field: "Elsewhere" }
+    (move, removal) =
+      (moving(league.office, league.game, elsewhere), removing(league.office, league.game))
     hand_in(league.ann, league.game, [1, 2])
     if each(false, true) { hand_in(league.bo, league.game, [1, 2]) }
 
-    slot = Slot { starts: fixture.starts, field: fixture.field }
-    moving =
-      Server.schedule.move(league.game, calls.Edit.of(slot, Slot { ..slot, field: "Elsewhere" }))
     expect not details(league.office, league.game).may_reschedule
-    expect league.office.send(moving) fails e and e.message.contains("A book has been handed in")
-    expect league.office.send(Server.schedule.remove(Seen.of(fixture))) fails e
-      and e.message.contains("A book has been handed in")
+    expect league.office.send(move) fails e and e.message.contains("A book has been handed in")
+    expect league.office.send(removal) fails e and e.message.contains("A book has been handed in")
   })
 }
 

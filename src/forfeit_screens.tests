@@ -3,8 +3,9 @@ import test_tabs { BrowserTab, css }
 import server/scenarios { becomes_true, wait }
 import ../share/forfeit { Against }
 import ./account { joined }
-import ./forfeits { ForfeitReason, forfeiting, lifting }
+import ./forfeits { ForfeitReason }
 import ./helpers/league { League, details, hand_in, new_league }
+import ./helpers/requests { forfeiting, lifting }
 import ./helpers/screens { board, game_tab, games_under, read_all, table_in }
 import ./main { play }
 import ./people { invited }

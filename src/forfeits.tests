@@ -1,9 +1,9 @@
 import tasks
 import test_tabs
-import server/scenarios { TestClient, kill, start, wait }
+import server/scenarios { kill, start, wait }
 import ./account { joined }
-import ./books
 import ./helpers/league { League, details, hand_in, moment, new_league }
+import ./helpers/requests { forfeiting, handing_in, lifting, moving, removing, striking }
 import ./helpers/screens { read_all, standings_in, table_in }
 import ./main { play }
 import ./people { invited }
@@ -11,45 +11,10 @@ import ./record { Record }
 import ./schedule { Slot }
 import ./scorers
 import ./standings
-import ./strikes
 import ./teams
 import ./to_do
 
 with scenarios
-
-// The forfeit that this person would send from a screen that's drawn now.
-pub fn forfeiting(
-  sender: TestClient,
-  game_id: Str,
-  against: Against,
-  reason: ForfeitReason = "Only six players.",
-) -> calls.ExportCall<()> {
-  Server.forfeits.declare(Seen.of(details(sender, game_id).situation), against, reason)
-}
-
-pub fn lifting(sender: TestClient, game_id: Str) -> calls.ExportCall<()> {
-  shown = details(sender, game_id).forfeited else panic("it isn't forfeited")
-  Server.forfeits.lift(game_id, Seen.of(shown.id))
-}
-
-// The hand-in that this scorer would send from a screen that's drawn now.
-pub fn handing_in(scorer: TestClient, game_id: Str) -> calls.ExportCall<()> {
-  turn = details(scorer, game_id).turn else panic("they may not enter a book")
-  Server.books.hand_in(Seen.of(turn), [9, 2])
-}
-
-pub fn moving(league: League, id: Str, to: Slot) -> calls.ExportCall<Slot> {
-  fixture = details(league.office, id).summary.fixture
-  Server.schedule.move(id, calls.Edit.of(Slot { starts: fixture.starts, field: fixture.field }, to))
-}
-
-fn removing(league: League, id: Str) -> calls.ExportCall<()> {
-  Server.schedule.remove(Seen.of(details(league.office, id).summary.fixture))
-}
-
-fn striking(league: League) -> calls.ExportCall<()> {
-  Server.strikes.strike(Seen.of(details(league.office, league.game).summary), "Rain.")
-}
 
 fn forfeiter(league: League) -> Against? { details(league.ann, league.game).forfeited?.against }
 
@@ -61,12 +26,12 @@ test "a forfeited game waits on nobody, takes no book or strike, and keeps its b
     League { office, ann, bo, game, .. } = league
     hand_in(ann, game, [9, 2])
     wait(9h)
-    (second_book, correction) = (handing_in(bo, game), handing_in(ann, game))
+    (second_book, correction) = (handing_in(bo, game, [9, 2]), handing_in(ann, game, [9, 2]))
     office.send(forfeiting(office, game, :home))
 
     expect bo.send(second_book) fails e and e.message == is_forfeited
     expect ann.send(correction) fails e and e.message == is_forfeited
-    expect office.send(striking(league)) fails e and e.message == is_forfeited
+    expect office.send(striking(office, game)) fails e and e.message == is_forfeited
     for i, person in [copy ann, copy bo, copy office, fan] {
       shown = details(person, game)
       expect person.send(Server.to_do.list()).is_empty()
@@ -90,8 +55,8 @@ test "a scorer forfeits a week ahead, and the game is finished, even after a res
 
     elsewhere = Slot { starts: moment("03-09T09:00"), field: "" }
     expect bo.send(forfeiting(bo, game, :home)) fails e and e.message == is_forfeited
-    expect office.send(moving(league, game, elsewhere)) fails e and e.message == is_forfeited
-    expect office.send(removing(league, game)) fails e and e.message == is_forfeited
+    expect office.send(moving(office, game, elsewhere)) fails e and e.message == is_forfeited
+    expect office.send(removing(office, game)) fails e and e.message == is_forfeited
     expect not details(office, game).may_reschedule
 
     tab = bo.open_tab("/games?show=played")
@@ -149,7 +114,7 @@ test "a game that has both books, or is struck, can't be forfeited" {
     League { office, ann, bo, game, .. } = league
     hand_in(ann, game, [9, 2])
     is_struck = each(false, true)
-    if is_struck { office.send(striking(league)) } else { hand_in(bo, game, [1, 2]) }
+    if is_struck { office.send(striking(office, game)) } else { hand_in(bo, game, [1, 2]) }
     why = if is_struck { "has been struck" } else { "Both books are in" }
     for i, sender in [copy ann, copy bo, copy office] {
       expect sender.send(forfeiting(sender, game, Against.all[i])) fails e
@@ -166,9 +131,9 @@ test "a forfeit is stopped if the game has since gained a book or been moved" {
     starts = moment("02-28T18:00")
     match each(0..3) {
       0 => hand_in(bo, game, [9, 2])
-      1 => _ = office.send(moving(league, game, Slot { starts, field: "Elsewhere" }))
+      1 => _ = office.send(moving(office, game, Slot { starts, field: "Elsewhere" }))
       else =>
-        _ = office.send(moving(league, game, Slot { starts: starts + 1h, field: "Mill Park" }))
+        _ = office.send(moving(office, game, Slot { starts: starts + 1h, field: "Mill Park" }))
     }
 
     expect office.send(asked) fails e and e.code == "changed_elsewhere"
@@ -230,7 +195,7 @@ test "a commissioner who forfeits for their own team needs another to lift it" {
       expect person.send(lifting(person, league.game)) fails e and e.kind is :forbidden
     }
 
-    expect cy.send(removing(league, league.game)) fails e and e.message == is_forfeited
+    expect cy.send(removing(cy, league.game)) fails e and e.message == is_forfeited
     league.office.send(lifting(league.office, league.game))
     expect forfeiter(league) is none
   })
@@ -257,7 +222,7 @@ test "if the second book and a forfeit arrive at once, the game counts by just o
     hand_in(ann, game, [9, 2])
     simulate(only: [], () => {
       senders = [copy bo, copy office]
-      sent = [handing_in(bo, game), forfeiting(office, game, :home)]
+      sent = [handing_in(bo, game, [9, 2]), forfeiting(office, game, :home)]
       accepted = tasks.map_index(2, i => senders[i].post_call(sent[i]).status() == 200)
       expect accepted[0] != accepted[1]
       expect ann.send(Server.standings.list()).map(row => row.record)
@@ -327,7 +292,7 @@ test "a team's overdue books add up, home and away, and leave out a struck game"
   play(() => {
     league = new_league()
     hand_in(league.ann, league.game, [9, 2])
-    league.office.send(striking(league))
+    league.office.send(striking(league.office, league.game))
     _ = league.schedule(league.otters, league.herons, "02-20T18:00")
     hand_in(league.ann, league.schedule(league.herons, league.otters, "02-21T18:00"), [1, 2])
     wait(9h)

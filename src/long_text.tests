@@ -1,11 +1,11 @@
 // Every text that people type, as long as it may be and with nowhere to break, on a phone.
-import calls { Seen }
 import test_tabs { css }
 import server/scenarios
 import ./account { commissioner, joined_as }
 import ./disputes { Reason }
-import ./forfeits { ForfeitReason, forfeiting }
-import ./helpers/league { details, hand_in, new_game }
+import ./forfeits { ForfeitReason }
+import ./helpers/league { hand_in, new_game }
+import ./helpers/requests { forfeiting, striking }
 import ./main { play }
 import ./notes { NoteText }
 import ./people { id_of }
@@ -37,7 +37,7 @@ test "no text runs out of its box, or makes a screen scroll sideways" with scena
     ann.send(Server.notes.add(ids[2], 0, NoteText(long)))
     ann.send(Server.disputes.concede(ids[2], 2, 0))
     vi.send(Server.disputes.rule(ids[2], 3, 1, Reason(long)))
-    vi.send(Server.strikes.strike(Seen.of(details(vi, ids[3]).summary), StrikeReason(long)))
+    vi.send(striking(vi, ids[3], StrikeReason(long)))
     vi.send(forfeiting(vi, ids[4], :home, reason: ForfeitReason(long)))
 
     is_commissioner = each(true, false)

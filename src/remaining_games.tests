@@ -2,9 +2,9 @@ import calls { Edit }
 import tasks
 import server/scenarios { TestClient, wait }
 import ./account { commissioner, joined }
-import ./forfeits { forfeiting, handing_in, moving }
 import ./games
 import ./helpers/league { League, details, hand_in, moment, new_league }
+import ./helpers/requests { forfeiting, forfeiting_all, handing_in, listed_for, moving, removing }
 import ./main { play }
 import ./people { invited }
 import ./schedule { Slot }
@@ -19,7 +19,7 @@ pub data ThreeTeams { league: League, newts: Text, cy: TestClient }
 pub fn three_teams() -> ThreeTeams {
   (league, (cy, cy_id)) = (new_league(), invited("cy"))
   office = league.office
-  office.send(Server.schedule.remove(Seen.of(details(office, league.game).summary.fixture)))
+  office.send(removing(office, league.game))
   newts = office.send(Server.teams.add("Newts"))
   office.send(Server.scorers.assign(newts, cy_id))
   ThreeTeams { league, newts, cy }
@@ -38,20 +38,6 @@ pub fn ThreeTeams.schedule_four(self) -> Upcoming {
 }
 
 pub fn Upcoming.of_herons(self) -> List<Text> { [@first, @against_newts, @last] }
-
-fn listed_for(asker: TestClient, team_id: Str) -> List<Situation> {
-  games = asker.send(Server.remaining_games.list(team_id))
-  games.filter(game => game.may_forfeit).map(game => game.situation)
-}
-
-// The call that this commissioner would send from a question that's opened now.
-pub fn forfeiting_all(asker: TestClient, team_id: Str) -> calls.ExportCall<()> {
-  Server.remaining_games.forfeit_all(
-    team_id,
-    Seen.of(listed_for(asker, team_id)),
-    "Left the league.",
-  )
-}
 
 // The ids of the forfeited games, from the earliest.
 pub fn forfeited_in(league: League) -> List<Text> {
@@ -135,11 +121,10 @@ fn make(change: Change, three: ThreeTeams, played: Str) {
   match change {
     :own_book => hand_in(bo, played, [9, 2])
     :rival_book => hand_in(ann, played, [9, 2])
-    :new_field => _ = office.send(moving(three.league, played, Slot { starts, field: "Elsewhere" }))
-    :new_time => _ =
-      office.send(moving(three.league, played, Slot { starts: starts + 1m, field: "Mill Park" }))
-    :removed =>
-      office.send(Server.schedule.remove(Seen.of(details(office, played).summary.fixture)))
+    :new_field => _ = office.send(moving(office, played, Slot { starts, field: "Elsewhere" }))
+    :new_time =>
+      _ = office.send(moving(office, played, Slot { starts: starts + 1m, field: "Mill Park" }))
+    :removed => office.send(removing(office, played))
     :added => _ = three.league.schedule(herons, three.newts, "04-05T18:00")
     :forfeited => ann.send(forfeiting(ann, played, :away))
     :joined_rival => office.send(Server.scorers.assign(otters, office.send(Server.account.me()).id))
@@ -187,11 +172,10 @@ test "if a listed game changes at the same moment, all are forfeited or none is"
     League { office, ann, bo, otters, herons, .. } = league
     played = league.schedule(otters, herons, "02-22T18:00")
     hand_in(ann, played, [9, 2])
-    last = details(office, games.last).summary.fixture
     (rival, racing) = match each(0..3) {
-      0 => (copy bo, handing_in(bo, played))
-      1 => (copy ann, forfeiting(ann, last.id, :away))
-      else => (copy office, Server.schedule.remove(Seen.of(last)))
+      0 => (copy bo, handing_in(bo, played, [9, 2]))
+      1 => (copy ann, forfeiting(ann, games.last, :away))
+      else => (copy office, removing(office, games.last))
     }
 
     simulate(only: [], () => {

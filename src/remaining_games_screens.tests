@@ -1,15 +1,14 @@
 // Scenes that forfeit a team's remaining games from the Teams screen.
-import calls { Edit, Seen }
+import calls { Edit }
 import test_tabs { BrowserTab, css }
 import server/scenarios { TestClient, becomes_true, kill, start, wait }
-import ./forfeits { forfeiting, lifting, moving }
 import ./helpers/league { League, details, hand_in, moment, new_game }
+import ./helpers/requests { forfeiting, forfeiting_all, lifting, moving, striking }
 import ./helpers/screens { game_tab, games_under, read_all, standings_in }
 import ./main { play }
 import ./people { invited }
-import ./remaining_games { forfeited_in, forfeiting_all, three_teams }
+import ./remaining_games { forfeited_in, three_teams }
 import ./schedule { Slot }
-import ./strikes
 import ./teams
 
 with scenarios, test_tabs
@@ -73,7 +72,7 @@ test "the question leaves out games that have the team's book, or are struck or 
     hand_in(three.cy, league.schedule(three.newts, herons, "02-23T18:00"), [4, 0])
     struck = league.schedule(herons, three.newts, "02-24T18:00")
     hand_in(three.cy, struck, [0, 6])
-    office.send(Server.strikes.strike(Seen.of(details(office, struck).summary), "Rain."))
+    office.send(striking(office, struck))
     ann.send(forfeiting(ann, league.schedule(otters, herons, "03-08T18:00"), :away))
     _ = league.schedule(herons, otters, "03-22T18:00")
 
@@ -130,7 +129,7 @@ test "a change to the list stops the commissioner, who can then look again and c
     tab = asking(league.office)
     now_listed: List<Text> = match each(Meanwhile.all) {
       :moved => {
-        _ = di.send(moving(league, games.against_newts, Slot {
+        _ = di.send(moving(di, games.against_newts, Slot {
           starts: moment("03-29T18:00"),
           field: "",
         }))
@@ -169,7 +168,7 @@ test "a move of another team's game, or a new name, doesn't stop the commissione
     (three, (di, _)) = (three_teams(), invited("di", :commissioner))
     (league, games) = (three.league, three.schedule_four())
     tab = asking(league.office)
-    _ = di.send(moving(league, games.other, Slot { starts: moment("03-29T18:00"), field: "" }))
+    _ = di.send(moving(di, games.other, Slot { starts: moment("03-29T18:00"), field: "" }))
     (id, name) = each((copy league.herons, "Herons"), (copy league.otters, "Otters"))
     _ = di.send(Server.teams.rename(id, Edit.of(teams.TeamName(name), "Voles")))
     if each(false, true) { wait(5s) }

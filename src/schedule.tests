@@ -2,6 +2,7 @@ import test_tabs { css, open_blank_tab }
 import server/scenarios
 import ./account { commissioner, sign_in_by_form }
 import ./helpers/league { details, moment, new_game, new_league }
+import ./helpers/requests { moving, removing }
 import ./main { play }
 import ./teams { NamedTeam }
 
@@ -134,9 +135,8 @@ test "a game can't be moved onto another of its team's games" {
   play(() => {
     league = new_league()
     rematch = league.schedule(league.herons, league.otters, "03-08T18:00")
-    slot = Slot { starts: moment("03-08T18:00"), field: "Mill Park" }
-    clash = Edit.of(slot, Slot { ..slot, starts: moment("02-28T18:00") })
-    expect league.office.send(Server.schedule.move(rematch, clash)) fails e
+    clash = Slot { starts: moment("02-28T18:00"), field: "Mill Park" }
+    expect league.office.send(moving(league.office, rematch, clash)) fails e
       and e.message == "There's already a game for Herons at that time."
   })
 }
@@ -150,9 +150,7 @@ test "a scorer can't change the schedule" {
     expect not shown.may_reschedule
     expect league.ann.send(Server.schedule.add_all([])) fails e and e.kind is :forbidden
     expect league.ann.send(adding) fails e and e.kind is :forbidden
-    expect league.ann.send(Server.schedule.move(league.game, Edit.of(slot, slot))) fails e
-      and e.kind is :forbidden
-    expect league.ann.send(Server.schedule.remove(Seen.of(shown.summary.fixture))) fails e
-      and e.kind is :forbidden
+    expect league.ann.send(moving(league.ann, league.game, slot)) fails e and e.kind is :forbidden
+    expect league.ann.send(removing(league.ann, league.game)) fails e and e.kind is :forbidden
   })
 }

@@ -3,11 +3,10 @@ import test_tabs { BrowserTab, css }
 import server/scenarios { TestClient, becomes_true, wait }
 import ./account { commissioner }
 import ./disputes
-import ./helpers/league { details, new_league }
+import ./helpers/league { new_league }
+import ./helpers/requests { removing, striking }
 import ./main { play }
 import ./people { invited }
-import ./schedule
-import ./strikes
 
 with scenarios
 
@@ -118,9 +117,7 @@ test "no route takes a commissioner off their own team, whatever has become of i
     team = each(copy league.otters, copy league.herons)
     cy.send(Server.scorers.assign(team, cy_id))
     league.hand_in_both([6, 3], [6, 3])
-    if each(false, true) {
-      league.office.send(Server.strikes.strike(Seen.of(details(cy, league.game).summary), "Rain."))
-    }
+    if each(false, true) { league.office.send(striking(cy, league.game)) }
 
     newts = cy.send(Server.teams.add("Newts"))
     named = cy.send(Server.account.me()).team else panic("they have a team")
@@ -153,7 +150,7 @@ test "the page tells a commissioner that it takes another to take them off" with
     tab.click("Take di off Newts")
     expect roster_names(cy) == ["Herons: bo", "Newts: cy", "Otters: ann"]
 
-    league.office.send(Server.schedule.remove(Seen.of(details(cy, upcoming).summary.fixture)))
+    league.office.send(removing(cy, upcoming))
     expect becomes_true(3s, () => not tab.is_visible(why))
     wait(1s)
     tab.click("Take cy off Newts")

@@ -7,12 +7,12 @@ import ../share/line_score { HalfNumber, Line, Runs }
 import ../share/sides { Both, Side }
 import ./books { Turn }
 import ./disputes
-import ./forfeits { forfeiting }
+import ./forfeits
 import ./helpers/league { League, details, new_league }
+import ./helpers/requests { forfeiting, forfeiting_all, striking }
 import ./main { play }
 import ./people { invited }
 import ./record { Record }
-import ./remaining_games { forfeiting_all }
 import ./scorers
 import ./standings
 import ./strikes
@@ -207,8 +207,7 @@ fn send(office: TestClient, sides: Both<TestClient>, id: Str, game: ModelGame, s
     }
     :rule(half, runs) =>
       office.post_call(Server.disputes.rule(id, HalfNumber(half), Runs(runs), ""))
-    :strike =>
-      office.post_call(Server.strikes.strike(Seen.of(details(office, id).summary), "Rain."))
+    :strike => office.post_call(striking(office, id))
     :restore => {
       struck_at = details(office, id).struck?.at else Moment.epoch()
       office.post_call(Server.strikes.restore(id, Seen.of(struck_at)))
@@ -275,8 +274,8 @@ test "the standings agree with a plain model of the season" (plans: Plans) with 
       Both { away, home } = game.teams
       id = league.schedule(team_ids[away], team_ids[home], "02-{10 + i}T18:00")
       sides = Both { away: copy clients[away], home: copy clients[home] }
-      handing_in: List<Step> = [:hand_in(:away), :hand_in(:home)]
-      for step in plan.early + handing_in + plan.steps {
+      hand_ins: List<Step> = [:hand_in(:away), :hand_in(:home)]
+      for step in plan.early + hand_ins + plan.steps {
         was_accepted = send(league.office, sides, id, game, step)
         expect was_accepted == take_step(edit season, step)
         expect_standings(league, team_ids, season)

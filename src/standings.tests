@@ -3,8 +3,8 @@ import server/scenarios { becomes_true }
 import ../share/line_score { Line }
 import ./account { commissioner }
 import ./disputes { disputed_league }
-import ./forfeits { forfeiting }
 import ./helpers/league { hand_in, new_league }
+import ./helpers/requests { forfeiting }
 import ./helpers/screens { read_all, standings_in, table_in }
 import ./main { play }
 import ./people { invited }

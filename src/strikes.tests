@@ -1,8 +1,8 @@
 import test_tabs { css }
 import server/scenarios { TestClient, becomes_true, move_clock, wait }
-import ./books
 import ./disputes { disputed_league }
 import ./helpers/league { League, details, hand_in, new_league }
+import ./helpers/requests { handing_in, removing, restoring, striking }
 import ./helpers/screens { game_tab, read_all, table_in }
 import ./main { play }
 import ./notes
@@ -11,15 +11,6 @@ import ./scorers
 import ./teams
 
 with scenarios
-
-fn striking(league: League) -> calls.ExportCall<()> {
-  Server.strikes.strike(Seen.of(details(league.office, league.game).summary), "Wrong game.")
-}
-
-fn restoring(league: League) -> calls.ExportCall<()> {
-  struck = details(league.office, league.game).struck else panic("it isn't struck")
-  Server.strikes.restore(league.game, Seen.of(struck.at))
-}
 
 test "a struck game leaves the standings until it's restored" with test_tabs {
   play(() => {
@@ -50,8 +41,7 @@ test "a strike's reason wraps inside its notice on a phone" with test_tabs {
     league.hand_in_both([6, 3], [6, 3])
     link = "https://docs.example.com/document/d/1BxiMVs0XRA5nFMdKvBdBZjgmUUqptlbs74OgvE2upms/edit"
     reason = StrikeReason(each("Ineligible player, see {link}", "x".repeat(500)))
-    summary = details(league.office, league.game).summary
-    league.office.send(Server.strikes.strike(Seen.of(summary), reason))
+    league.office.send(striking(league.office, league.game, reason))
 
     tab = game_tab(league.ann, league.game)
     tab.resize(390, 800)
@@ -63,7 +53,7 @@ test "a strike's reason wraps inside its notice on a phone" with test_tabs {
 test "nothing is settled or noted in a struck game" {
   play(() => {
     league = disputed_league()
-    league.office.send(striking(league))
+    league.office.send(striking(league.office, league.game))
     expect details(league.ann, league.game).opened?.my_side is none
     expect details(league.office, league.game).opened?.may_rule == false
     expect league.ann.send(Server.disputes.concede(league.game, 0, 2)) fails e
@@ -81,9 +71,9 @@ test "a struck game takes no second book, and its first stays sealed" {
   play(() => {
     league = new_league()
     hand_in(league.ann, league.game, [5, 2])
-    turn = details(league.bo, league.game).turn else panic("he may enter it")
-    league.office.send(striking(league))
-    expect league.bo.send(Server.books.hand_in(Seen.of(turn), [5, 2])) fails e
+    second_book = handing_in(league.bo, league.game, [5, 2])
+    league.office.send(striking(league.office, league.game))
+    expect league.bo.send(second_book) fails e
       and e.message == "This game has been struck from the standings."
     expect details(league.bo, league.game).sealed?.line is none
   })
@@ -92,8 +82,8 @@ test "a struck game takes no second book, and its first stays sealed" {
 test "a game is struck once, and shows who struck it" {
   play(() => {
     (league, (cy, _)) = (disputed_league(), people.invited("cy", :commissioner))
-    cy.send(striking(league))
-    expect league.office.send(striking(league)) fails e
+    cy.send(striking(league.office, league.game))
+    expect league.office.send(striking(league.office, league.game)) fails e
       and e.message == "This game has been struck from the standings."
     expect details(league.ann, league.game).struck?.name == "cy"
   })
@@ -102,24 +92,25 @@ test "a game is struck once, and shows who struck it" {
 test "a struck game can be scheduled again for the same time, but then can't be restored as well" {
   play(() => {
     league = disputed_league()
-    league.office.send(striking(league))
+    league.office.send(striking(league.office, league.game))
     _ = league.schedule(league.otters, league.herons, "02-28T18:00")
-    expect league.office.send(restoring(league)) fails e and e.message.contains("already a game")
+    expect league.office.send(restoring(league.office, league.game)) fails e
+      and e.message.contains("already a game")
   })
 }
 
 test "a screen that's behind can't strike a game that has moved on, or undo a later strike" {
   play(() => {
     league = disputed_league()
-    early_strike = striking(league)
+    early_strike = striking(league.office, league.game)
     league.bo.send(Server.disputes.concede(league.game, 0, 6))
     expect league.office.send(early_strike) fails e and e.code == "changed_elsewhere"
 
-    league.office.send(striking(league))
-    early_restore = restoring(league)
+    league.office.send(striking(league.office, league.game))
+    early_restore = restoring(league.office, league.game)
     league.office.send(early_restore)
     wait(1m)
-    league.office.send(striking(league))
+    league.office.send(striking(league.office, league.game))
     expect league.office.send(early_restore) fails e and e.code == "changed_elsewhere"
   })
 }
@@ -132,9 +123,9 @@ test "a scorer can't strike or restore their own game, even as a commissioner" {
     }
 
     expect not details(league.bo, league.game).may_strike
-    expect league.bo.send(striking(league)) fails e and e.kind is :forbidden
-    league.office.send(striking(league))
-    expect league.bo.send(restoring(league)) fails e and e.kind is :forbidden
+    expect league.bo.send(striking(league.office, league.game)) fails e and e.kind is :forbidden
+    league.office.send(striking(league.office, league.game))
+    expect league.bo.send(restoring(league.office, league.game)) fails e and e.kind is :forbidden
   })
 }
 
@@ -143,12 +134,8 @@ fn three_teams(league: League) -> List<(Text, TestClient)> {
   (office, (cy, cy_id)) = (league.office, people.invited("cy"))
   newts = office.send(Server.teams.add("Newts"))
   office.send(Server.scorers.assign(newts, cy_id))
-  office.send(Server.schedule.remove(Seen.of(details(office, league.game).summary.fixture)))
+  office.send(removing(office, league.game))
   [(league.otters, league.ann), (league.herons, league.bo), (newts, cy)]
-}
-
-fn strike_game(office: TestClient, id: Str) {
-  office.send(Server.strikes.strike(Seen.of(details(office, id).summary), "Rain."))
 }
 
 test "a commissioner is warned before restoring a game that may have been replayed" with test_tabs {
@@ -163,7 +150,7 @@ test "a commissioner is warned before restoring a game that may have been replay
       ids.push(id)
     }
 
-    for i in [0, 2] { strike_game(league.office, ids[i]) }
+    for i in [0, 2] { league.office.send(striking(league.office, ids[i])) }
     tab = game_tab(league.office, ids[0])
     tab.click("Restore")
     expect details(league.ann, ids[0]).summary.stage is :struck
@@ -185,7 +172,7 @@ test "a commissioner is warned before restoring a game that may have been replay
 test "Restore waits for its list, keeps it up to date, and shows a refusal" with test_tabs {
   play(() => {
     league = disputed_league()
-    strike_game(league.office, league.game)
+    league.office.send(striking(league.office, league.game))
     tab = game_tab(league.office, league.game)
     tab.set_network(:offline)
     tab.click("Restore")
@@ -226,7 +213,7 @@ test "Restore lists the two teams' other games that aren't struck, as the list o
     sides = three_teams(league)
     restored = league.schedule(league.otters, league.herons, "02-15T18:00")
     hand_in(league.ann, restored, [5, 2])
-    strike_game(league.office, restored)
+    league.office.send(striking(league.office, restored))
 
     var expected = List<(Int, Text)>()
     for i, other in others {
@@ -238,7 +225,7 @@ test "Restore lists the two teams' other games that aren't struck, as the list o
         :agreed => hand_in(home.1, id, [5, 2])
         :won => hand_in(home.1, id, [4, 2])
         :too_close => hand_in(home.1, id, [1, 2])
-        :struck => strike_game(league.office, id)
+        :struck => league.office.send(striking(league.office, id))
       }
 
       if other.pairing is :otters_at_herons | :herons_at_otters and other.progress is not :struck {

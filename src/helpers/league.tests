@@ -1,15 +1,14 @@
 // The league that most scenes are played in.
-import calls { Seen }
 import time
 import server/scenarios { TestClient }
 import ../../share/line_score { Line }
 import ../account { commissioner }
-import ../books
 import ../game_details { Details }
 import ../people { invited }
 import ../schedule { NewGame }
 import ../teams
 import ../scorers
+import ./requests { handing_in }
 
 // Ann scores for the Otters, and Bo for the Herons. In `game`, which was played the day before the
 // scene starts, the Otters were away.
@@ -51,8 +50,7 @@ pub fn details(viewer: TestClient, game_id: Str) -> Details {
 
 // Hands in the book that the page would offer this scorer.
 pub fn hand_in(scorer: TestClient, game_id: Str, line: Line) {
-  turn = details(scorer, game_id).turn else panic("they may not enter a book")
-  scorer.send(Server.books.hand_in(Seen.of(turn), line))
+  scorer.send(handing_in(scorer, game_id, line))
 }
 
 pub fn League.hand_in_both(self, otters_book: Line, herons_book: Line) {
