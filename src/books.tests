@@ -2,13 +2,11 @@ import tasks
 import server/scenarios { TestClient, kill, start, wait }
 import ../share/line_score { Runs }
 import ./account { joined }
-import ./helpers/league { details, hand_in, moment, new_league }
+import ./helpers/league { ThreeTeams, details, hand_in, moment, new_league, three_teams }
 import ./helpers/requests { handing_in, moving, removing }
 import ./main { play }
-import ./people { invited }
 import ./schedule { Slot }
 import ./scorers
-import ./teams
 
 with scenarios
 
@@ -90,8 +88,7 @@ test "a scorer corrects their book until the other is in, but not from an older 
 
 test "nobody enters a book for a team that isn't theirs" {
   play(() => {
-    (league, (cy, cy_id)) = (new_league(), invited("cy"))
-    league.office.send(Server.scorers.assign(league.office.send(Server.teams.add("Voles")), cy_id))
+    ThreeTeams { league, cy, .. } = three_teams()
     for stranger in [cy, copy league.office, joined("fan")] {
       expect details(stranger, league.game).turn is none
       expect stranger.send(forced(league.game, :away, [9, 0])) fails e

@@ -3,8 +3,8 @@ import test_tabs { BrowserTab, css }
 import server/scenarios { becomes_true, wait }
 import ../share/line_score { Runs }
 import ./account { joined }
-import ./disputes { disputed_league }
-import ./helpers/league { League, details, new_league }
+import ./disputes
+import ./helpers/league { League, details, disputed_league, new_league }
 import ./helpers/screens { board, game_tab, read_all }
 import ./main { play }
 

@@ -2,20 +2,12 @@ import tasks
 import server/scenarios { anonymous, kill, start }
 import ../share/scoring { Range, Score }
 import ./account { joined }
-import ./helpers/league { League, details, hand_in, new_league }
+import ./helpers/league { League, details, disputed_league, hand_in, new_league }
 import ./main { play }
 import ./people
 import ./scorers
 
 with scenarios
-
-// The books differ on the top of the 1st (6 or 2), and on the bottom of the 2nd (0 or 1). The
-// Otters have from 3 to 7 runs, and the Herons 3 or 4.
-pub fn disputed_league() -> League {
-  league = new_league()
-  league.hand_in_both([6, 3, 1, 0], [2, 3, 1, 1])
-  league
-}
 
 fn score_in(league: League) -> Score {
   :compared(score) = details(league.office, league.game).summary.stage else panic("not compared")

@@ -4,7 +4,7 @@ import server/scenarios { becomes_true, wait }
 import ../share/forfeit { Against }
 import ./account { joined }
 import ./forfeits { ForfeitReason }
-import ./helpers/league { League, details, hand_in, new_league }
+import ./helpers/league { League, Upcoming, details, forfeiter, hand_in, new_league }
 import ./helpers/requests { forfeiting, lifting }
 import ./helpers/screens { board, game_tab, games_under, read_all, table_in }
 import ./main { play }
@@ -17,8 +17,6 @@ fn open_question(tab: BrowserTab) {
   tab.click("Game options")
   tab.click("Forfeit this game")
 }
-
-fn forfeiter(league: League) -> Against? { details(league.ann, league.game).forfeited?.against }
 
 test "a scorer is told the result, has to give a reason, and everyone sees it" {
   play(() => {

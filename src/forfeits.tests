@@ -2,7 +2,7 @@ import tasks
 import test_tabs
 import server/scenarios { kill, start, wait }
 import ./account { joined }
-import ./helpers/league { League, details, hand_in, moment, new_league }
+import ./helpers/league { League, Upcoming, details, forfeiter, hand_in, moment, new_league }
 import ./helpers/requests { forfeiting, handing_in, lifting, moving, removing, striking }
 import ./helpers/screens { read_all, standings_in, table_in }
 import ./main { play }
@@ -15,8 +15,6 @@ import ./teams
 import ./to_do
 
 with scenarios
-
-fn forfeiter(league: League) -> Against? { details(league.ann, league.game).forfeited?.against }
 
 const is_forfeited = "This game has been forfeited."
 

@@ -2,8 +2,8 @@ import tasks
 import test_tabs { css }
 import server/scenarios { TestClient, becomes_true }
 import ./account { joined }
-import ./disputes { disputed_league }
-import ./helpers/league { details, hand_in, new_league }
+import ./disputes
+import ./helpers/league { details, disputed_league, hand_in, new_league }
 import ./helpers/screens { game_tab, read_all }
 import ./main { play }
 import ./people { invited }

@@ -1,53 +1,23 @@
 import calls { Edit }
 import tasks
-import server/scenarios { TestClient, wait }
-import ./account { commissioner, joined }
+import server/scenarios { wait }
+import ./account { joined }
 import ./games
-import ./helpers/league { League, details, hand_in, moment, new_league }
+import ./helpers/league {
+  League, ThreeTeams, details, forfeited_in, hand_in, moment, three_teams_with_no_games,
+}
 import ./helpers/requests { forfeiting, forfeiting_all, handing_in, listed_for, moving, removing }
 import ./main { play }
-import ./people { invited }
+import ./people
 import ./schedule { Slot }
 import ./scorers
 import ./teams
 
 with scenarios
 
-// The usual league with no games, and a third team, which Cy scores for.
-pub data ThreeTeams { league: League, newts: Text, cy: TestClient }
-
-pub fn three_teams() -> ThreeTeams {
-  (league, (cy, cy_id)) = (new_league(), invited("cy"))
-  office = league.office
-  office.send(removing(office, league.game))
-  newts = office.send(Server.teams.add("Newts"))
-  office.send(Server.scorers.assign(newts, cy_id))
-  ThreeTeams { league, newts, cy }
-}
-
-// The Herons play the Otters, the Newts and the Otters again. The Otters also play the Newts.
-pub data Upcoming { first: Text, against_newts: Text, last: Text, other: Text }
-
-// They're added out of order.
-pub fn ThreeTeams.schedule_four(self) -> Upcoming {
-  League { otters, herons, .. } = @league
-  last = @league.schedule(otters, herons, "03-22T18:00")
-  first = @league.schedule(herons, otters, "03-08T18:00")
-  other = @league.schedule(otters, @newts, "03-10T18:00")
-  Upcoming { first, against_newts: @league.schedule(@newts, herons, "03-15T18:00"), last, other }
-}
-
-pub fn Upcoming.of_herons(self) -> List<Text> { [@first, @against_newts, @last] }
-
-// The ids of the forfeited games, from the earliest.
-pub fn forfeited_in(league: League) -> List<Text> {
-  season = league.ann.send(Server.games.list())
-  season.filter(game => game.stage is :forfeited(_)).map(game => game.fixture.id)
-}
-
 test "the team forfeits each listed game, home or away, and no other game changes" {
   play(() => {
-    three = three_teams()
+    three = three_teams_with_no_games()
     (league, games) = (three.league, three.schedule_four())
     League { office, herons, .. } = league
     other = details(office, games.other)
@@ -67,7 +37,7 @@ test "the team forfeits each listed game, home or away, and no other game change
 
 test "no ordinary member can forfeit a team's remaining games, even its own scorer" {
   play(() => {
-    three = three_teams()
+    three = three_teams_with_no_games()
     (league, _) = (three.league, three.schedule_four())
     for member in [copy league.bo, copy league.ann, copy three.cy, joined("fan")] {
       expect member.send(forfeiting_all(league.office, league.herons)) fails e
@@ -80,7 +50,7 @@ test "no ordinary member can forfeit a team's remaining games, even its own scor
 
 test "a commissioner who scores for an opponent can't give their own team those wins" {
   play(() => {
-    three = three_teams()
+    three = three_teams_with_no_games()
     (league, games) = (three.league, three.schedule_four())
     League { office, ann, herons, .. } = league
     _ = office.send(Server.people.set_role(league.ann_id, :commissioner))
@@ -93,7 +63,7 @@ test "a commissioner who scores for an opponent can't give their own team those 
 
 test "a commissioner forfeits their own team's games, but not one whose rival book they entered" {
   play(() => {
-    three = three_teams()
+    three = three_teams_with_no_games()
     (league, games) = (three.league, three.schedule_four())
     League { office, ann, ann_id, otters, herons, .. } = league
     hand_in(ann, league.schedule(otters, herons, "02-22T18:00"), [9, 2])
@@ -133,7 +103,7 @@ fn make(change: Change, three: ThreeTeams, played: Str) {
 
 test "nothing is forfeited if the list, or a game in it, has changed" {
   play(() => {
-    three = three_teams()
+    three = three_teams_with_no_games()
     (league, _) = (three.league, three.schedule_four())
     played = league.schedule(league.otters, league.herons, "02-22T18:00")
     asked = forfeiting_all(league.office, league.herons)
@@ -146,7 +116,7 @@ test "nothing is forfeited if the list, or a game in it, has changed" {
 
 test "it isn't stopped by a game's start, a correction, a new name or a book in an unlisted game" {
   play(() => {
-    three = three_teams()
+    three = three_teams_with_no_games()
     League { office, ann, bo, otters, herons, .. } = three.league
     withheld = three.league.schedule(otters, herons, "02-21T18:00")
     handed_in = three.league.schedule(otters, herons, "02-22T18:00")
@@ -167,7 +137,7 @@ test "it isn't stopped by a game's start, a correction, a new name or a book in 
 
 test "if a listed game changes at the same moment, all are forfeited or none is" {
   play(() => {
-    three = three_teams()
+    three = three_teams_with_no_games()
     (league, games) = (three.league, three.schedule_four())
     League { office, ann, bo, otters, herons, .. } = league
     played = league.schedule(otters, herons, "02-22T18:00")

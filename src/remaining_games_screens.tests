@@ -2,12 +2,13 @@
 import calls { Edit }
 import test_tabs { BrowserTab, css }
 import server/scenarios { TestClient, becomes_true, kill, start, wait }
-import ./helpers/league { League, details, hand_in, moment, new_game }
+import ./helpers/league {
+  League, details, forfeited_in, hand_in, moment, new_game, three_teams_with_no_games,
+}
 import ./helpers/requests { forfeiting, forfeiting_all, lifting, moving, striking }
 import ./helpers/screens { game_tab, games_under, read_all, standings_in }
 import ./main { play }
 import ./people { invited }
-import ./remaining_games { forfeited_in, three_teams }
 import ./schedule { Slot }
 import ./teams
 
@@ -34,7 +35,7 @@ const last_row = "Against Otters Monday, March 22, 2027 · 6:00 PM · Mill Park"
 
 test "a commissioner forfeits a team's three games with one reason, and it lasts a restart" {
   play(() => {
-    three = three_teams()
+    three = three_teams_with_no_games()
     (league, games) = (three.league, three.schedule_four())
     tab = asking(league.office)
     expect listed_in(tab) == [first_row, newts_row, last_row]
@@ -62,7 +63,7 @@ test "a commissioner forfeits a team's three games with one reason, and it lasts
 
 test "the question leaves out games that have the team's book, or are struck or forfeited" {
   play(() => {
-    three = three_teams()
+    three = three_teams_with_no_games()
     league = three.league
     League { office, ann, bo, otters, herons, .. } = league
     won = league.schedule(herons, otters, "02-15T18:00")
@@ -91,7 +92,7 @@ test "the question leaves out games that have the team's book, or are struck or 
 
 test "nothing is forfeited without a good reason, or if the question is canceled" {
   play(() => {
-    three = three_teams()
+    three = three_teams_with_no_games()
     (league, games) = (three.league, three.schedule_four())
     tab = asking(league.office)
     for reason in ["  ", "é".repeat(501)] {
@@ -113,7 +114,7 @@ test "nothing is forfeited without a good reason, or if the question is canceled
 
 test "the team's own scorer isn't offered it" {
   play(() => {
-    tab = three_teams().league.bo.open_tab("/")
+    tab = three_teams_with_no_games().league.bo.open_tab("/")
     expect read_all(tab, "nav a") == ["Standings", "Games"]
     tab.visit("/league")
     expect not tab.is_visible("Options for Herons")
@@ -124,7 +125,7 @@ type Meanwhile = moved | added | forfeited
 
 test "a change to the list stops the commissioner, who can then look again and confirm" {
   play(() => {
-    (three, (di, _)) = (three_teams(), invited("di", :commissioner))
+    (three, (di, _)) = (three_teams_with_no_games(), invited("di", :commissioner))
     (league, games) = (three.league, three.schedule_four())
     tab = asking(league.office)
     now_listed: List<Text> = match each(Meanwhile.all) {
@@ -165,7 +166,7 @@ test "a change to the list stops the commissioner, who can then look again and c
 
 test "a move of another team's game, or a new name, doesn't stop the commissioner" {
   play(() => {
-    (three, (di, _)) = (three_teams(), invited("di", :commissioner))
+    (three, (di, _)) = (three_teams_with_no_games(), invited("di", :commissioner))
     (league, games) = (three.league, three.schedule_four())
     tab = asking(league.office)
     _ = di.send(moving(di, games.other, Slot { starts: moment("03-29T18:00"), field: "" }))
@@ -179,7 +180,7 @@ test "a move of another team's game, or a new name, doesn't stop the commissione
 
 test "there's then nothing to confirm, until one of the forfeits is lifted" {
   play(() => {
-    three = three_teams()
+    three = three_teams_with_no_games()
     (league, games) = (three.league, three.schedule_four())
     tab = asking(league.office)
     tab.click("Forfeit games")
@@ -201,7 +202,7 @@ test "there's then nothing to confirm, until one of the forfeits is lifted" {
 
 test "a commissioner who scores for an opponent is told which games take another" {
   play(() => {
-    three = three_teams()
+    three = three_teams_with_no_games()
     (league, games) = (three.league, three.schedule_four())
     _ = league.office.send(Server.people.set_role(league.ann_id, :commissioner))
     tab = asking(league.ann)
@@ -218,7 +219,7 @@ test "a commissioner who scores for an opponent is told which games take another
 
 test "there's nothing to confirm until the list has come" {
   play(() => {
-    three = three_teams()
+    three = three_teams_with_no_games()
     (league, games) = (three.league, three.schedule_four())
     tab = league.office.open_tab("/league")
     tab.set_network(:offline)
@@ -234,7 +235,7 @@ test "there's nothing to confirm until the list has come" {
 
 test "if the reply is lost, the games are forfeited once and the commissioner is told so" {
   play(() => {
-    three = three_teams()
+    three = three_teams_with_no_games()
     (league, games) = (three.league, three.schedule_four())
     tab = asking(league.office)
     tab.set_network(:lost_reply(1))
@@ -246,7 +247,7 @@ test "if the reply is lost, the games are forfeited once and the commissioner is
 
 test "six forfeits to come leave yesterday's game among the latest" {
   play(() => {
-    three = three_teams()
+    three = three_teams_with_no_games()
     league = three.league
     yesterday = league.schedule(league.otters, three.newts, "02-28T18:00")
     for scorer in [copy league.ann, copy three.cy] { hand_in(scorer, yesterday, [5, 2]) }

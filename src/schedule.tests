@@ -1,7 +1,7 @@
 import test_tabs { css, open_blank_tab }
 import server/scenarios
 import ./account { commissioner, sign_in_by_form }
-import ./helpers/league { details, moment, new_game, new_league }
+import ./helpers/league { Upcoming, details, moment, new_game, new_league }
 import ./helpers/requests { moving, removing }
 import ./main { play }
 import ./teams { NamedTeam }

@@ -8,15 +8,12 @@ import ../share/sides { Both, Side }
 import ./books { Turn }
 import ./disputes
 import ./forfeits
-import ./helpers/league { League, details, new_league }
+import ./helpers/league { League, ThreeTeams, details, three_teams }
 import ./helpers/requests { forfeiting, forfeiting_all, striking }
 import ./main { play }
-import ./people { invited }
 import ./record { Record }
-import ./scorers
 import ./standings
 import ./strikes
-import ./teams
 
 // With so few numbers, books often agree, games often end level, and steps often meet.
 type FewRuns = Int where 0 <= it <= 2
@@ -256,13 +253,8 @@ fn expect_standings(league: League, team_ids: [Text], season: [ModelGame]) {
 test "the standings agree with a plain model of the season" (plans: Plans) with scenarios {
   set_time_limit(2m)
   play(() => {
-    (league, (cy, cy_id)) = (new_league(), invited("cy"))
-    team_ids = [
-      copy league.otters,
-      copy league.herons,
-      league.office.send(Server.teams.add("Voles")),
-    ]
-    league.office.send(Server.scorers.assign(team_ids[2], cy_id))
+    ThreeTeams { league, newts, cy } = three_teams()
+    team_ids = [copy league.otters, copy league.herons, newts]
     clients = [copy league.ann, copy league.bo, cy]
 
     // The league starts with last night's game, which gets no books.

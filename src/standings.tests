@@ -2,13 +2,11 @@ import test_tabs { css }
 import server/scenarios { becomes_true }
 import ../share/line_score { Line }
 import ./account { commissioner }
-import ./disputes { disputed_league }
-import ./helpers/league { hand_in, new_league }
+import ./disputes
+import ./helpers/league { ThreeTeams, disputed_league, hand_in, new_league, three_teams }
 import ./helpers/requests { forfeiting }
 import ./helpers/screens { read_all, standings_in, table_in }
 import ./main { play }
-import ./people { invited }
-import ./scorers
 
 test "a win counts as soon as it's certain, and the runs once they all are"
     with scenarios, test_tabs {
@@ -39,20 +37,18 @@ test "a win counts as soon as it's certain, and the runs once they all are"
 test "a season adds up, with a tie as half a win and a sealed game left out"
     with scenarios, test_tabs {
   play(() => {
-    (league, (cy, cy_id)) = (new_league(), invited("cy"))
-    voles = league.office.send(Server.teams.add("Voles"))
-    league.office.send(Server.scorers.assign(voles, cy_id))
+    ThreeTeams { league, newts, cy } = three_teams()
     league.hand_in_both([2, 9], [2, 9])
 
-    tie = league.schedule(voles, league.herons, "02-20T18:00")
+    tie = league.schedule(newts, league.herons, "02-20T18:00")
     for scorer in [copy cy, copy league.bo] { hand_in(scorer, tie, [4, 4]) }
     win = league.schedule(league.herons, league.otters, "02-21T18:00")
     for scorer in [copy league.ann, copy league.bo] { hand_in(scorer, win, [3, 1]) }
-    hand_in(cy, league.schedule(voles, league.otters, "02-22T18:00"), [20, 0])
+    hand_in(cy, league.schedule(newts, league.otters, "02-22T18:00"), [20, 0])
 
     expect table_in(cy.open_tab("/")) == [
       "1 Herons 2 0 1 .833 – 0 16 7 +9",
-      "2 Voles 0 0 1 .500 1 0 4 4 0",
+      "2 Newts 0 0 1 .500 1 0 4 4 0",
       "3 Otters 0 2 0 .000 2 0 3 12 −9 1 book overdue",
     ]
   })
@@ -108,9 +104,7 @@ test "teams rank by their share of wins, then by wins less losses, and then by r
 
 test "a team that forfeits ranks below one that loses by more" with scenarios, test_tabs {
   play(() => {
-    (league, (cy, cy_id)) = (new_league(), invited("cy"))
-    newts = league.office.send(Server.teams.add("Newts"))
-    league.office.send(Server.scorers.assign(newts, cy_id))
+    ThreeTeams { league, newts, cy } = three_teams()
     league.bo.send(forfeiting(league.bo, league.game, :home))
     rout = league.schedule(newts, league.otters, "02-20T18:00")
     for scorer in [copy cy, copy league.ann] { hand_in(scorer, rout, [0, 12]) }

@@ -1,14 +1,14 @@
 import test_tabs { css }
-import server/scenarios { TestClient, becomes_true, move_clock, wait }
-import ./disputes { disputed_league }
-import ./helpers/league { League, details, hand_in, new_league }
-import ./helpers/requests { handing_in, removing, restoring, striking }
+import server/scenarios { becomes_true, move_clock, wait }
+import ./disputes
+import ./helpers/league {
+  ThreeTeams, Upcoming, details, disputed_league, hand_in, new_league, three_teams_with_no_games,
+}
+import ./helpers/requests { handing_in, restoring, striking }
 import ./helpers/screens { game_tab, read_all, table_in }
 import ./main { play }
 import ./notes
 import ./people
-import ./scorers
-import ./teams
 
 with scenarios
 
@@ -129,20 +129,11 @@ test "a scorer can't strike or restore their own game, even as a commissioner" {
   })
 }
 
-// Returns the id and the scorer of the Otters, the Herons and the Newts, who have no games yet.
-fn three_teams(league: League) -> List<(Text, TestClient)> {
-  (office, (cy, cy_id)) = (league.office, people.invited("cy"))
-  newts = office.send(Server.teams.add("Newts"))
-  office.send(Server.scorers.assign(newts, cy_id))
-  office.send(removing(office, league.game))
-  [(league.otters, league.ann), (league.herons, league.bo), (newts, cy)]
-}
-
 test "a commissioner is warned before restoring a game that may have been replayed" with test_tabs {
   play(() => {
     move_clock(24h * 90)
-    league = new_league()
-    sides = three_teams(league)
+    ThreeTeams { league, newts, cy } = three_teams_with_no_games()
+    sides = [(league.otters, league.ann), (league.herons, league.bo), (newts, cy)]
     var ids = List<Text>()
     for (away, home, day) in [(0, 1, "01"), (1, 0, "08"), (0, 1, "15"), (0, 2, "22")] {
       id = league.schedule(sides[away].0, sides[home].0, "05-{day}T18:00")
@@ -189,7 +180,7 @@ test "Restore waits for its list, keeps it up to date, and shows a refusal" with
   })
 }
 
-// The numbers are positions in `three_teams`.
+// The Otters are 0, the Herons 1 and the Newts 2.
 table Pairing      | away: Int | home: Int {
   otters_at_herons | 0         | 1
   herons_at_otters | 1         | 0
@@ -209,8 +200,8 @@ test "Restore lists the two teams' other games that aren't struck, as the list o
 ) with test_tabs {
   set_time_limit(2m)
   play(() => {
-    league = new_league()
-    sides = three_teams(league)
+    ThreeTeams { league, newts, cy } = three_teams_with_no_games()
+    sides = [(league.otters, league.ann), (league.herons, league.bo), (newts, cy)]
     restored = league.schedule(league.otters, league.herons, "02-15T18:00")
     hand_in(league.ann, restored, [5, 2])
     league.office.send(striking(league.office, restored))

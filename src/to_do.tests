@@ -1,8 +1,7 @@
 import test_tabs { css }
 import server/scenarios { TestClient, wait }
 import ./account { joined }
-import ./disputes { disputed_league }
-import ./helpers/league { hand_in, new_league }
+import ./helpers/league { disputed_league, hand_in, new_league }
 import ./helpers/screens { read_all }
 import ./main { play }
 
