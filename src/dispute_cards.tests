@@ -106,6 +106,26 @@ test "a ruling offers each number from one book's to the other's" {
   })
 }
 
+test "a ruling needs no reason, and refuses one that's too long" {
+  play(() => {
+    league = new_league()
+    league.hand_in_both([9, 2, 1, 0], [8, 2, 1, 1])
+    tab = game_tab(league.office, league.game)
+    tab.click("Rule on the top of the 1st")
+    expect tab.is_focused("Runs scored")
+    tab.type("Runs scored", "8, as in the Herons book")
+    expect tab.has_text(css("dialog"), "Otters win either way.")
+    tab.type("Why", "x".repeat(501))
+    tab.click("Make ruling")
+    expect tab.is_visible("Keep it to 500 characters.")
+
+    tab.type("Why", "")
+    tab.click("Make ruling")
+    expect read_all(tab, ".outcome :is(strong, q)") == ["Settled at 8 runs"]
+    expect read_all(tab, ".scoreboard .total") == ["9", "2 or 3"]
+  })
+}
+
 test "a fan sees the dispute, with nothing to press" {
   play(() => {
     league = disputed_league()

@@ -6,17 +6,14 @@ import ./account { joined }
 import ./forfeits { ForfeitReason }
 import ./helpers/league { League, Upcoming, details, forfeiter, hand_in, new_league }
 import ./helpers/requests { forfeiting, lifting }
-import ./helpers/screens { board, game_tab, games_under, read_all, table_in }
+import ./helpers/screens { board, choose_from_game_menu, game_tab, games_under, read_all, table_in }
 import ./main { play }
 import ./people { invited }
 import ./scorers
 
 with scenarios, test_tabs
 
-fn open_question(tab: BrowserTab) {
-  tab.click("Game options")
-  tab.click("Forfeit this game")
-}
+fn open_question(tab: BrowserTab) { choose_from_game_menu(tab, "Forfeit this game") }
 
 test "a scorer is told the result, has to give a reason, and everyone sees it" {
   play(() => {
@@ -76,6 +73,26 @@ test "a neutral commissioner is offered a forfeit in plain view, once a book is 
     own = game_tab(league.ann, league.game)
     expect board(own) == ["Otters 9 9", "Herons 2 2"] and not own.is_visible("Correct it")
     expect own.is_visible("It stays sealed, so nobody else can see it.")
+  })
+}
+
+test "an away team whose book is overdue is made to forfeit, and the other book stays sealed" {
+  play(() => {
+    league = new_league()
+    hand_in(league.bo, league.game, [6, 3])
+    wait(9h)
+    tab = game_tab(league.office, league.game)
+    sealed: Text = "Herons book Sealed by bo, 9 hours ago"
+    expect tab.is_visible("The Otters book is overdue.")
+    expect read_all(tab, ".envelope") == ["Otters book Not in yet", sealed]
+
+    tab.click("Declare a forfeit")
+    expect tab.has_text(css("dialog"), "The Herons book is in.")
+    tab.type("Who forfeits", "Otters")
+    tab.type("Why", "No book.")
+    tab.click("Forfeit game")
+    expect read_all(tab, ".alert strong") == ["Otters forfeited. Herons win, 7–0."]
+    expect read_all(tab, ".envelope") == ["Otters book Not handed in", sealed]
   })
 }
 

@@ -3,6 +3,7 @@ import server/scenarios
 import ./account { commissioner, sign_in_by_form }
 import ./helpers/league { Upcoming, details, moment, new_game, new_league }
 import ./helpers/requests { moving, removing }
+import ./helpers/screens { choose_from_game_menu }
 import ./main { play }
 import ./teams { NamedTeam }
 
@@ -20,14 +21,12 @@ test "a commissioner schedules a game, moves it and removes it" with test_tabs {
     expect tab.texts(css("h1")) == ["Herons at Otters"]
     expect tab.is_visible("Saturday, March 6, 2027 · 2:30 PM · Quarry Road")
 
-    tab.click("Game options")
-    tab.click("Move")
+    choose_from_game_menu(tab, "Move")
     tab.type("Starts", "2027-03-07T10:00")
     tab.click("Save")
     expect tab.is_visible("Sunday, March 7, 2027 · 10:00 AM · Quarry Road")
 
-    tab.click("Game options")
-    tab.click("Remove")
+    choose_from_game_menu(tab, "Remove")
     tab.click("Remove game")
     expect tab.address() == "/games" and tab.count(css(".game-card")) == 1
   })

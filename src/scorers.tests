@@ -1,10 +1,11 @@
 import calls { Seen }
 import test_tabs { BrowserTab, css }
 import server/scenarios { TestClient, becomes_true, wait }
-import ./account { commissioner }
+import ./account { commissioner, signed_in }
 import ./disputes
-import ./helpers/league { new_league }
+import ./helpers/league { hand_in, new_league }
 import ./helpers/requests { removing, striking }
+import ./helpers/screens { game_tab }
 import ./main { play }
 import ./people { invited }
 
@@ -83,6 +84,38 @@ test "a scorer is let go when their account is disabled, or their team is remove
     office.send(Server.teams.remove(Seen.of(NamedTeam { id, name: "Otters" })))
     expect bo.send(Server.account.me()).team is none
     expect office.send(Server.scorers.assign(id, bo_id)) fails e and e.kind is :not_found
+  })
+}
+
+test "a disabled scorer's book still counts, and enabling them doesn't put them back on the team"
+    with test_tabs {
+  play(() => {
+    league = new_league()
+    hand_in(league.ann, league.game, [6, 3])
+    office = league.office.open_tab("/people")
+    office.click("Options for ann@example.com")
+    office.click("Disable account")
+    hand_in(league.bo, league.game, [6, 3])
+    tab = game_tab(league.bo, league.game)
+    tab.click("Otters book")
+    expect tab.is_visible("Otters win, 6–3")
+    expect tab.has_text(css("[role=tabpanel]"), "Handed in by ann")
+    expect league.ann.send(Server.account.me()) fails e and e.kind is :signed_out
+
+    wait(1s)
+    office.click("Options for ann@example.com")
+    office.click("Enable account")
+    expect signed_in("ann").send(Server.account.me()).team is none
+  })
+}
+
+test "another team's scorer isn't offered" with test_tabs {
+  play(() => {
+    tab = new_league().office.open_tab("/league")
+    tab.click("Add a scorer for Otters")
+    tab.type("Scorer", "bo@example.com")
+    expect tab.count(css("[role=option]")) == 0
+    expect tab.is_visible("Nobody who is free matches that.")
   })
 }
 

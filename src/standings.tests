@@ -1,4 +1,4 @@
-import test_tabs { css }
+import test_tabs { BrowserTab, css }
 import server/scenarios { becomes_true }
 import ../share/line_score { Line }
 import ./account { commissioner }
@@ -76,6 +76,31 @@ test "a team's ties, undecided games and games awaiting runs each add up"
       "1 Otters 3 1 2 .667 – 0 5 5 0 3 undecided 4 awaiting runs",
       "2 Herons 1 3 2 .333 2 0 5 5 0 3 undecided 4 awaiting runs",
     ]
+  })
+}
+
+// Each row's place, team and run difference.
+fn differences_in(tab: BrowserTab) -> List<Text> {
+  table_in(tab).map(row => {
+    cells = row.words().list()
+    "{cells[0]} {cells[1]} {cells[10]}"
+  })
+}
+
+test "the standings sort by run difference, and each team keeps its place"
+    with scenarios, test_tabs {
+  play(() => {
+    ThreeTeams { league, newts, cy } = three_teams()
+    league.hand_in_both([3, 2], [3, 2])
+    rout = league.schedule(league.herons, newts, "02-21T18:00")
+    for scorer in [copy league.bo, cy] { hand_in(scorer, rout, [12, 0]) }
+
+    tab = league.ann.open_tab("/")
+    expect differences_in(tab) == ["1 Otters +1", "2 Herons +11", "3 Newts −12"]
+    tab.click("Diff")
+    expect differences_in(tab) == ["3 Newts −12", "1 Otters +1", "2 Herons +11"]
+    tab.click("Diff")
+    expect differences_in(tab) == ["2 Herons +11", "1 Otters +1", "3 Newts −12"]
   })
 }
 

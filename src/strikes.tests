@@ -5,7 +5,7 @@ import ./helpers/league {
   ThreeTeams, Upcoming, details, disputed_league, hand_in, new_league, three_teams_with_no_games,
 }
 import ./helpers/requests { handing_in, restoring, striking }
-import ./helpers/screens { game_tab, read_all, table_in }
+import ./helpers/screens { choose_from_game_menu, game_tab, read_all, table_in }
 import ./main { play }
 import ./notes
 import ./people
@@ -17,8 +17,7 @@ test "a struck game leaves the standings until it's restored" with test_tabs {
     league = new_league()
     league.hand_in_both([5, 2], [5, 2])
     tab = game_tab(league.office, league.game)
-    tab.click("Game options")
-    tab.click("Strike from the standings")
+    choose_from_game_menu(tab, "Strike from the standings")
     tab.type("Why", "Both books are from last week.")
     tab.click("Strike game")
 
@@ -32,6 +31,25 @@ test "a struck game leaves the standings until it's restored" with test_tabs {
     tab.click("Restore game")
     tab.click("Standings")
     expect table_in(tab) == ["1 Otters 1 0 0 1.000 – 0 5 2 +3", "2 Herons 0 1 0 .000 1 0 2 5 −3"]
+  })
+}
+
+test "a strike needs a book, and a reason that isn't blank or too long" with test_tabs {
+  play(() => {
+    league = new_league()
+    expect league.office.send(striking(league.office, league.game)) fails e
+      and e.message == "This game has no books, so remove it instead."
+
+    hand_in(league.ann, league.game, [6, 3])
+    tab = game_tab(league.office, league.game)
+    choose_from_game_menu(tab, "Strike from the standings")
+    expect tab.is_focused("Why")
+    for reason in ["  ", "x".repeat(501)] {
+      tab.type("Why", reason)
+      tab.click("Strike game")
+      expect tab.is_visible("Give a reason, in up to 500 characters.")
+      expect details(league.ann, league.game).struck is none
+    }
   })
 }
 

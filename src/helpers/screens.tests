@@ -7,6 +7,11 @@ pub fn game_tab(viewer: TestClient, game_id: Str) -> BrowserTab {
   viewer.open_tab("/games/{game_id}")
 }
 
+pub fn choose_from_game_menu(tab: BrowserTab, item: Str) {
+  tab.click("Game options")
+  tab.click(item)
+}
+
 // Returns the text of each match, with one space between its words.
 pub fn read_all(tab: BrowserTab, selector: Str) -> List<Text> {
   tab.texts(css(selector)).map(text => text.words().list().join(" "))
