@@ -58,10 +58,10 @@ fn has_entered(db: State, user_id: Str, game_id: Str, side: Side) -> Bool {
 }
 
 // Returns the side that the user speaks for in a game.
-pub fn scorer_side(db: State, user: User, game_id: Str) -> Side {
-  side = team_side(db, user.id, game(db, game_id))
+pub fn scorer_side(db: State, user_id: Str, game_id: Str) -> Side {
+  side = team_side(db, user_id, game(db, game_id))
     else fail calls.forbidden("Only a scorer for one of this game's teams can do that.")
-  if has_entered(db, user.id, game_id, side.other()) {
+  if has_entered(db, user_id, game_id, side.other()) {
     fail calls.forbidden("You entered the other team's book, so you can't speak for this one.")
   }
 
@@ -71,12 +71,12 @@ pub fn scorer_side(db: State, user: User, game_id: Str) -> Side {
 
 // The same for a screen, which offers just what the mutations would allow.
 pub fn my_side(db: State, user: User, game_id: Str) -> Side? {
-  scorer_side(db, user, game_id) catch _ { return none }
+  scorer_side(db, user.id, game_id) catch _ { return none }
 }
 
 // Returns the side whose book the user may now enter or correct.
 pub fn book_to_enter(db: State, user: User, game_id: Str, now: Moment) -> Side {
-  side = scorer_side(db, user, game_id)
+  side = scorer_side(db, user.id, game_id)
   check_is_not_forfeited(db, game_id)
   if now < game(db, game_id).starts { fail calls.invalid("This game hasn't started yet.") }
   if db.opened.has(game_id) {
@@ -101,18 +101,25 @@ fn is_neutral(db: State, user_id: Str, game_id: Str) -> Bool {
     and not has_entered(db, user_id, game_id, :home)
 }
 
-fn may_judge(db: State, user: User, game_id: Str) -> Bool {
+pub fn is_neutral_commissioner(db: State, user: User, game_id: Str) -> Bool {
   roles.is_commissioner(user.role) and is_neutral(db, user.id, game_id)
 }
 
 pub fn oversees_books(user: User) -> Bool { roles.is_commissioner(user.role) }
 
 pub fn may_rule(db: State, user: User, game_id: Str) -> Bool {
-  may_judge(db, user, game_id) and not db.strikes.has(game_id)
+  is_neutral_commissioner(db, user, game_id) and not db.strikes.has(game_id)
 }
 
 pub fn may_strike(db: State, user: User, game_id: Str) -> Bool {
-  may_judge(db, user, game_id) and db.has_book(game_id) and not db.forfeits.has(game_id)
+  is_neutral_commissioner(db, user, game_id)
+    and db.has_book(game_id)
+    and not db.strikes.has(game_id)
+    and not db.forfeits.has(game_id)
+}
+
+pub fn may_restore(db: State, user: User, game_id: Str) -> Bool {
+  is_neutral_commissioner(db, user, game_id) and db.strikes.has(game_id)
 }
 
 pub fn check_is_neutral(db: State, user_id: Str, game_id: Str) {
@@ -133,14 +140,17 @@ pub fn may_take_off_team(db: State, user_id: Str, scorer_id: Str) -> Bool {
 // Returns the side that the user leaves a note for, or none if it's as a commissioner.
 pub fn note_writer(db: State, user: User, game_id: Str) -> Side? {
   check_is_not_struck(db, game_id)
-  if may_judge(db, user, game_id) { none } else { scorer_side(db, user, game_id) }
+  if is_neutral_commissioner(db, user, game_id) { none } else { scorer_side(db, user.id, game_id) }
 }
 
 // ## Forfeits
 
-pub fn check_may_forfeit(db: State, user: User, game_id: Str, against: Against) {
-  if not may_judge(db, user, game_id) {
-    if against != forfeit.against(scorer_side(db, user, game_id)) {
+// This alone decides who may forfeit a game, whether it's by itself or among a team's remaining
+// games. A commissioner who isn't neutral may do only what a scorer could. It takes no User, since
+// the proofs can't tell that one made from a Staff is the caller.
+pub fn check_may_forfeit(db: State, user_id: Str, role: Int, game_id: Str, against: Against) {
+  if not (roles.is_commissioner(role) and is_neutral(db, user_id, game_id)) {
+    if against != forfeit.against(scorer_side(db, user_id, game_id)) {
       fail calls.forbidden("You can only forfeit for your own team.")
     }
   }
@@ -152,29 +162,21 @@ pub fn check_may_forfeit(db: State, user: User, game_id: Str, against: Against) 
   }
 }
 
-// The same for a screen. Whoever may declare a double forfeit may declare any.
-pub fn forfeit_choices(db: State, user: User, game_id: Str) -> List<Against> {
-  if may_forfeit(db, user, game_id, :both) { return [:away, :home, :both] }
-  if may_forfeit(db, user, game_id, :away) { return [:away] }
-  if may_forfeit(db, user, game_id, :home) { [:home] } else { [] }
-}
-
-fn may_forfeit(db: State, user: User, game_id: Str, against: Against) -> Bool {
-  check_may_forfeit(db, user, game_id, against) catch _ { return false }
+// The same as a yes or no.
+pub fn may_forfeit(db: State, user_id: Str, role: Int, game_id: Str, against: Against) -> Bool {
+  check_may_forfeit(db, user_id, role, game_id, against) catch _ { return false }
   true
 }
 
-// A commissioner who isn't neutral may do only what a scorer could. This doesn't say whether the
-// game can still be forfeited.
-pub fn may_make_forfeit(db: State, commissioner_id: Str, game_id: Str, side: Side) -> Bool {
-  if is_neutral(db, commissioner_id, game_id) { return true }
-  db.games.get(game_id) is some(played)
-    and team_side(db, commissioner_id, played) == side
-    and not has_entered(db, commissioner_id, game_id, side.other())
+// Each forfeit that a screen can offer. Whoever may declare a double forfeit may declare any.
+pub fn forfeit_choices(db: State, user: User, game_id: Str) -> List<Against> {
+  if may_forfeit(db, user.id, user.role, game_id, :both) { return [:away, :home, :both] }
+  if may_forfeit(db, user.id, user.role, game_id, :away) { return [:away] }
+  if may_forfeit(db, user.id, user.role, game_id, :home) { [:home] } else { [] }
 }
 
 pub fn may_lift(db: State, user: User, game_id: Str) -> Bool {
-  may_judge(db, user, game_id) and db.forfeits.has(game_id)
+  is_neutral_commissioner(db, user, game_id) and db.forfeits.has(game_id)
 }
 
 // ## Sealed books

@@ -34,7 +34,7 @@ export mutation concede(
   claim if succeeds { saves_only(old db, db, key, runs) }
   claim if succeeds and must_stay_close { has_no_result(games.score(db, game_id)) }
 
-  side = access.scorer_side(db, user, game_id)
+  side = access.scorer_side(db, user.id, game_id)
   half = open_half(db, game_id, number)
   worse = half.worse_for(side)
   if runs != worse {

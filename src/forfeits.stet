@@ -44,7 +44,7 @@ export mutation declare(
     message: "This game has gained a book or been moved. Look at it again before you confirm.",
   )
 
-  access.check_may_forfeit(db, user, id, against)
+  access.check_may_forfeit(db, user.id, user.role, id, against)
   db.forfeits.insert(id, Forfeit { id: tx.new_id(), against, reason, user_id: user.id, at: tx.now })
 }
 

@@ -33,7 +33,8 @@ test "a forfeited game waits on nobody, takes no book or strike, and keeps its b
     for i, person in [copy ann, copy bo, copy office, fan] {
       shown = details(person, game)
       expect person.send(Server.to_do.list()).is_empty()
-      expect shown.turn is none and not shown.may_strike and shown.opened is none
+      expect shown.turn is none and shown.opened is none
+      expect not shown.may_strike and not shown.may_restore
       expect if i == 0 { shown.sealed?.line == [9, 2] } else { shown.sealed?.line is none }
     }
   })

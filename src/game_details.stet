@@ -42,9 +42,11 @@ pub data Details {
   situation: Situation,
   overdue: Both<Bool>,
   turn: Turn?,  // The book that this person may enter or correct.
+  is_neutral_commissioner: Bool,
   may_reschedule: Bool,
-  may_strike: Bool,  // or restore
-  may_forfeit: List<Against>,
+  may_strike: Bool,
+  may_restore: Bool,
+  forfeit_choices: List<Against>,  // It's empty if this person may not forfeit the game.
   may_lift: Bool,
 }
 
@@ -59,9 +61,11 @@ export query get(user: User, db: State, now: Now, id: Text) -> Details {
     situation: forfeits.situation(db, id, game),
     overdue: games.overdue(db, id, game, now),
     turn: turn(db, user, id, now),
+    is_neutral_commissioner: access.is_neutral_commissioner(db, user, id),
     may_reschedule: access.may_reschedule(db, user, id),
     may_strike: access.may_strike(db, user, id),
-    may_forfeit: access.forfeit_choices(db, user, id),
+    may_restore: access.may_restore(db, user, id),
+    forfeit_choices: access.forfeit_choices(db, user, id),
     may_lift: access.may_lift(db, user, id),
   }
 }

@@ -58,7 +58,13 @@ fn remaining(db: State, user_id: Str, team_id: Str, id: Str, game: Game) -> Rema
     situation: forfeits.situation(db, id, game),
     side,
     opponent: opponent.name,
-    may_forfeit: access.may_make_forfeit(db, user_id, id, side),
+    may_forfeit: access.may_forfeit(
+      db,
+      user_id,
+      Role.commissioner.rank(),
+      id,
+      forfeit.against(side),
+    ),
   }
 }
 

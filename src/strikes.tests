@@ -143,6 +143,7 @@ test "a scorer can't strike or restore their own game, even as a commissioner" {
     expect not details(league.bo, league.game).may_strike
     expect league.bo.send(striking(league.office, league.game)) fails e and e.kind is :forbidden
     league.office.send(striking(league.office, league.game))
+    expect not details(league.bo, league.game).may_restore
     expect league.bo.send(restoring(league.office, league.game)) fails e and e.kind is :forbidden
   })
 }

@@ -11,13 +11,10 @@ import ../../src/teams { NamedTeam }
 import ./layout { DialogButtons }
 import ./wording
 
-// Only a neutral commissioner may declare a double forfeit.
-pub fn may_declare(game: Details) -> Bool { game.may_forfeit.has(:both) }
-
 pub view OverdueNotice(game: Details, on.declare) {
   live playing = game.summary.fixture.teams
 
-  if may_declare(game) and (game.overdue.away or game.overdue.home) {
+  if game.is_neutral_commissioner and (game.overdue.away or game.overdue.home) {
     <div class="alert warning">
       <div class="stack" style.gap="0.5rem">
         <strong>
@@ -39,7 +36,7 @@ pub view ForfeitDialog(game: Details, on.close) {
 
   // Only a change since the question opened stops them, and the question shows the game as it is.
   live decision = calls.deciding_on(game.situation)
-  var choices = game.may_forfeit
+  var choices = game.forfeit_choices
   var chosen = if @choices.size == 1 { @choices.first() } else { none }
 
   fn declare(reason: ForfeitReason) {

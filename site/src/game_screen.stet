@@ -34,7 +34,7 @@ view GameScreen(id: Text) at "/games/{id}" in Shell {
     <ForfeitNotice fixture={@fixture} forfeited={forfeited} may_lift={@game.may_lift}/>
   }
   if @game.struck is some(struck) {
-    <StruckNotice fixture={@fixture} struck={struck} may_restore={@game.may_strike}/>
+    <StruckNotice fixture={@fixture} struck={struck} may_restore={@game.may_restore}/>
   }
   if @game.summary.stage is :compared(score) { <Verdict score={score} playing={@fixture.teams}/> }
   if @game.opened is some(opened) {
@@ -46,13 +46,13 @@ view GameScreen(id: Text) at "/games/{id}" in Shell {
 
 // There's one menu at most, and a forfeit is its last item.
 view Options(game: Details, on.forfeit) {
-  live may_forfeit = not game.may_forfeit.is_empty()
+  live may_forfeit = not game.forfeit_choices.is_empty()
 
   if game.may_reschedule {
     <RescheduleMenu fixture={game.summary.fixture}>
       if @may_forfeit { <ForfeitItem on.click={on.forfeit()}/> }
     </RescheduleMenu>
-  } else if game.may_strike and game.struck is none {
+  } else if game.may_strike {
     <StrikeMenu game={game.summary}>
       if @may_forfeit { <ForfeitItem on.click={on.forfeit()}/> }
     </StrikeMenu>
