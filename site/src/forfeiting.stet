@@ -3,7 +3,7 @@ import calls
 import locale
 import widgets/dialog
 import ../../share/forfeit { Against }
-import ../../share/sides { Both, Side }
+import ../../share/sides { Both }
 import ../../src/forfeits { ForfeitReason }
 import ../../src/game_details { Details, Forfeited }
 import ../../src/games { Fixture }
@@ -11,9 +11,13 @@ import ../../src/teams { NamedTeam }
 import ./layout { DialogButtons }
 import ./wording
 
-pub view OverdueNotice(game: Details, on.declare) {
+pub view OverdueNotice(game: Details) {
   live playing = game.summary.fixture.teams
+  var is_declaring = false
 
+  if @is_declaring {
+    <ForfeitDialog game={game} on.close={@is_declaring = false}/>
+  }
   if game.is_neutral_commissioner and (game.overdue.away or game.overdue.home) {
     <div class="alert warning">
       <div class="stack" style.gap="0.5rem">
@@ -24,7 +28,7 @@ pub view OverdueNotice(game: Details, on.declare) {
             else => "The {@playing.home.name} book is overdue."
           }
         </strong>
-        <button on.click={on.declare()}>"Declare a forfeit"</button>
+        <button on.click={@is_declaring = true}>"Declare a forfeit"</button>
       </div>
     </div>
   }

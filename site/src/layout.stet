@@ -69,13 +69,6 @@ view NavLink(section: Str, children: view(), ...a) {
   </a>
 }
 
-pub view GameMenu(children: view()) {
-  <menus.Menu aria-label="Game options" class="icon">
-    view label() { <Icon name={icons.ellipsis}/> }
-    children()
-  </menus.Menu>
-}
-
 // An input and its label. If what's typed is refused, Stet puts the reason after the label, inside
 // the div.
 pub view Field(label: Str, ...input) {<div><label>{label} <input .../></label></div>}

@@ -1,13 +1,11 @@
-// The forms with which a commissioner adds, moves and removes a game.
-import calls
+// The forms with which a commissioner adds and moves a game.
 import editing { Draft }
 import router
 import widgets/dialog
-import widgets/menus
 import ../../src/games { Fixture }
 import ../../src/schedule { Slot }
 import ../../src/teams { NamedTeam }
-import ./layout { DialogButtons, Field, GameMenu }
+import ./layout { DialogButtons, Field }
 
 pub view NewGameDialog(league: [NamedTeam], on.close) {
   <dialog.Dialog aria-label="New game" on.close={on.close()}>
@@ -44,30 +42,7 @@ view TeamSelect(label: Str, league: [NamedTeam], ...select) {
   </div>
 }
 
-pub view RescheduleMenu(fixture: Fixture, children: view()) {
-  live decision = calls.deciding_on(fixture)
-  var is_moving = false
-
-  action remove() {
-    skip if running
-
-    if await dialog.confirm("Remove this game?", accept: "Remove game", is_destructive: true) {
-      await Server.schedule.remove(@decision.seen)
-      router.replace("/games")
-    }
-  }
-
-  <GameMenu>
-    <menus.MenuItem on.click={@is_moving = true}>"Move"</menus.MenuItem>
-    <menus.MenuItem on.click={remove()}>"Remove"</menus.MenuItem>
-    children()
-  </GameMenu>
-  if @is_moving {
-    <MoveDialog fixture={fixture} on.close={@is_moving = false}/>
-  }
-}
-
-view MoveDialog(fixture: Fixture, on.close) {
+pub view MoveDialog(fixture: Fixture, on.close) {
   var draft = Draft.of(Slot { starts: fixture.starts, field: fixture.field })
 
   <dialog.Dialog aria-label="Move this game" on.close={on.close()}>

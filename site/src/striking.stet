@@ -1,44 +1,35 @@
 // Striking a game from the standings, the notice that it has been, and restoring it.
-import calls
+import calls { Seen }
 import locale
 import widgets/dialog
-import widgets/menus
 import ../../src/game_details { Struck }
 import ../../src/games { Fixture, Summary }
 import ../../src/strikes
 import ./game_card { GameCards }
-import ./layout { DialogButtons, GameMenu }
+import ./layout { DialogButtons }
 
-pub view StrikeMenu(game: Summary, children: view()) {
-  live decision = calls.deciding_on(game)
-  var is_asking = false
-
-  <GameMenu>
-    <menus.MenuItem on.click={@is_asking = true}>"Strike from the standings"</menus.MenuItem>
-    children()
-  </GameMenu>
-  if @is_asking {
-    <dialog.Dialog aria-label="Strike this game" on.close={@is_asking = false}>
-      <form on.submit={await Server.strikes.strike(@decision.seen, form)}>
-        <h2>"Strike this game?"</h2>
-        <p class="muted">
-          "It won't count, and its books stay as they are. You can then schedule it again, or restore it."
-        </p>
-        <div>
-          <label>
-            "Why"
-            <textarea
-              name="reason"
-              placeholder="The whole league sees this."
-              required
-              autofocus
-            ></textarea>
-          </label>
-        </div>
-        <DialogButtons accept="Strike game" on.cancel={@is_asking = false}/>
-      </form>
-    </dialog.Dialog>
-  }
+// It goes once the game is struck, along with the menu that opened it.
+pub view StrikeDialog(seen: Seen<Summary>, on.close) {
+  <dialog.Dialog aria-label="Strike this game" on.close={on.close()}>
+    <form on.submit={await Server.strikes.strike(seen, form)}>
+      <h2>"Strike this game?"</h2>
+      <p class="muted">
+        "It won't count, and its books stay as they are. You can then schedule it again, or restore it."
+      </p>
+      <div>
+        <label>
+          "Why"
+          <textarea
+            name="reason"
+            placeholder="The whole league sees this."
+            required
+            autofocus
+          ></textarea>
+        </label>
+      </div>
+      <DialogButtons accept="Strike game" on.cancel={on.close()}/>
+    </form>
+  </dialog.Dialog>
 }
 
 pub view StruckNotice(fixture: Fixture, struck: Struck, may_restore: Bool) {
