@@ -104,9 +104,6 @@ pub fn Score.winner(self) -> Side? {
 // The game has no result in the standings yet, not even a tie.
 pub fn Score.is_too_close(self) -> Bool { not @is_final() and @winner() is none }
 
-// The code with which a settlement is stopped, if it was said to leave a game too close to call.
-pub const no_longer_close = "no_longer_close"
-
 // The score as it would be if one half-inning were settled.
 pub fn score_if_settled(halves: [Half], number: HalfNumber, runs: Runs) -> Score {
   score(halves.map(half => if half.number == number {

@@ -5,6 +5,7 @@
 // That's the one forecast of the result that settling another half-inning can make false.
 import calls
 import server/backend { Staff, Tx, User }
+import ../share/error_codes
 import ../share/line_score { HalfNumber, Runs, half_name }
 import ../share/scoring { Half, Score }
 import ../share/sides { Side }
@@ -84,7 +85,7 @@ fn check_stays_close(db: State, game_id: Str, number: HalfNumber, runs: Runs) {
   if not scoring.score_if_settled(halves, number, runs).is_too_close() {
     fail calls.invalid(
       "Another half-inning has been settled, so the game would now have a result. Check it, and try again."
-    ).with_code(scoring.no_longer_close)
+    ).with_code(error_codes.no_longer_close)
   }
 }
 

@@ -8,6 +8,7 @@ import ../../share/sides { Both, Side }
 import ../../src/disputes
 import ../../src/game_details { Opened, Settled }
 import ../../src/teams { NamedTeam }
+import ./forecast { Forecast }
 import ./note_thread { NoteForm, NoteThread }
 import ./ruling_dialog { RulingDialog }
 import ./scoreboard { written }
@@ -106,10 +107,9 @@ view ConcedeButton(
   live name = half_name(half.number)
 
   fn concede() {
-    effect = wording.effect_of_settling(halves, half.number, runs, playing)
-    stays_close = scoring.score_if_settled(halves, half.number, runs).is_too_close()
+    Forecast { sentence, stays_close } = forecast.of_settling(halves, half.number, runs, playing)
     question = "Concede the {@name} at {wording.runs(runs)}?"
-    if await dialog.confirm(question, "{effect} This can't be undone.", accept: "Concede") {
+    if await dialog.confirm(question, "{sentence} This can't be undone.", accept: "Concede") {
       await Server.disputes.concede(game_id, half.number, runs, must_stay_close: stays_close)
     }
   }

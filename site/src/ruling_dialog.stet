@@ -1,12 +1,13 @@
 // Where a commissioner rules on a half-inning, and sees beforehand what that will do.
 import widgets/dialog
+import ../../share/error_codes
 import ../../share/line_score { Runs, half_name }
 import ../../share/scoring { Half }
 import ../../share/sides { Both, Side }
 import ../../src/disputes { Reason }
 import ../../src/teams { NamedTeam }
+import ./forecast
 import ./layout { DialogButtons }
-import ./wording
 
 pub view RulingDialog(
   game_id: Text,
@@ -16,14 +17,14 @@ pub view RulingDialog(
   on.close,
 ) {
   var chosen: Runs? = none
+  live told = @chosen.map(runs => forecast.of_settling(halves, half.number, runs, playing))
 
   // What they were told on choosing counts, since the line that said it can change unnoticed.
   var was_told_close = false
 
   fn choose(entry: Text) {
     @chosen = if entry.to_int() is some(count) { Runs.of(count) } else { none }
-    @was_told_close =
-      @chosen is some(runs) and scoring.score_if_settled(halves, half.number, runs).is_too_close()
+    @was_told_close = @told?.stays_close == true
   }
 
   fn rule(runs: Runs, reason: Reason) {
@@ -35,7 +36,7 @@ pub view RulingDialog(
       must_stay_close: @was_told_close,
     ) catch e {
       // Any other failure tells them nothing about the result.
-      if e.code == scoring.no_longer_close { @was_told_close = false }
+      if e.code == error_codes.no_longer_close { @was_told_close = false }
       fail e
     }
   }
@@ -66,9 +67,7 @@ pub view RulingDialog(
         </label>
       </div>
       <p class="muted" role="status">
-        if @chosen is some(runs) {
-          "{wording.effect_of_settling(halves, half.number, runs, playing)} "
-        }
+        if @told is some(told) { "{told.sentence} " }
         "A ruling can't be undone."
       </p>
       <DialogButtons accept="Make ruling" on.cancel={on.close()}/>

@@ -1,6 +1,5 @@
 // How a game and its score are put into words.
 import locale
-import ../../share/line_score { HalfNumber, Runs }
 import ../../share/scoring { Half, Range, Score }
 import ../../share/sides { Both, Side }
 import ../../src/games { Fixture }
@@ -54,17 +53,4 @@ pub fn explanation(score: Score, playing: Both<NamedTeam>) -> Text {
   (least, most) = (score.runs.of(side).lowest, score.runs.of(side.other()).highest)
   margin = "{playing.of(side).name} scored at least {least}, and {playing.of(side.other()).name} at most {most}."
   "{margin} The win is in the standings, and the runs wait on {open}."
-}
-
-pub fn effect_of_settling(
-  halves: [Half],
-  number: HalfNumber,
-  scored: Runs,
-  playing: Both<NamedTeam>,
-) -> Text {
-  after = scoring.score_if_settled(halves, number, scored)
-  if after.is_final() { return "That makes it final: {headline(after, playing)}." }
-  side = after.winner() else return "The game will still be too close to call."
-  if scoring.score(halves).winner() == side { return "{playing.of(side).name} win either way." }
-  "That gives {playing.of(side).name} the win, though the runs still wait."
 }
