@@ -8,29 +8,20 @@ import ../../src/forfeits { ForfeitReason }
 import ../../src/game_details { Details, Forfeited }
 import ../../src/games { Fixture }
 import ../../src/teams { NamedTeam }
-import ./layout { DialogButtons }
+import ./layout { DialogButtons, ReasonField }
+import ./notice { Notice }
 import ./wording
 
 pub view OverdueNotice(game: Details) {
-  live playing = game.summary.fixture.teams
   var is_declaring = false
 
   if @is_declaring {
     <ForfeitDialog game={game} on.close={@is_declaring = false}/>
   }
   if game.is_neutral_commissioner and (game.overdue.away or game.overdue.home) {
-    <div class="alert warning">
-      <div class="stack" style.gap="0.5rem">
-        <strong>
-          match (game.overdue.away, game.overdue.home) {
-            (true, true) => "Both books are overdue."
-            (true, false) => "The {@playing.away.name} book is overdue."
-            else => "The {@playing.home.name} book is overdue."
-          }
-        </strong>
-        <button on.click={@is_declaring = true}>"Declare a forfeit"</button>
-      </div>
-    </div>
+    <Notice headline={overdue_text(game.overdue, game.summary.fixture.teams)}>
+      <button on.click={@is_declaring = true}>"Declare a forfeit"</button>
+    </Notice>
   }
 }
 
@@ -73,12 +64,7 @@ pub view ForfeitDialog(game: Details, on.close) {
           </label>
         </div>
       }
-      <div>
-        <label>
-          "Why"
-          <textarea name="reason" placeholder="The whole league sees this." required></textarea>
-        </label>
-      </div>
+      <ReasonField/>
       <p role="status">
         if @chosen is some(against) {
           <strong>
@@ -103,18 +89,15 @@ pub view ForfeitNotice(fixture: Fixture, forfeited: Forfeited, may_lift: Bool) {
     }
   }
 
-  <div class="alert">
-    <div class="stack" style.gap="0.5rem">
-      <strong>"{@headline} {result_text(forfeited.against, fixture.teams)}"</strong>
-      <p>
-        "{forfeited.name} recorded it on {locale.date_time(forfeited.at)}: "
-        <q>{forfeited.reason}</q>
-      </p>
-      if may_lift {
-        <button on.click={await lift()}>"Lift the forfeit"</button>
-      }
-    </div>
-  </div>
+  <Notice headline="{@headline} {result_text(forfeited.against, fixture.teams)}" is_warning={false}>
+    <p>
+      "{forfeited.name} recorded it on {locale.date_time(forfeited.at)}: "
+      <q>{forfeited.reason}</q>
+    </p>
+    if may_lift {
+      <button on.click={await lift()}>"Lift the forfeit"</button>
+    }
+  </Notice>
 }
 
 fn forfeiters(against: Against, playing: Both<NamedTeam>) -> Text {
@@ -125,6 +108,14 @@ fn forfeiters(against: Against, playing: Both<NamedTeam>) -> Text {
 fn result_text(against: Against, playing: Both<NamedTeam>) -> Text {
   winner = against.winner() else return "Each takes a loss, with no runs."
   "{playing.of(winner).name} win, {against.runs(winner)}–{against.runs(winner.other())}."
+}
+
+fn overdue_text(overdue: Both<Bool>, playing: Both<NamedTeam>) -> Text {
+  match (overdue.away, overdue.home) {
+    (true, true) => "Both books are overdue."
+    (true, false) => "The {playing.away.name} book is overdue."
+    else => "The {playing.home.name} book is overdue."
+  }
 }
 
 fn books_text(books_in: Both<Bool>, playing: Both<NamedTeam>) -> Text {

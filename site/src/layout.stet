@@ -73,10 +73,27 @@ view NavLink(section: Str, children: view(), ...a) {
 // the div.
 pub view Field(label: Str, ...input) {<div><label>{label} <input .../></label></div>}
 
-// The end of a dialog's form.
-pub view DialogButtons(accept: Str, on.cancel) {
+// The "Why" box of a decision, which its form sends as `reason`.
+pub view ReasonField(is_optional: Bool = false, ...textarea) {
+  <div>
+    <label>
+      "Why"
+      <textarea
+        name="reason"
+        placeholder="{if is_optional { "Optional. " } else { "" }}The whole league sees this."
+        required={not is_optional}
+        ...
+      ></textarea>
+    </label>
+  </div>
+}
+
+// The end of a dialog's form. If `accept` is none, there's only Cancel.
+pub view DialogButtons(accept: Str?, is_ready: Bool = true, on.cancel) {
   <footer>
     <button type="button" on.click={on.cancel()}>"Cancel"</button>
-    <button class="primary">{accept}</button>
+    if accept is some(label) {
+      <button class="primary" disabled={not is_ready}>{label}</button>
+    }
   </footer>
 }

@@ -9,6 +9,7 @@ import ../../src/roles { Role }
 import ../../src/teams { NamedTeam }
 import ./account_label { AccountLabel, AccountName, Address }
 import ./layout { DialogButtons, Field, Shell }
+import ./notice { Notice }
 
 view PeopleScreen() at "/people" in Shell {
   live everyone = await Server.people.list()
@@ -59,17 +60,18 @@ view PeopleScreen() at "/people" in Shell {
 }
 
 view DemotedNotice(demoted: [Person]) {
-  <div id="demoted" class="alert warning" tabindex="-1">
-    <div class="stack" style.gap="0.5rem">
-      <strong>"These people are no longer invited as commissioners."</strong>
-      <p>
-        "A commissioner was disabled or demoted, so they're now invited as members. If you trust them, make them commissioners again below."
-      </p>
-      <ul style.margin="0" style.padding="0" style.list-style="none">
-        for person in demoted { <li><AccountLabel person={person}/></li> }
-      </ul>
-    </div>
-  </div>
+  <Notice
+    id="demoted"
+    headline="These people are no longer invited as commissioners."
+    tabindex="-1"
+  >
+    <p>
+      "A commissioner was disabled or demoted, so they're now invited as members. If you trust them, make them commissioners again below."
+    </p>
+    <ul class="demoted">
+      for person in demoted { <li><AccountLabel person={person}/></li> }
+    </ul>
+  </Notice>
 }
 
 table title_of(role: Role) -> Str {

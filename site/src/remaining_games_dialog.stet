@@ -6,6 +6,7 @@ import ../../share/forfeit
 import ../../src/forfeits { ForfeitReason }
 import ../../src/remaining_games { RemainingGame }
 import ../../src/teams { NamedTeam }
+import ./layout { DialogButtons, ReasonField }
 import ./wording
 
 pub view RemainingGamesDialog(team: NamedTeam, on.close) {
@@ -47,17 +48,12 @@ pub view RemainingGamesDialog(team: NamedTeam, on.close) {
           "{team.name} will forfeit {game_count(@listed.size)}. A forfeit counts at once as a {forfeit.winning_runs}–0 win for the other team, and only a neutral commissioner can lift it."
         </p>
         <GameList label="Games to forfeit" games={@listed}/>
-        <div>
-          <label>
-            "Why"
-            <textarea name="reason" placeholder="The whole league sees this." required></textarea>
-          </label>
-        </div>
+        <ReasonField/>
       }
-      <footer>
-        <button type="button" on.click={on.close()}>"Cancel"</button>
-        if not @listed.is_empty() { <button class="primary">"Forfeit games"</button> }
-      </footer>
+      <DialogButtons
+        accept={if @listed.is_empty() { none } else { "Forfeit games" }}
+        on.cancel={on.close()}
+      />
     </form>
   </dialog.Dialog>
 }

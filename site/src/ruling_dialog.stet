@@ -7,7 +7,7 @@ import ../../share/sides { Both, Side }
 import ../../src/disputes { Reason }
 import ../../src/teams { NamedTeam }
 import ./forecast
-import ./layout { DialogButtons }
+import ./layout { DialogButtons, ReasonField }
 
 pub view RulingDialog(
   game_id: Text,
@@ -60,12 +60,7 @@ pub view RulingDialog(
           </select>
         </label>
       </div>
-      <div>
-        <label>
-          "Why"
-          <textarea name="reason" placeholder="Optional. The whole league sees this."></textarea>
-        </label>
-      </div>
+      <ReasonField is_optional={true}/>
       <p class="muted" role="status">
         if @told is some(told) { "{told.sentence} " }
         "A ruling can't be undone."

@@ -6,7 +6,8 @@ import ../../src/game_details { Struck }
 import ../../src/games { Fixture, Summary }
 import ../../src/strikes
 import ./game_card { GameCards }
-import ./layout { DialogButtons }
+import ./layout { DialogButtons, ReasonField }
+import ./notice { Notice }
 
 // It goes once the game is struck, along with the menu that opened it.
 pub view StrikeDialog(seen: Seen<Summary>, on.close) {
@@ -16,17 +17,7 @@ pub view StrikeDialog(seen: Seen<Summary>, on.close) {
       <p class="muted">
         "It won't count, and its books stay as they are. You can then schedule it again, or restore it."
       </p>
-      <div>
-        <label>
-          "Why"
-          <textarea
-            name="reason"
-            placeholder="The whole league sees this."
-            required
-            autofocus
-          ></textarea>
-        </label>
-      </div>
+      <ReasonField autofocus/>
       <DialogButtons accept="Strike game" on.cancel={on.close()}/>
     </form>
   </dialog.Dialog>
@@ -36,15 +27,12 @@ pub view StruckNotice(fixture: Fixture, struck: Struck, may_restore: Bool) {
   live decision = calls.deciding_on(struck.at)
   var is_asking = false
 
-  <div class="alert warning">
-    <div class="stack" style.gap="0.5rem">
-      <strong>"This game doesn't count."</strong>
-      <p>"{struck.name} struck it on {locale.moment_date(struck.at)}: " <q>{struck.reason}</q></p>
-      if may_restore {
-        <button on.click={@is_asking = true}>"Restore"</button>
-      }
-    </div>
-  </div>
+  <Notice headline="This game doesn't count.">
+    <p>"{struck.name} struck it on {locale.moment_date(struck.at)}: " <q>{struck.reason}</q></p>
+    if may_restore {
+      <button on.click={@is_asking = true}>"Restore"</button>
+    }
+  </Notice>
   if @is_asking {
     <RestoreDialog
       fixture={fixture}
@@ -77,10 +65,7 @@ view RestoreDialog(fixture: Fixture, on.confirm, on.close) {
       } else {
         <p class="muted">"Looking for other games between {@pair}…"</p>
       }
-      <footer>
-        <button type="button" on.click={on.close()}>"Cancel"</button>
-        <button class="primary" disabled={@season is none}>"Restore game"</button>
-      </footer>
+      <DialogButtons accept="Restore game" is_ready={@season is not none} on.cancel={on.close()}/>
     </form>
   </dialog.Dialog>
 }

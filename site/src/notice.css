@@ -1,0 +1,1 @@
+.lines { gap: .5rem }

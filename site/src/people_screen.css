@@ -1,0 +1,1 @@
+.demoted { margin: 0; padding: 0; list-style: none }
