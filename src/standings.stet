@@ -14,6 +14,7 @@ pub data Standing {
   record: Record,
   win_share: F64?,
   games_behind: F64,
+  net_runs: Int,
   overdue: Int = 0,  // How many of the team's own books are. It's added after the teams are ranked.
 }
 
@@ -109,6 +110,7 @@ fn rank(records: [(NamedTeam, Record)]) -> List<Standing> {
     record: total,
     win_share: total.win_share(),
     games_behind: F64(best_net_wins - total.net_wins()) / 2.0,
+    net_runs: total.net_runs(),
   })
 
   standings.sorted_by(standing => standing.place)

@@ -1,35 +1,26 @@
 // The standings, as a table that can be sorted by any column.
-import fields
 import extra/data_table
+import ../../share/forfeit
 import ../../src/standings { Standing }
-
-data Row { standing: Standing, net_runs: Int }
-
-Row is fields.Fields
 
 fn columns() -> List<data_table.Column> {
   [
-    data_table.column("standing.place", "Team"),
-    data_table.column("standing.record.wins", "W"),
-    data_table.column("standing.record.losses", "L"),
-    data_table.column("standing.record.ties", "T"),
-    data_table.column("standing.win_share", "Pct"),
-    data_table.column("standing.games_behind", "GB"),
-    data_table.column("standing.record.forfeits", "FF"),
-    data_table.column("standing.record.runs_for", "RS"),
-    data_table.column("standing.record.runs_against", "RA"),
+    data_table.column("place", "Team"),
+    data_table.column("record.wins", "W"),
+    data_table.column("record.losses", "L"),
+    data_table.column("record.ties", "T"),
+    data_table.column("win_share", "Pct"),
+    data_table.column("games_behind", "GB"),
+    data_table.column("record.forfeits", "FF"),
+    data_table.column("record.runs_for", "RS"),
+    data_table.column("record.runs_against", "RA"),
     data_table.column("net_runs", "Diff"),
     data_table.column("pending", "Games pending", has_data: false),
   ]
 }
 
 pub view StandingsTable(ranked: [Standing], my_team_id: Str) {
-  live rows = ranked.map(standing => Row {
-    standing,
-    net_runs: standing.record.runs_for - standing.record.runs_against,
-  })
-
-  live table = data_table.table(@rows, row => row.standing.team.id, columns())
+  live table = data_table.table(ranked, standing => standing.team.id, columns())
 
   <data_table.Table
     table={@table}
@@ -38,17 +29,14 @@ pub view StandingsTable(ranked: [Standing], my_team_id: Str) {
     cards={false}
     class="standings pin-first"
   >
-    view cell(row, field) {
+    view cell(standing, field) {
       match field {
-        "standing.place" => <TeamCell
-          standing={row.standing}
-          is_mine={row.standing.team.id == my_team_id}
-        />
-        "standing.win_share" => "{share_text(row.standing.win_share)}"
-        "standing.games_behind" => "{games_behind_text(row.standing.games_behind)}"
-        "net_runs" => "{signed(row.net_runs)}"
-        "pending" => <Pending standing={row.standing}/>
-        else => "{@table.cell_text(row, field)}"
+        "place" => <TeamCell standing={standing} is_mine={standing.team.id == my_team_id}/>
+        "win_share" => "{share_text(standing.win_share)}"
+        "games_behind" => "{games_behind_text(standing.games_behind)}"
+        "net_runs" => "{signed(standing.net_runs)}"
+        "pending" => <Pending standing={standing}/>
+        else => "{@table.cell_text(standing, field)}"
       }
     }
   </data_table.Table>
@@ -58,7 +46,7 @@ pub view StandingsTable(ranked: [Standing], my_team_id: Str) {
       "GB is games behind, FF is games forfeited, and RS and RA are runs scored and allowed. A win counts once no disputed inning can change it. A game's runs count once every inning is settled."
     </small>
     <small class="muted">
-      "A forfeit is a 7–0 win for the other team, and a double forfeit is a loss for each, with no runs. Teams rank by share of wins, then wins less losses, then fewer forfeits, then run difference."
+      "A forfeit is a {forfeit.winning_runs}–0 win for the other team, and a double forfeit is a loss for each, with no runs. Teams rank by share of wins, then wins less losses, then fewer forfeits, then run difference."
     </small>
   }
 }
