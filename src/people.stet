@@ -87,6 +87,7 @@ export mutation withdraw(staff: Staff, edit db: State, edit tx: Tx, id: Text) {
 }
 
 // This and `set_disabled` return the ids of those who are no longer invited as commissioners.
+// A mutation has to take the State to get the store's Tx, though this one changes only an account.
 export mutation set_role(
   staff: Staff,
   edit _db: State,
@@ -94,9 +95,9 @@ export mutation set_role(
   id: Text,
   role: Role,
 ) -> List<Text> {
-  removes_commissioner = role is :member and is_accepted_commissioner(tx, id)
+  is_removal = role is :member and removes_commissioner(tx, id, :demoting)
   members.set_role(edit tx, id, role.rank(), members.as_staff(staff), database)
-  if removes_commissioner { demote_invited(staff, edit tx) } else { [] }
+  if is_removal { demote_invited(staff, edit tx) } else { [] }
 }
 
 // For someone who has left. They're signed out and can't sign in, and they stop scoring. The books
@@ -113,14 +114,22 @@ export mutation set_disabled(
     return []
   }
 
-  removes_commissioner = is_accepted_commissioner(tx, id) and tx.members.get(id)?.disabled == false
+  is_removal = removes_commissioner(tx, id, :disabling)
   members.disable(edit tx, id, members.as_staff(staff), database)
   scorers.take_off(edit db, tx, id)
-  if removes_commissioner { demote_invited(staff, edit tx) } else { [] }
+  if is_removal { demote_invited(staff, edit tx) } else { [] }
 }
 
-fn is_accepted_commissioner(tx: Tx, id: Str) -> Bool {
-  tx.members.get(id) is some(member) and roles.is_commissioner(member.role) and not member.invited
+type Sanction = demoting | disabling
+
+// Ask this before changing the account. Someone who is only invited has never been able to invite.
+fn removes_commissioner(tx: Tx, id: Str, sanction: Sanction) -> Bool {
+  member = tx.members.get(id) else return false
+  if member.invited or not roles.is_commissioner(member.role) { return false }
+
+  // Disabling someone a second time takes nothing from them. Demoting them while they're disabled
+  // does, since they'd otherwise get the role back on being enabled.
+  sanction is :demoting or not member.disabled
 }
 
 // Any open invitation may be a removed commissioner's way back in, whoever seems to have sent it.
