@@ -58,4 +58,6 @@
   .differs span { min-width: 1.5rem; font-size: 1rem }
 }
 
+/* The key under a board names each team's book in a badge. The look keeps a badge on one line, where
+   a long name would run off a phone. */
 .badge { max-width: 100%; height: auto; white-space: normal }
