@@ -44,13 +44,6 @@ pub proof fn no_win_waits_needlessly(halves: [Half], side: Side) {
   worst_ending_meets_the_ranges(halves, side)
 }
 
-// No concession or ruling takes away a win that has been counted.
-pub proof fn a_win_is_never_lost(halves: [Half], at: Int, runs: Runs, side: Side) {
-  require 0 <= at < halves.size and halves[at].can_settle_at(runs)
-  require score(halves).winner() == side
-  claim score(halves.with_item_at(at, Half { ..halves[at], settled: runs })).winner() == side
-}
-
 // Whether `later` is `earlier` after any number of concessions and rulings.
 pub spec fn is_settled_further(earlier: [Half], later: [Half]) -> Bool {
   later.size == earlier.size and every i in 0..earlier.size {
@@ -61,6 +54,7 @@ pub spec fn is_settled_further(earlier: [Half], later: [Half]) -> Bool {
   }
 }
 
+// No concession or ruling takes away a win that has been counted.
 pub proof fn a_win_outlasts_all_settling(earlier: [Half], later: [Half], side: Side) {
   require is_settled_further(earlier, later) and score(earlier).winner() == side
   claim score(later).winner() == side
