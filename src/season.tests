@@ -1,5 +1,5 @@
 // Plays generated seasons on the real server and on a plain model, and compares the standings after
-// each step. The model is written from NOTES.md, and calls none of the scoring code.
+// each step. The model is written from NOTES.md and README.md, and calls none of the scoring code.
 import calls { Seen }
 import server/scenarios { TestClient, kill, start }
 import ../share/forfeit { Against }
